@@ -15,11 +15,11 @@ pub fn Radio.holds(self, number: Number) -> Bool { @number == number or @reserve
 // A radio with an unconfirmed change may restart at any moment, so no area can rely on it.
 pub fn Radio.is_steady(self) -> Bool { @is_live and @reserved.is_empty() }
 
-// No neighbor, and no neighbor's neighbor, has the new number or has it reserved.
-pub spec fn avoids_clashes(site: Site, radios: Radios, change: Change) -> Bool {
+// No neighbor, and no neighbor's neighbor, has the number or has it reserved.
+pub spec fn is_free_for(site: Site, radios: Radios, radio: Text, number: Number) -> Bool {
   every name, other in radios {
-    if are_near(site.neighbors.listing, change.radio, name) {
-      other.number != change.to and not other.reserved.has(change.to)
+    if are_near(site.neighbors.listing, radio, name) {
+      other.number != number and not other.reserved.has(number)
     }
   }
 }
@@ -38,13 +38,16 @@ pub spec fn keeps_coverage(site: Site, radios: Radios, radio: Text) -> Bool {
   }
 }
 
-// Returns a radio near this one that holds the number.
-pub fn nearby_holder(site: Site, radios: Radios, radio: Text, number: Number) -> Text? {
+// Returns the radios near this one that hold the number.
+pub fn nearby_holders(site: Site, radios: Radios, radio: Text, number: Number) -> List<Text> {
+  claim result.is_empty() == is_free_for(site, radios, radio, number)
+
+  var holders = List<Text>()
   for name, other in radios {
-    if other.holds(number) and site.neighbors.is_near(radio, name) { return name }
+    if other.holds(number) and site.neighbors.is_near(radio, name) { holders.push(name) }
   }
 
-  none
+  holders
 }
 
 // Returns a working area that would have no live radio while this one restarts.
@@ -64,9 +67,9 @@ fn has_backup(area: Area, radios: Radios, radio: Text) -> Bool {
 
 pub fn allows(site: Site, radios: Radios, change: Change) -> Bool {
   claim result
-    == (avoids_clashes(site, radios, change) and keeps_coverage(site, radios, change.radio))
+    == (is_free_for(site, radios, change.radio, change.to) and keeps_coverage(site, radios, change.radio))
 
-  nearby_holder(site, radios, change.radio, change.to) is none
+  nearby_holders(site, radios, change.radio, change.to).is_empty()
     and area_relying_on(site, radios, change.radio) is none
 }
 

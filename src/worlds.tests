@@ -1,0 +1,99 @@
+// Small made-up factories for tests, and the rules in SPEC.md's words. Nothing here calls the
+// program's own rules.
+import json
+import random
+import ./site { Number }
+
+pub data Area { radios: List<Int>, working: Bool = true }
+
+// Radios are known by position, and named a, b, c and so on.
+pub data World {
+  numbers: List<Number>,
+  numbering: List<Number>,
+  pairs: List<(Int, Int)>,
+  areas: List<Area> = [],
+  spares: List<Number> = [],
+}
+
+pub fn name(radio: Int) -> Text { "{Char(u8(97 + radio))}" }
+
+pub fn position(name: Str) -> Int { Int(name[0]) - 97 }
+
+// Each radio is a neighbor of the next.
+pub fn row(numbers: [Number], numbering: [Number], spares: [Number] = []) -> World {
+  pairs = List.filled_by(numbers.size - 1, radio => (Int(radio), radio + 1))
+  World { numbers: copy numbers, numbering: copy numbering, pairs, spares: copy spares }
+}
+
+// Few numbers are in use, so that most radios wait for another. Some spares are also in use.
+pub fn generated(seed: u64) -> World {
+  var rng = random.new(seed), world = World { numbers: [], numbering: [], pairs: [] }
+  size = 2 + rng.below(6)
+  for a in 0..size {
+    for b in 0..size {
+      if a != b and rng.below(size) == 0 { world.pairs.push((a, b)) }
+    }
+  }
+
+  world.numbers = world.clash_free_numbers(size, edit rng)
+  world.numbering = world.clash_free_numbers(size, edit rng)
+  for _ in 0..rng.below(3) { world.spares.push(Number(rng.below(12))) }
+  for _ in 0..rng.below(3) {
+    radios = List.filled_by(1 + rng.below(3), _ => Int(rng.below(size)))
+    world.areas.push(Area { radios, working: rng.below(4) > 0 })
+  }
+
+  world
+}
+
+fn World.clash_free_numbers(self, size: Size, edit rng: random.Rng) -> List<Number> {
+  var numbers = List<Number>()
+  while numbers.size < size {
+    number = Number(rng.below(size))
+    radio = numbers.size
+    if not @near(radio, size).any(other => numbers.get(other) == number) { numbers.push(number) }
+  }
+
+  numbers
+}
+
+fn World.are_neighbors(self, a: Int, b: Int) -> Bool { @pairs.has((a, b)) or @pairs.has((b, a)) }
+
+// Returns the radio's neighbors and their neighbors, among the first `size` radios.
+pub fn World.near(self, radio: Int, size: Size) -> List<Int> {
+  all = List.filled_by(size, other => Int(other))
+  neighbors = all.filter(other => @are_neighbors(radio, other))
+  all.filter(
+    other => other != radio and neighbors.any(next => next == other or @are_neighbors(next, other))
+  )
+}
+
+pub fn World.is_last_live(self, radio: Int, is_live: [Bool]) -> Bool {
+  @areas.any(
+    area => area.working
+      and area.radios.has(radio)
+      and area.radios.all(r => r == radio or not is_live[r])
+  )
+}
+
+pub fn World.site_file(self) -> Text {
+  var neighbors = Map<Text, List<Text>>(), numbering = Map<Text, Int>(), areas = List<Text>()
+  for radio, number in @numbering {
+    neighbors[name(radio)] = @pairs.filter(pair => pair.0 == radio).map(pair => name(pair.1))
+    numbering[name(radio)] = number
+  }
+
+  for at, area in @areas {
+    radios = json.encode(area.radios.map(name))
+    areas.push("\"area {at}\": \{\"radios\": {radios}, \"working\": {area.working}\}")
+  }
+
+  """
+    \{
+      "neighbors": {json.encode(neighbors)},
+      "areas": \{{areas.join(", ")}\},
+      "numbering": {json.encode(numbering)},
+      "spares": {json.encode(@spares)}
+    \}
+    """
+}
