@@ -1,4 +1,5 @@
 // Orders the changes that take the radios from where they are to the new numbering.
+import graph
 import ./safety { Change, Radio, Radios }
 import ./site { Number, Site }
 
@@ -9,7 +10,8 @@ pub data Plan { changes: List<Change>, after: Radios }
 pub type Obstacle = unconfirmed | down | failed | last_live(area: Text)
 
 // For each radio that needs a change and can restart, the nearby radios that hold its new number.
-// The numbering has no clashes, so a change can end a wait but never starts one.
+// The numbering has no clashes, and nobody borrows a spare that a nearby radio is due to get. So a
+// change can end a wait, but never starts one.
 type Waits = Map<Text, List<Text>>
 
 type Draft { radios: Radios, waits: Waits, changes: List<Change> = [] }
@@ -65,9 +67,73 @@ fn Draft.finish_ready(edit self, site: Site) {
   }
 }
 
+// Returns the radios in circular waits that depend on nothing outside their circles. A spare can't
+// help any other radio yet. One that can't restart has no waits, so it's in no circle. The most
+// entangled come first, since moving one of those may break several circles with one restart.
+fn deadlocked(waits: Waits) -> List<Text> {
+  var edges = List<(Text, Text)>(), degree = Map<Text, Int>()
+  for name, holders in waits {
+    for holder in holders {
+      edges.push((name, holder))
+      degree.increment(name)
+      degree.increment(holder)
+    }
+  }
+
+  var names = List<Text>()
+  for group in graph.strongly_connected_components(waits.keys(), edges) {
+    members = Set.of(group)
+    is_closed = group.all(
+      name => waits.get(name) is some(holders) and holders.all(holder => members.has(holder))
+    )
+    if group.size > 1 and is_closed { names.extend(group) }
+  }
+
+  names.sorted_by(name => -(degree.get(name) else panic("a radio in a circle has a wait")))
+}
+
+fn may_borrow(site: Site, radios: Radios, name: Text, spare: Number) -> Bool {
+  safety.nearby_holders(site, radios, name, spare).is_empty()
+    and not site.numbering.any(
+      (other, number) => number == spare and site.neighbors.is_near(name, other)
+    )
+}
+
+// Moves one deadlocked radio to a spare, and returns it. Nobody waits for it after that, so it's
+// never deadlocked again.
+fn Draft.borrow_spare(edit self, site: Site, ruled_out: Set<Text>) -> Text? {
+  for name in deadlocked(@waits) {
+    if ruled_out.has(name) { continue }
+    spare = site.spares.first_where(spare => may_borrow(site, @radios, name, spare)) else continue
+    @move(site, name, spare)
+    return name
+  }
+
+  none
+}
+
+// Makes every change that it can, and returns the radios that it has left on a spare.
+fn Draft.complete(edit self, site: Site, ruled_out: Set<Text>) -> List<Text> {
+  var borrowers = List<Text>()
+  loop {
+    @finish_ready(site)
+    borrowers.push(@borrow_spare(site, ruled_out) else break)
+  }
+
+  borrowers.filter(name => @waits.has(name))
+}
+
 // Plans as much of the renumbering as it can, without restarting any radio that's in `failed`.
 pub fn plan(site: Site, radios: Radios, failed: Set<Text>) -> Plan {
-  var draft = Draft { radios, waits: find_waits(site, radios, failed) }
-  draft.finish_ready(site)
-  Plan { changes: draft.changes, after: draft.radios }
+  waits = find_waits(site, radios, failed)
+
+  // Where circles overlap, a radio may borrow the last spare and still have to wait. That draft is
+  // dropped, and the next one lends the spare to another radio.
+  var ruled_out = Set<Text>()
+  loop {
+    var draft = Draft { radios, waits }
+    stranded = draft.complete(site, ruled_out)
+    if stranded.is_empty() { return Plan { changes: draft.changes, after: draft.radios } }
+    ruled_out.extend(stranded)
+  }
 }

@@ -31,6 +31,41 @@ test "a clash that's already there can be mended" {
   expect plan_for(row([1, 1], [1, 2])).steps() == "b2"
 }
 
+test "a circular wait is broken with a spare, and is left alone without one" {
+  expect plan_for(row([1, 2, 3], [2, 3, 1], [9])).steps() == "a9 c1 b3 a2"
+  expect plan_for(row([1, 2, 3], [2, 3, 1])).steps() == ""
+}
+
+test "a spare is given back and used again" {
+  expect plan_for(row([1, 2, 3, 4], [2, 1, 4, 3], [9])).steps() == "a9 b1 a2 c9 d3 c4"
+}
+
+test "a spare is passed over if a nearby radio has it or is due to get it" {
+  world = row([1, 2, 7], [2, 1, 8], [7, 8, 9])
+  expect plan_for(world, down: [2]).steps() == "a9 b1 a2"
+}
+
+test "no spare is borrowed for a circle that also waits for a radio that's down" {
+  expect plan_for(row([1, 2, 3, 1], [2, 1, 3, 4], [9]), down: [3]).steps() == ""
+}
+
+test "where two circles overlap, the radio that's in both borrows the spare" {
+  // b swaps with a and also with d, and c is near them all.
+  world = row([1, 2, 5, 1], [2, 1, 5, 2], [9])
+  expect plan_for(world).steps() == "b9 a2 d2 b1"
+}
+
+test "a draft that would leave a radio on the only spare is dropped for one that finishes" {
+  world = World {
+    numbers: [5, 1, 4, 3, 8, 4, 5, 6, 7],
+    numbering: [7, 6, 7, 4, 4, 3, 2, 1, 8],
+    pairs: [(0, 5), (2, 3), (2, 7), (3, 6), (3, 8), (4, 5), (5, 8)],
+    spares: [20],
+  }
+
+  expect plan_for(world).steps() == "b6 g2 h1 f20 e4 i8 a7 c7 d4 f3"
+}
+
 type Position = Int where 0 <= it < 20
 
 test "every planned change keeps the rules" (seed: u64, down: (Position, Position)) {
@@ -48,5 +83,32 @@ test "every planned change keeps the rules" (seed: u64, down: (Position, Positio
   // No radio is left anywhere but where it began or on its new number.
   for radio, number in numbers {
     expect number == world.numbers[radio] or number == world.numbering[radio]
+  }
+}
+
+// Tries every order of changes in which a radio goes to its new number, directly or by one spare.
+fn can_finish(world: World, numbers: List<Number>, edit seen: Set<List<Number>>) -> Bool {
+  if numbers == world.numbering { return true }
+  if not seen.add(numbers) { return false }
+  for radio, goal in world.numbering {
+    if numbers[radio] == goal { continue }
+    choices = if numbers[radio] == world.numbers[radio] { world.spares + [goal] } else { [goal] }
+    for to in choices {
+      if world.near(radio, numbers.size).any(other => numbers[other] == to) { continue }
+      var next = copy numbers
+      next[radio] = to
+      if can_finish(world, next, edit seen) { return true }
+    }
+  }
+
+  false
+}
+
+test "small factories are finished whenever a full search can finish them" {
+  for seed in 0..1000 {
+    world = World { ..worlds.generated(u64(seed)), areas: [], spares: [20] }
+    numbers = plan_for(world).after.values().map(radio => radio.number)
+    var seen = Set<List<Number>>()
+    expect (numbers == world.numbering) == can_finish(world, world.numbers, edit seen)
   }
 }

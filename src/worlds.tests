@@ -28,7 +28,7 @@ pub fn row(numbers: [Number], numbering: [Number], spares: [Number] = []) -> Wor
 // Few numbers are in use, so that most radios wait for another. Some spares are also in use.
 pub fn generated(seed: u64) -> World {
   var rng = random.new(seed), world = World { numbers: [], numbering: [], pairs: [] }
-  size = 2 + rng.below(6)
+  size = 2 + rng.below(9)
   for a in 0..size {
     for b in 0..size {
       if a != b and rng.below(size) == 0 { world.pairs.push((a, b)) }
