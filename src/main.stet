@@ -1,14 +1,30 @@
 // renumber check SITE
+// renumber plan SITE
+//
+// CONTROLLER_URL says where the controller is, and CONTROLLER_TOKEN is its token if it needs one.
 import cli
+import client
 import io
 import system
+import ./controller { Controller, Unreadable }
+import ./planner
+import ./report
+import ./reservations
 import ./site { Site }
 
 // Changes the identity numbers of a factory's radios, one at a time.
 type Command =
   | check(site: cli.File)  // check a site file, without calling the controller
+  | plan(site: cli.File)   // print the changes that would be made now
 
 Command is cli.Cli
+
+table Exit     | code: u8 {
+  finished     | 0
+  work_remains | 1
+  bad_input    | 2
+  stopped      | 3
+}
 
 data BadInput { message: Text }
 
@@ -19,17 +35,46 @@ fn load_site(path: Path) -> Site {
   }
 }
 
-fn run(command: Command) -> u8 {
+fn connect() -> Controller {
+  controller.from_settings() catch e { fail BadInput { message: "{e}" } }
+}
+
+fn check(site: Site) -> Exit {
+  radios = site.numbering.size.with_noun("radio", "radios")
+  Console.print("The site file is valid, and has {radios}.")
+  :finished
+}
+
+fn preview(site: Site, controller: Controller) -> Exit {
+  plan = planner.plan(site, reservations.radios_from(controller.read(site)), Set())
+  steps = plan.changes.map(change => report.describe(site, change))
+  Console.print(report.section("Plan: {report.count_changes(plan.changes)}", steps))
+
+  remaining = report.remaining(site, plan.after, Set())
+  if remaining.is_empty() { return :finished }
+  Console.print(report.section("Would remain:", remaining))
+  :work_remains
+}
+
+fn run(command: Command) -> Exit {
   match command {
-    :check(file) => {
-      radios = load_site(file.path()).numbering.size.with_noun("radio", "radios")
-      Console.print("The site file is valid, and has {radios}.")
-      0
-    }
+    :check(file) => check(load_site(file.path()))
+    :plan(file) => preview(load_site(file.path()), connect())
   }
+}
+
+fn complain(exit: Exit, message: Str) -> u8 {
+  io.report(exit.code, "renumber: {system.unquoted_line(message)}")
 }
 
 fn main() -> u8 {
   command = cli.read<Command>("renumber") catch e { return cli.report(e) }
-  run(command) catch e { io.report(2, "renumber: {system.unquoted_line(e.message)}") }
+  with Http = client.new_pool(quiet: true) {
+    run(command).code catch failure {
+      match failure {
+        BadInput(e) => complain(:bad_input, e.message)
+        Unreadable(e) => complain(:stopped, "can't use the controller: {e.reason}")
+      }
+    }
+  }
 }

@@ -1,7 +1,31 @@
-// These tests run the real main on a simulated machine.
-import server/scenarios { CommandResult, run_command, write_file }
+// These tests run the real main on a simulated machine, against a fake controller.
+import server/scenarios {
+  Behavior, CommandResult, Peers, peer_address, run_command, set_peer, set_peer_behavior,
+  write_file,
+}
+import ./factory { Factory, FakeRadio }
+import ./worlds { Area, World, row }
 
 with scenarios
+with Peers = Factory {}
+
+fn in_factory(world: World, story: fn()) {
+  Peers.install(world)
+  settings: [Str] = ["CONTROLLER_URL={peer_address("controller")}"]
+  scenarios.run(main, autostart: false, settings: settings, () => {
+    write_file("site.json", world.site_file())
+    story()
+  })
+}
+
+fn lines(texts: [Str]) -> Text { texts.map(text => "{text}\n").join("") }
+
+// a and b swap numbers, and c stays as it is.
+fn swap_world() -> World { row([1, 2, 3], [2, 1, 3], [9]) }
+
+const plan = "plan site.json"
+
+// ## Checking and planning
 
 test "check accepts a valid site file, and says what's wrong with another" {
   scenarios.run(main, autostart: false, () => {
@@ -16,5 +40,75 @@ test "check accepts a valid site file, and says what's wrong with another" {
     }
 
     expect run_command("check missing.json").exit_code == 2
+  })
+}
+
+test "plan prints the changes in order" {
+  in_factory(swap_world(), () => {
+    stdout = lines(["Plan: 3 changes", "  a: 1 -> 9 (spare)", "  b: 2 -> 1", "  a: 9 -> 2"])
+    expect run_command(plan) == CommandResult { stdout }
+  })
+}
+
+test "plan says why each radio would remain" {
+  world = row([1, 2, 3, 4, 5, 6, 7], [2, 1, 4, 10, 11, 12, 13])
+  in_factory(World { ..world, areas: [Area { radios: [3, 4] }] }, () => {
+    Peers.radios[3].state = "down"
+    Peers.radios[5].pending = 20
+    stdout = lines([
+      "Plan: 1 change",
+      "  g: 7 -> 13",
+      "Would remain:",
+      "  a: is on 1 and needs 2, but waits for b, in a circle that needs a spare",
+      "  b: is on 2 and needs 1, but waits for a, in a circle that needs a spare",
+      "  c: is on 3 and needs 4, but waits for d",
+      "  d: is on 4 and needs 10, but isn't live",
+      "  e: is on 5 and needs 11, but is the last live radio in the working area Hall0",
+      "  f: is on 6 and needs 12, but has an unconfirmed change, which reserves 6 and 20",
+    ])
+    expect run_command(plan) == CommandResult { exit_code: 1, stdout }
+  })
+}
+
+test "the controller's radios have to be those of the neighbor map" {
+  in_factory(swap_world(), () => {
+    Peers.radios.push(FakeRadio { number: 9 })
+    expect run_command(plan) == CommandResult {
+      exit_code: 3,
+      stderr: "renumber: can't use the controller: its radio \"d\" isn't in the neighbor map\n",
+    }
+
+    Peers.radios.truncate(2)
+    expect run_command(plan) == CommandResult {
+      exit_code: 3,
+      stderr: "renumber: can't use the controller: it doesn't list the radio c\n",
+    }
+  })
+}
+
+test "a controller that fails or talks nonsense gets no plan" {
+  in_factory(swap_world(), () => {
+    set_peer_behavior(
+      "controller",
+      each(
+        Behavior { response: :down },
+        Behavior { response: :status(500) },
+        Behavior { body: "<html>" },
+        Behavior { body: `{"radios": {"a": {"number": 1, "state": "asleep", "revision": 0}}}` },
+      ),
+    )
+    run = run_command(plan)
+    expect run.exit_code == 3 and run.stdout == "" and run.stderr.lines().size == 1
+  })
+}
+
+test "the controller's address is required, and its token is sent if there is one" {
+  in_factory(swap_world(), () => {
+    expect run_command("CONTROLLER_URL= {plan}")
+      == CommandResult { exit_code: 2, stderr: "renumber: CONTROLLER_URL isn't set\n" }
+
+    Peers.token = "placeholder"
+    expect run_command(plan).exit_code == 3
+    expect run_command("CONTROLLER_TOKEN=placeholder {plan}").exit_code == 0
   })
 }

@@ -12,7 +12,7 @@ pub type Obstacle = unconfirmed | down | failed | last_live(area: Text)
 // For each radio that needs a change and can restart, the nearby radios that hold its new number.
 // The numbering has no clashes, and nobody borrows a spare that a nearby radio is due to get. So a
 // change can end a wait, but never starts one.
-type Waits = Map<Text, List<Text>>
+pub type Waits = Map<Text, List<Text>>
 
 type Draft { radios: Radios, waits: Waits, changes: List<Change> = [] }
 
@@ -32,7 +32,7 @@ pub fn obstacle(site: Site, radios: Radios, failed: Set<Text>, name: Text) -> Ob
   :last_live(try safety.area_relying_on(site, radios, name))
 }
 
-fn find_waits(site: Site, radios: Radios, failed: Set<Text>) -> Waits {
+pub fn find_waits(site: Site, radios: Radios, failed: Set<Text>) -> Waits {
   var waits = Waits()
   for name, number in site.numbering {
     if radio_named(radios, name).number != number and obstacle(site, radios, failed, name) is none {
@@ -70,7 +70,7 @@ fn Draft.finish_ready(edit self, site: Site) {
 // Returns the radios in circular waits that depend on nothing outside their circles. A spare can't
 // help any other radio yet. One that can't restart has no waits, so it's in no circle. The most
 // entangled come first, since moving one of those may break several circles with one restart.
-fn deadlocked(waits: Waits) -> List<Text> {
+pub fn deadlocked(waits: Waits) -> List<Text> {
   var edges = List<(Text, Text)>(), degree = Map<Text, Int>()
   for name, holders in waits {
     for holder in holders {

@@ -67,7 +67,8 @@ fn has_backup(area: Area, radios: Radios, radio: Text) -> Bool {
 
 pub fn allows(site: Site, radios: Radios, change: Change) -> Bool {
   claim result
-    == (is_free_for(site, radios, change.radio, change.to) and keeps_coverage(site, radios, change.radio))
+    == (is_free_for(site, radios, change.radio, change.to)
+      and keeps_coverage(site, radios, change.radio))
 
   nearby_holders(site, radios, change.radio, change.to).is_empty()
     and area_relying_on(site, radios, change.radio) is none

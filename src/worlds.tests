@@ -85,7 +85,7 @@ pub fn World.site_file(self) -> Text {
 
   for at, area in @areas {
     radios = json.encode(area.radios.map(name))
-    areas.push("\"area {at}\": \{\"radios\": {radios}, \"working\": {area.working}\}")
+    areas.push("\"Hall{at}\": \{\"radios\": {radios}, \"working\": {area.working}\}")
   }
 
   """

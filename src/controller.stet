@@ -1,0 +1,59 @@
+// The radio controller's HTTP API, which README.md describes.
+import error
+import json { Json }
+import settings
+import web
+import ./site { Number, Site }
+
+pub type Controller { api: web.Client }
+
+pub type State = live | restarting | down
+
+// What the controller says of one radio. `revision` rises whenever it accepts a change to it.
+pub data Reading { number: Number, state: State, revision: Int, pending_number: Number? = none }
+
+pub type Readings = Map<Text, Reading>
+
+data RadioList is Json { radios: Readings }
+
+// The radios' actual state can't be learned.
+pub data Unreadable { reason: Text }
+
+pub fn from_settings() -> Controller {
+  url = settings.url("CONTROLLER_URL") else fail error.other("CONTROLLER_URL isn't set")
+  var api = web.Client { site: web.site(url), timeout: 10s }
+  if settings.has("CONTROLLER_TOKEN") { api.auth = web.bearer_from_env("CONTROLLER_TOKEN", url) }
+  Controller { api }
+}
+
+// Returns a reading of each of the site's radios.
+pub fn Controller.read(self, site: Site) -> Readings {
+  api = web.Client { ..@api, retry: web.Retry { statuses: [429, 500, 502, 503, 504] } }
+  response = api.request("/radios", web.Request {
+    headers: [("cache-control", "no-cache")],
+  }) catch e {
+    fail Unreadable { reason: e.operator_message() }
+  }
+
+  list = json.decode_strict<RadioList>(response.body, ignores_unknown_names: true) catch e {
+    fail Unreadable { reason: "its list of radios is invalid: {e}" }
+  }
+
+  check_same_radios(site, list.radios)
+  list.radios
+}
+
+// Nothing is safe near a radio whose number is unknown, and one that's off the map may be anywhere.
+fn check_same_radios(site: Site, readings: Readings) {
+  for name, _ in site.numbering {
+    if not readings.has(name) {
+      fail Unreadable { reason: "it doesn't list the radio {name}" }
+    }
+  }
+
+  for name, _ in readings {
+    if not site.numbering.has(name) {
+      fail Unreadable { reason: "its radio {json.quote(name)} isn't in the neighbor map" }
+    }
+  }
+}

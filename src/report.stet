@@ -1,0 +1,56 @@
+// Words the plan, and what remains to be done.
+import ./planner { radio_named }
+import ./safety { Change, Radios }
+import ./site { Number, Site }
+
+pub fn describe(site: Site, change: Change) -> Text {
+  note = if site.numbering.get(change.radio) == change.to { "" } else { " (spare)" }
+  "{change.radio}: {change.from} -> {change.to}{note}"
+}
+
+pub fn count_changes(changes: [Change]) -> Text { changes.size.with_noun("change", "changes") }
+
+// Returns a line for each radio that isn't confirmed on its new number.
+pub fn remaining(site: Site, radios: Radios, failed: Set<Text>) -> List<Text> {
+  claim result.is_empty() == every name, number in site.numbering {
+    radios.get(name) is some(radio) and radio.number == number and radio.reserved.size == 0
+  }
+
+  deadlocked = Set.of(planner.deadlocked(planner.find_waits(site, radios, failed)))
+  var lines = List<Text>()
+  for name, number in site.numbering {
+    radio = radio_named(radios, name)
+    if radio.number == number and radio.reserved.is_empty() { continue }
+    reason = if planner.obstacle(site, radios, failed, name) is some(obstacle) {
+      describe_obstacle(obstacle, radio.reserved)
+    } else {
+      describe_wait(safety.nearby_holders(site, radios, name, number), deadlocked.has(name))
+    }
+
+    lines.push("{name}: is on {radio.number} and needs {number}, but {reason}")
+  }
+
+  lines
+}
+
+fn describe_obstacle(obstacle: planner.Obstacle, reserved: [Number]) -> Text {
+  match obstacle {
+    :unconfirmed => {
+      numbers = Set.of(reserved).keys().map(number => "{number}").join(" and ")
+      "has an unconfirmed change, which reserves {numbers}"
+    }
+    :down => "isn't live"
+    :failed => "its last change failed"
+    :last_live(area) => "is the last live radio in the working area {area}"
+  }
+}
+
+fn describe_wait(holders: [Text], is_deadlocked: Bool) -> Text {
+  if holders.is_empty() { return "its turn hasn't come" }
+  note = if is_deadlocked { ", in a circle that needs a spare" } else { "" }
+  "waits for {holders.join(" and ")}{note}"
+}
+
+pub fn section(title: Str, lines: [Text]) -> Text {
+  title + lines.map(line => "\n  {line}").join("")
+}
