@@ -1,5 +1,5 @@
 // renumber check SITE
-// renumber plan SITE
+// renumber plan SITE --state FOLDER
 //
 // CONTROLLER_URL says where the controller is, and CONTROLLER_TOKEN is its token if it needs one.
 import cli
@@ -7,6 +7,7 @@ import client
 import io
 import system
 import ./controller { Controller, Unreadable }
+import ./journal
 import ./planner
 import ./report
 import ./reservations
@@ -14,10 +15,15 @@ import ./site { Site }
 
 // Changes the identity numbers of a factory's radios, one at a time.
 type Command =
-  | check(site: cli.File)  // check a site file, without calling the controller
-  | plan(site: cli.File)   // print the changes that would be made now
+  | check(site: cli.File)              // check a site file, without calling the controller
+  | plan(site: cli.File, PlanOptions)  // print the changes that would be made now
+
+data PlanOptions {
+  state: cli.File,  // the folder that keeps this factory's unconfirmed changes
+}
 
 Command is cli.Cli
+PlanOptions is cli.Cli { state as "--state FOLDER" }
 
 table Exit     | code: u8 {
   finished     | 0
@@ -45,8 +51,11 @@ fn check(site: Site) -> Exit {
   :finished
 }
 
-fn preview(site: Site, controller: Controller) -> Exit {
-  plan = planner.plan(site, reservations.radios_from(controller.read(site)), Set())
+fn preview(site: Site, controller: Controller, folder: Path) -> Exit {
+  entries = journal.load(folder)
+  readings = controller.read(site)
+  radios = reservations.radios_from(readings, reservations.still_open(entries, readings))
+  plan = planner.plan(site, radios, Set())
   steps = plan.changes.map(change => report.describe(site, change))
   Console.print(report.section("Plan: {report.count_changes(plan.changes)}", steps))
 
@@ -59,7 +68,7 @@ fn preview(site: Site, controller: Controller) -> Exit {
 fn run(command: Command) -> Exit {
   match command {
     :check(file) => check(load_site(file.path()))
-    :plan(file) => preview(load_site(file.path()), connect())
+    :plan(file, options) => preview(load_site(file.path()), connect(), options.state.path())
   }
 }
 
@@ -73,6 +82,7 @@ fn main() -> u8 {
     run(command).code catch failure {
       match failure {
         BadInput(e) => complain(:bad_input, e.message)
+        journal.Unusable(e) => complain(:stopped, "can't use the state folder: {e.reason}")
         Unreadable(e) => complain(:stopped, "can't use the controller: {e.reason}")
       }
     }

@@ -12,7 +12,7 @@ with Peers = Factory {}
 fn in_factory(world: World, story: fn()) {
   Peers.install(world)
   settings: [Str] = ["CONTROLLER_URL={peer_address("controller")}"]
-  scenarios.run(main, autostart: false, settings: settings, () => {
+  scenarios.run(main, autostart: false, settings: settings, files: [("state/keep", "")], () => {
     write_file("site.json", world.site_file())
     story()
   })
@@ -23,7 +23,7 @@ fn lines(texts: [Str]) -> Text { texts.map(text => "{text}\n").join("") }
 // a and b swap numbers, and c stays as it is.
 fn swap_world() -> World { row([1, 2, 3], [2, 1, 3], [9]) }
 
-const plan = "plan site.json"
+const plan = "plan site.json --state state"
 
 // ## Checking and planning
 
@@ -110,5 +110,40 @@ test "the controller's address is required, and its token is sent if there is on
     Peers.token = "placeholder"
     expect run_command(plan).exit_code == 3
     expect run_command("CONTROLLER_TOKEN=placeholder {plan}").exit_code == 0
+  })
+}
+
+// ## The journal
+
+// Writes the journal of a run that asked for one change and then ended.
+fn leave_unconfirmed(radio: Str, from: Int, to: Int) {
+  entry = "\{\"radio\": \"{radio}\", \"from\": {from}, \"to\": {to}, \"revision\": 0\}"
+  write_file("state/journal.json", "\{\"unconfirmed\": [{entry}]\}")
+}
+
+test "plan keeps clear of both numbers of a change that the controller hasn't heard of" {
+  in_factory(row([1, 2, 3], [2, 5, 9]), () => {
+    leave_unconfirmed("b", 2, 9)
+    stdout = lines([
+      "Plan: 0 changes",
+      "Would remain:",
+      "  a: is on 1 and needs 2, but waits for b",
+      "  b: is on 2 and needs 5, but has an unconfirmed change, which reserves 2 and 9",
+      "  c: is on 3 and needs 9, but waits for b",
+    ])
+    expect run_command(plan) == CommandResult { exit_code: 1, stdout }
+  })
+}
+
+test "a missing state folder or a damaged journal isn't taken for an empty one" {
+  in_factory(swap_world(), () => {
+    expect run_command("plan site.json --state stat") == CommandResult {
+      exit_code: 3,
+      stderr: "renumber: can't use the state folder: \"stat\": no such file or folder\n",
+    }
+
+    write_file("state/journal.json", each("", "\{\}", `{"unconfirmed": [`))
+    run = run_command(plan)
+    expect run.exit_code == 3 and run.stderr.contains("journal.json is damaged")
   })
 }

@@ -1,16 +1,62 @@
-// Works out which numbers each radio holds, from what the controller says.
+// Works out which numbers each radio holds, from what the controller says and from the journal.
 import ./controller { Reading, Readings }
+import ./journal { Entry }
 import ./safety { Radio, Radios }
 import ./site { Number }
 
-fn radio_from(reading: Reading) -> Radio {
+// A change is over once its radio is live at a later revision, whichever number it came back on. At
+// the same revision the request could still arrive, however long ago it was sent.
+fn is_over(entry: Entry, readings: Readings) -> Bool {
+  reading = readings.get(entry.radio) else return false
+  reading.revision > entry.revision and reading.state is :live and reading.pending_number is none
+}
+
+pub fn still_open(entries: [Entry], readings: Readings) -> List<Entry> {
+  // No change is forgotten until its radio is seen to be live again, at a later revision.
+  claim every entry in entries {
+    result.has(entry)
+      or (readings.get(entry.radio) is some(reading)
+        and reading.state is :live
+        and reading.revision > entry.revision)
+  }
+
+  entries.filter(entry => not is_over(entry, readings))
+}
+
+// The radio is as the controller read it, and reserves both numbers of each unconfirmed change.
+spec fn is_faithful(radio: Radio, name: Text, reading: Reading, open: [Entry]) -> Bool {
+  radio.number == reading.number
+    and radio.is_live == (reading.state is :live)
+    and (if reading.pending_number is some(pending) { radio.reserved.has(pending) })
+    and every entry in open {
+      if entry.radio == name {
+        radio.reserved.has(entry.from) and radio.reserved.has(entry.to)
+      }
+    }
+}
+
+fn radio_from(name: Text, reading: Reading, open: [Entry]) -> Radio {
+  claim is_faithful(result, name, reading, open)
+
   var reserved = List<Number>()
+  for entry in open {
+    if entry.radio == name { reserved.extend([entry.from, entry.to]) }
+  }
+
   if reading.pending_number is some(pending) { reserved.extend([reading.number, pending]) }
   Radio { number: reading.number, is_live: reading.state is :live, reserved }
 }
 
-pub fn radios_from(readings: Readings) -> Radios {
+pub spec fn accounts_for(radios: Radios, readings: Readings, open: [Entry]) -> Bool {
+  (every name, _ in radios { readings.has(name) }) and every name, reading in readings {
+    radios.get(name) is some(radio) and is_faithful(radio, name, reading, open)
+  }
+}
+
+pub fn radios_from(readings: Readings, open: [Entry]) -> Radios {
+  claim accounts_for(result, readings, open)
+
   var radios = Radios()
-  for name, reading in readings { radios[name] = radio_from(reading) }
+  for name, reading in readings { radios[name] = radio_from(name, reading, open) }
   radios
 }

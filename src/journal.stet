@@ -1,0 +1,28 @@
+// The file that lists the changes which may have reached the controller and aren't over yet. The
+// controller can't list them all itself, since a request may still be on its way there.
+import io
+import json { Json }
+import ./site { Number }
+
+// `revision` is the radio's revision before the change. The controller accepts it at no other.
+pub data Entry { radio: Text, from: Number, to: Number, revision: Int }
+
+data JournalFile { unconfirmed: List<Entry> }
+JournalFile is Json { is_saved = true }
+
+pub data Unusable { reason: Text }
+
+pub fn load(folder: Path) -> List<Entry> {
+  // A mistyped folder mustn't pass for an empty journal, so it has to exist already.
+  _ = io.list_names(folder) catch e { fail Unusable { reason: "{e}" } }
+  saved = io.read("{folder}/journal.json") catch e {
+    if e.reason is :missing { return [] }
+    fail Unusable { reason: "{e}" }
+  }
+
+  file = json.decode_saved<JournalFile>(saved) catch e {
+    fail Unusable { reason: "journal.json is damaged: {e}" }
+  }
+
+  file.unconfirmed
+}
