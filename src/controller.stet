@@ -1,6 +1,7 @@
 // The radio controller's HTTP API, which README.md describes.
 import error
 import json { Json }
+import printf
 import settings
 import web
 import ./site { Number, Site }
@@ -56,4 +57,32 @@ fn check_same_radios(site: Site, readings: Readings) {
       fail Unreadable { reason: "its radio {json.quote(name)} isn't in the neighbor map" }
     }
   }
+}
+
+data ChangeRequest is Json { radio: Text, number: Number, revision: Int }
+
+// After `busy` or `refused`, the request has had no effect and never will. After `unknown`, it may
+// have had one, or may have one at any later time.
+pub type Answer = accepted | unknown(Text) | busy(Text) | refused(Text)
+
+// Asks once for a radio to be restarted on a new number. The HTTP client mustn't retry this, since
+// a restart that was safe at the first try may not be at the next.
+pub fn Controller.request_change(self, radio: Text, number: Number, revision: Int) -> Answer {
+  body = json.encode(ChangeRequest { radio, number, revision })
+  outcome = @api.send("/changes", web.Request { method: "POST", body: :json(body) })
+  if outcome.status() is some(200..=299) { return :accepted }
+
+  reason = explain(outcome)
+  if not outcome.shows_not_done() { return :unknown(reason) }
+  if outcome.status() is none | some(408 | 429 | 500..=599) {
+    :busy(reason)
+  } else {
+    :refused(reason)
+  }
+}
+
+fn explain(outcome: web.SendResult) -> Text {
+  :response(response) = outcome else return outcome.describe()
+  words = printf.replace_control_chars(response.lossy_text().trim().first_bytes(200))
+  "status {response.status} {words}".trim()
 }

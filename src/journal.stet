@@ -26,3 +26,15 @@ pub fn load(folder: Path) -> List<Entry> {
 
   file.unconfirmed
 }
+
+pub fn save(folder: Path, entries: [Entry]) {
+  text = json.encode(JournalFile { unconfirmed: copy entries })
+  io.save("{folder}/journal.json", text + "\n") catch e { fail Unusable { reason: "{e}" } }
+}
+
+// Keeps other runs out of this folder until the result is dropped.
+pub fn lock(folder: Path) -> io.Lock {
+  io.lock("{folder}/", 0s) catch e {
+    fail Unusable { reason: if e.reason is :busy { "another run is using it" } else { "{e}" } }
+  }
+}

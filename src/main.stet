@@ -1,5 +1,6 @@
 // renumber check SITE
 // renumber plan SITE --state FOLDER
+// renumber apply SITE --state FOLDER [--timeout 10m] [--poll 2s]
 //
 // CONTROLLER_URL says where the controller is, and CONTROLLER_TOKEN is its token if it needs one.
 import cli
@@ -11,19 +12,31 @@ import ./journal
 import ./planner
 import ./report
 import ./reservations
+import ./rollout { Interrupted, Rollout, Timing }
+import ./session { Session }
 import ./site { Site }
 
 // Changes the identity numbers of a factory's radios, one at a time.
 type Command =
-  | check(site: cli.File)              // check a site file, without calling the controller
-  | plan(site: cli.File, PlanOptions)  // print the changes that would be made now
+  | check(site: cli.File)                // check a site file, without calling the controller
+  | plan(site: cli.File, PlanOptions)    // print the changes that would be made now
+  | apply(site: cli.File, ApplyOptions)  // make the changes
 
 data PlanOptions {
   state: cli.File,  // the folder that keeps this factory's unconfirmed changes
 }
 
+data ApplyOptions {
+  state: cli.File,          // the folder that keeps this factory's unconfirmed changes
+  timeout: Interval = 10m,  // how long to wait for a radio to return, or for the controller
+  poll: Interval = 2s,      // how often to ask the controller meanwhile
+}
+
+type Interval = Duration where it > 0s, "must be more than zero"
+
 Command is cli.Cli
 PlanOptions is cli.Cli { state as "--state FOLDER" }
+ApplyOptions is cli.Cli { state as "--state FOLDER" }
 
 table Exit     | code: u8 {
   finished     | 0
@@ -65,10 +78,36 @@ fn preview(site: Site, controller: Controller, folder: Path) -> Exit {
   :work_remains
 }
 
+fn renumber(take site: Site, take controller: Controller, folder: Path, timing: Timing) -> Exit {
+  _lock = journal.lock(folder)
+  var rollout = Rollout(Session(site, controller, folder), timing)
+  rollout.run() catch e {
+    _ = print_remaining(rollout, "Stopped early. Remaining, as last seen:")
+    fail e
+  }
+
+  print_remaining(rollout, "Remaining:")
+}
+
+fn print_remaining(rollout: Rollout, title: Str) -> Exit {
+  remaining = rollout.remaining()
+  if remaining.is_empty() {
+    Console.print("Every radio has its new number.")
+    return :finished
+  }
+
+  Console.print(report.section(title, remaining))
+  :work_remains
+}
+
 fn run(command: Command) -> Exit {
   match command {
     :check(file) => check(load_site(file.path()))
     :plan(file, options) => preview(load_site(file.path()), connect(), options.state.path())
+    :apply(file, options) => {
+      timing = Timing { timeout: options.timeout, poll: options.poll }
+      renumber(load_site(file.path()), connect(), options.state.path(), timing)
+    }
   }
 }
 
@@ -83,6 +122,7 @@ fn main() -> u8 {
       match failure {
         BadInput(e) => complain(:bad_input, e.message)
         journal.Unusable(e) => complain(:stopped, "can't use the state folder: {e.reason}")
+        Interrupted(_) => complain(:stopped, "interrupted")
         Unreadable(e) => complain(:stopped, "can't use the controller: {e.reason}")
       }
     }

@@ -1,9 +1,9 @@
 // These tests run the real main on a simulated machine, against a fake controller.
 import server/scenarios {
   Behavior, CommandResult, Peers, peer_address, run_command, set_peer, set_peer_behavior,
-  write_file,
+  start_command, wait, write_file,
 }
-import ./factory { Factory, FakeRadio }
+import ./factory { Factory, FakeRadio, Fate }
 import ./worlds { Area, World, row }
 
 with scenarios
@@ -24,6 +24,9 @@ fn lines(texts: [Str]) -> Text { texts.map(text => "{text}\n").join("") }
 fn swap_world() -> World { row([1, 2, 3], [2, 1, 3], [9]) }
 
 const plan = "plan site.json --state state"
+const apply = "apply site.json --state state --poll 30s"
+
+fn changes_made() -> Text { Peers.changes.join(" ") }
 
 // ## Checking and planning
 
@@ -55,6 +58,7 @@ test "plan says why each radio would remain" {
   in_factory(World { ..world, areas: [Area { radios: [3, 4] }] }, () => {
     Peers.radios[3].state = "down"
     Peers.radios[5].pending = 20
+    Peers.shows_pending = true
     stdout = lines([
       "Plan: 1 change",
       "  g: 7 -> 13",
@@ -145,5 +149,116 @@ test "a missing state folder or a damaged journal isn't taken for an empty one" 
     write_file("state/journal.json", each("", "\{\}", `{"unconfirmed": [`))
     run = run_command(plan)
     expect run.exit_code == 3 and run.stderr.contains("journal.json is damaged")
+  })
+}
+
+// ## Applying
+
+test "apply makes the changes one by one, and a second run has nothing to do" {
+  in_factory(swap_world(), () => {
+    stdout = lines([
+      "Plan: 3 changes",
+      "a: 1 -> 9 (spare)",
+      "  confirmed",
+      "b: 2 -> 1",
+      "  confirmed",
+      "a: 9 -> 2",
+      "  confirmed",
+      "Every radio has its new number.",
+    ])
+    expect run_command(apply) == CommandResult { stdout }
+    expect run_command(apply).stdout == "Plan: 0 changes\nEvery radio has its new number.\n"
+    expect changes_made() == "a9 b1 a2" and Peers.is_renumbered()
+  })
+}
+
+test "when a radio fails to return, the others avoid its numbers and its area's last radio" {
+  world = row([1, 2, 3, 4, 5], [2, 1, 4, 3, 6], [8, 9])
+  in_factory(World { ..world, areas: [Area { radios: [0, 1] }] }, () => {
+    Peers.radios[0].fate = :never_returns
+    stdout = lines([
+      "Plan: 7 changes",
+      "e: 5 -> 6",
+      "  confirmed",
+      "a: 1 -> 8 (spare)",
+      "  not confirmed in time, so both numbers stay reserved",
+      "Replanned from the actual state: 3 changes",
+      "c: 3 -> 9 (spare)",
+      "  confirmed",
+      "d: 4 -> 3",
+      "  confirmed",
+      "c: 9 -> 4",
+      "  confirmed",
+      "Remaining:",
+      "  a: is on 1 and needs 2, but has an unconfirmed change, which reserves 1 and 8",
+      "  b: is on 2 and needs 1, but is the last live radio in the working area Hall0",
+    ])
+    expect run_command(apply) == CommandResult { exit_code: 1, stdout }
+
+    Peers.radios[0].fate = :returns  // Someone has repaired it.
+    expect run_command(apply).exit_code == 0
+    expect changes_made() == "e6 a8 c9 d3 c4 b1 a2"
+  })
+}
+
+test "a radio that returns late is taken back into the plan" {
+  in_factory(row([1, 2, 3, 4, 5], [2, 1, 3, 5, 4], [9]), () => {
+    Peers.radios[0].fate = :returns_late
+    run = run_command(apply)
+    expect changes_made() == "a9 d9 b1 a2 e4 d5" and run.exit_code == 0
+  })
+}
+
+test "a radio that's refused, or doesn't keep its number, is tried only once" {
+  (fate, message) = each(
+    (Fate.rolls_back, "failed: it came back on 3"),
+    (Fate.is_refused, "failed: the controller didn't take it: status 422 it's locked"),
+  )
+  in_factory(row([1, 2, 3], [5, 3, 4]), () => {
+    Peers.radios[2].fate = fate
+    stdout = lines([
+      "Plan: 3 changes",
+      "a: 1 -> 5",
+      "  confirmed",
+      "c: 3 -> 4",
+      "  {message}",
+      "Replanned from the actual state: 0 changes",
+      "Remaining:",
+      "  b: is on 2 and needs 3, but waits for c",
+      "  c: is on 3 and needs 4, but its last change failed",
+    ])
+    expect run_command(apply) == CommandResult { exit_code: 1, stdout }
+  })
+}
+
+test "a radio that goes back to its old number later is reported, and not restarted again" {
+  in_factory(row([1, 2], [3, 4]), () => {
+    Peers.radios[0].fate = :forgets
+    run = run_command(apply)
+    expect run.stdout.ends_with("  a: is on 1 and needs 3, but its last change failed\n")
+    expect changes_made() == "a3 b4" and run.exit_code == 1
+  })
+}
+
+test "a radio that dies by itself is no longer counted on" {
+  world = World { ..row([1, 2, 3], [4, 5, 3]), areas: [Area { radios: [1, 2] }] }
+  in_factory(world, () => {
+    process = start_command(apply)
+    wait(45s)
+    Peers.radios[2].state = "down"
+    expect process.wait_for_exit(1h) == 1 and changes_made() == "a4"
+  })
+}
+
+test "a second run is refused while the first is at work" {
+  in_factory(swap_world(), () => {
+    first = start_command(apply)
+    wait(45s)
+    expect run_command(apply) == CommandResult {
+      exit_code: 3,
+      stderr: "renumber: can't use the state folder: another run is using it\n",
+    }
+
+    expect first.wait_for_exit(1h) == 0 and changes_made() == "a9 b1 a2"
   })
 }
