@@ -1,7 +1,8 @@
 // These tests run the real main on a simulated machine, against a fake controller.
+import tasks
 import server/scenarios {
   Behavior, CommandResult, Peers, peer_address, run_command, set_peer, set_peer_behavior,
-  start_command, wait, write_file,
+  start_command, read_file, wait, write_file,
 }
 import ./factory { Factory, FakeRadio, Fate }
 import ./worlds { Area, World, row }
@@ -260,5 +261,149 @@ test "a second run is refused while the first is at work" {
     }
 
     expect first.wait_for_exit(1h) == 0 and changes_made() == "a9 b1 a2"
+  })
+}
+
+// ## A controller that fails, and a run that's cut short
+
+fn set_changes_response(response: scenarios.PeerResponse) {
+  set_peer_behavior("controller", Behavior { path: "/changes", response })
+}
+
+test "a controller that's away or busy for a few minutes only delays the run" {
+  in_factory(swap_world(), () => {
+    process = start_command(apply)
+    wait(45s)
+    set_peer_behavior(
+      "controller",
+      each(
+        Behavior { response: :down },
+        Behavior { response: :stall },
+        Behavior { path: "/changes", response: :status(429) },
+        Behavior { path: "/changes", response: :status(500) },
+        Behavior { path: "/changes", response: :drop },
+      ),
+    )
+    wait(5m)
+    set_peer("controller", :ok)
+    expect process.wait_for_exit(1h) == 0 and changes_made() == "a9 b1 a2"
+  })
+}
+
+test "a controller that stays away ends the run with a report, and the next run carries on" {
+  in_factory(swap_world(), () => {
+    process = start_command(apply)
+    wait(45s)
+    set_peer("controller", :down)
+    expect process.wait_for_exit(1h) == 3
+    expect process.stderr().starts_with("renumber: can't use the controller: ")
+    expect process.stdout().ends_with(lines([
+      "Stopped early. Remaining, as last seen:",
+      "  a: is on 1 and needs 2, but has an unconfirmed change, which reserves 1 and 9",
+      "  b: is on 2 and needs 1, but waits for a",
+    ]))
+
+    set_peer("controller", :ok)
+    expect run_command(apply).exit_code == 0 and changes_made() == "a9 b1 a2"
+  })
+}
+
+test "a change that the controller is always too busy for reserves nothing" {
+  in_factory(row([1], [2]), () => {
+    set_changes_response(:status(429))
+    run = run_command(apply)
+    expect run.exit_code == 1 and run.stdout.contains("didn't take it: status 429")
+    expect read_file("state/journal.json") == "\{\"unconfirmed\":[]\}\n"
+  })
+}
+
+test "a request that arrives hours late still finds its number and its area safe" {
+  world = World { ..row([1, 2, 3], [7, 5, 3]), areas: [Area { radios: [0, 1] }] }
+  in_factory(world, () => {
+    set_changes_response(:late(3h))
+    expect run_command(apply).exit_code == 1
+
+    // The engineers now want 7 for c. The controller turns down every new request for a.
+    set_peer("controller", :ok)
+    write_file("site.json", World { ..world, numbering: [1, 5, 7] }.site_file())
+    Peers.radios[0].fate = :is_refused
+    stdout = lines([
+      "Resuming a change from an earlier run",
+      "a: 1 -> 7",
+      "  the controller didn't take it again: status 422 it's locked",
+      "  not confirmed in time, so both numbers stay reserved",
+      "Plan: 0 changes",
+      "Remaining:",
+      "  a: is on 1 and needs 1, but has an unconfirmed change, which reserves 1 and 7",
+      "  b: is on 2 and needs 5, but is the last live radio in the working area Hall0",
+      "  c: is on 3 and needs 7, but waits for a",
+    ])
+    expect run_command(apply) == CommandResult { exit_code: 1, stdout }
+
+    Peers.radios[0].fate = :returns
+    wait(4h)
+    expect run_command(apply).exit_code == 0 and changes_made() == "a7 a1 b5 c7"
+  })
+}
+
+test "a change that never arrived is sent again, but not to an area's last live radio" {
+  world = World { ..row([1, 2], [3, 2]), areas: [Area { radios: [0, 1] }] }
+  in_factory(world, () => {
+    leave_unconfirmed("a", 1, 3)
+    Peers.radios[1].state = "down"
+    expect run_command(apply).exit_code == 1 and changes_made() == ""
+
+    Peers.radios[1].state = "live"
+    expect run_command(apply).exit_code == 0 and changes_made() == "a3"
+  })
+}
+
+test "an unconfirmed change to a radio that has left the site is in nobody's way" {
+  in_factory(swap_world(), () => {
+    leave_unconfirmed("gone", 1, 9)
+    expect run_command(apply).exit_code == 0
+  })
+}
+
+test "whatever fails, no rule is broken, and another run finishes the job" {
+  world = World { ..swap_world(), areas: [Area { radios: [0, 1] }] }
+  in_factory(world, () => {
+    _ = simulate(() => run_command("apply site.json --state state --poll 100s"))
+    expect run_command(apply).exit_code == 0
+    expect changes_made() == "a9 b1 a2" and Peers.is_renumbered()
+  })
+}
+
+test "two runs that start together make each change once" {
+  in_factory(swap_world(), () => {
+    runs = simulate(only: [], () => tasks.map_index(2, _ => run_command(apply)))
+    expect runs.map(run => run.exit_code).sorted() == [0, 3] and changes_made() == "a9 b1 a2"
+  })
+}
+
+type Position = Int where 0 <= it < 10
+
+test "any factory stays safe with bad radios, a flaky controller and a kill" (
+  seed: u64,
+  fates: List<(Position, Fate)>,
+  kill_after: u8,
+) {
+  world = worlds.generated(seed)
+  in_factory(world, () => {
+    for (radio, fate) in fates.first_items(3) {
+      // A radio that changes its number by itself can clash whatever the program does.
+      if radio < Peers.radios.size and fate is not :forgets { Peers.radios[radio].fate = fate }
+    }
+
+    set_peer("controller", :flaky(20))
+    process = start_command(apply)
+    wait(5s * Int(kill_after))
+    process.signal(:kill)
+    _ = process.wait_for_exit(1m)
+
+    run = run_command(apply)
+    expect run.exit_code is 0 | 1 | 3
+    if run.exit_code == 0 { expect Peers.is_renumbered() }
+    if run.exit_code == 1 { expect not Peers.is_renumbered() }
   })
 }

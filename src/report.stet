@@ -4,7 +4,8 @@ import ./safety { Change, Radios }
 import ./site { Number, Site }
 
 pub fn describe(site: Site, change: Change) -> Text {
-  note = if site.numbering.get(change.radio) == change.to { "" } else { " (spare)" }
+  is_borrowed = site.spares.has(change.to) and site.numbering.get(change.radio) != change.to
+  note = if is_borrowed { " (spare)" } else { "" }
   "{change.radio}: {change.from} -> {change.to}{note}"
 }
 

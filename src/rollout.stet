@@ -1,5 +1,6 @@
 // Makes the planned changes one by one, and plans again whenever things turn out differently.
 import tasks
+import ./controller { Unreadable }
 import ./journal { Entry }
 import ./planner { Plan }
 import ./report
@@ -24,6 +25,8 @@ type Outcome =
   | overtaken  // It wasn't sent, because the radios had changed since it was planned.
 
 pub fn Rollout.run(edit self) {
+  @resume()
+
   var title = "Plan"
   loop {
     plan = planner.plan(@session.site, @session.radios(), @failed())
@@ -46,6 +49,18 @@ fn Rollout.failed(self) -> Set<Text> {
   }))
 }
 
+// Sees an earlier run's changes through. The newest comes first, since its radio may be restarting.
+fn Rollout.resume(edit self) {
+  for entry in @session.open.reversed() {
+    // A radio may have left the site since, and one that's down isn't worth a second wait.
+    if not @session.open.has(entry) or not @session.site.numbering.has(entry.radio) { continue }
+    if @session.reading(entry.radio).state is :down { continue }
+
+    Console.print("Resuming a change from an earlier run")
+    _ = @carry_out(entry)
+  }
+}
+
 // Returns false as soon as any radio isn't as the plan expects.
 fn Rollout.follow(edit self, plan: Plan) -> Bool {
   var expected = @session.radios()
@@ -64,14 +79,40 @@ fn Rollout.follow(edit self, plan: Plan) -> Bool {
 fn Rollout.carry_out(edit self, entry: Entry) -> Outcome {
   change = Change { radio: entry.radio, from: entry.from, to: entry.to }
   Console.print(report.describe(@session.site, change))
-  outcome: Outcome = match @session.request(entry) {
-    some(:accepted) | some(:unknown(_)) => @await_return(entry)
-    some(:busy(reason)) | some(:refused(reason)) => :not_taken(reason)
-    none => :overtaken
-  }
-
+  outcome = @deliver(entry) else @await_return(entry)
   Console.print("  {describe(outcome)}")
   outcome
+}
+
+// Asks for the change until the controller answers or time runs out. Returns none if it may have
+// been accepted. Asking twice can't restart the radio twice, because the revision is the same.
+fn Rollout.deliver(edit self, entry: Entry) -> Outcome? {
+  deadline = Clock.monotonic() + @timing.timeout
+  var is_in_doubt = @session.open.has(entry)
+  loop {
+    answer = patiently(@timing, () => @session.request(entry))
+      else return if is_in_doubt { none } else { :overtaken }
+    is_late = Clock.monotonic() >= deadline
+    match answer {
+      :accepted => return none
+      :unknown(reason) => {
+        if not is_in_doubt {
+          Console.print("  no clear answer from the controller: {reason}")
+        }
+
+        is_in_doubt = true
+        if is_late { return none }
+      }
+      :busy(_) if not is_late => {}
+      :busy(reason) | :refused(reason) => {
+        if not is_in_doubt { return :not_taken(reason) }
+        Console.print("  the controller didn't take it again: {reason}")
+        return none
+      }
+    }
+
+    pause(@timing)
+  }
 }
 
 fn Rollout.await_return(edit self, entry: Entry) -> Outcome {
@@ -79,11 +120,23 @@ fn Rollout.await_return(edit self, entry: Entry) -> Outcome {
   while @session.open.has(entry) {
     if Clock.monotonic() >= deadline { return :unconfirmed }
     pause(@timing)
-    @session.refresh()
+    patiently(@timing, () => @session.refresh())
   }
 
   number = @session.reading(entry.radio).number
   if number == entry.to { :confirmed } else { :came_back_on(number) }
+}
+
+// Rides out a controller that can't be read for a while.
+fn patiently<T: Owned, E>(timing: Timing, action: fn() -> T fails Unreadable | E) -> T {
+  deadline = Clock.monotonic() + timing.timeout
+  loop {
+    return action() catch Unreadable(e) {
+      if Clock.monotonic() >= deadline { fail e }
+      pause(timing)
+      continue
+    }
+  }
 }
 
 fn pause(timing: Timing) {
