@@ -6,7 +6,9 @@
 import cli
 import client
 import io
+import sockets
 import system
+import tasks
 import ./controller { Controller, Unreadable }
 import ./journal
 import ./planner
@@ -115,16 +117,24 @@ fn complain(exit: Exit, message: Str) -> u8 {
   io.report(exit.code, "renumber: {system.unquoted_line(message)}")
 }
 
+fn run_and_report(command: Command) -> u8 {
+  run(command).code catch failure {
+    // A signal makes whichever wait it interrupts fail, and that isn't the real cause.
+    if tasks.is_canceled() { return complain(:stopped, "interrupted") }
+    match failure {
+      BadInput(e) => complain(:bad_input, e.message)
+      journal.Unusable(e) => complain(:stopped, "can't use the state folder: {e.reason}")
+      Interrupted(_) => complain(:stopped, "interrupted")
+      Unreadable(e) => complain(:stopped, "can't use the controller: {e.reason}")
+    }
+  }
+}
+
 fn main() -> u8 {
   command = cli.read<Command>("renumber") catch e { return cli.report(e) }
   with Http = client.new_pool(quiet: true) {
-    run(command).code catch failure {
-      match failure {
-        BadInput(e) => complain(:bad_input, e.message)
-        journal.Unusable(e) => complain(:stopped, "can't use the state folder: {e.reason}")
-        Interrupted(_) => complain(:stopped, "interrupted")
-        Unreadable(e) => complain(:stopped, "can't use the controller: {e.reason}")
-      }
-    }
+    (code, received) = sockets.until_signal([:int, :term, :hup], 5s, () => run_and_report(command))
+    if received is some(signal) { Signals.exit_with_signal(signal) }
+    code
   }
 }

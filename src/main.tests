@@ -308,6 +308,19 @@ test "a controller that stays away ends the run with a report, and the next run 
   })
 }
 
+test "Ctrl-C reports what remains, and the next run carries on" {
+  in_factory(swap_world(), () => {
+    // The signal comes either during the first restart, or while its request is unanswered.
+    set_changes_response(each(:ok, :slow(8s)))
+    process = start_command(apply)
+    wait(5s)
+    process.signal(:int)
+    expect process.wait_for_exit(1s) == 130 and process.stderr() == "renumber: interrupted\n"
+    expect process.stdout().contains("has an unconfirmed change, which reserves 1 and 9")
+    expect run_command(apply).exit_code == 0 and changes_made() == "a9 b1 a2"
+  })
+}
+
 test "a change that the controller is always too busy for reserves nothing" {
   in_factory(row([1], [2]), () => {
     set_changes_response(:status(429))
