@@ -18,6 +18,12 @@ import ./rollout { Interrupted, Rollout, Timing }
 import ./session { Session }
 import ./site { Site }
 
+// Every change and every save goes through the functions whose claims cover it.
+claim never uses Controller.request_change except [Session.request]
+claim never uses network except [Controller.read, Controller.request_change]
+claim never uses journal.save except [Session.request, Session.refresh]
+claim never uses files except [files.read, journal.save, journal.lock]
+
 // Changes the identity numbers of a factory's radios, one at a time.
 type Command =
   | check(site: cli.File)                // check a site file, without calling the controller

@@ -11,14 +11,16 @@ fn is_over(entry: Entry, readings: Readings) -> Bool {
   reading.revision > entry.revision and reading.state is :live and reading.pending_number is none
 }
 
+pub spec fn is_back(entry: Entry, readings: Readings) -> Bool {
+  readings.get(entry.radio) is some(reading)
+    and reading.state is :live
+    and reading.revision > entry.revision
+    and reading.pending_number is none
+}
+
 pub fn still_open(entries: [Entry], readings: Readings) -> List<Entry> {
   // No change is forgotten until its radio is seen to be live again, at a later revision.
-  claim every entry in entries {
-    result.has(entry)
-      or (readings.get(entry.radio) is some(reading)
-        and reading.state is :live
-        and reading.revision > entry.revision)
-  }
+  claim every entry in entries { result.has(entry) or is_back(entry, readings) }
 
   entries.filter(entry => not is_over(entry, readings))
 }

@@ -1,9 +1,10 @@
 // The only code that sends a change or writes the journal.
 import ./controller { Answer, Controller, Reading, Readings }
 import ./journal { Entry }
-import ./reservations
+import ./neighbors { are_near }
+import ./reservations { is_back }
 import ./safety { Change, Radios }
-import ./site { Site }
+import ./site { Number, Site }
 
 // `open` is what the journal holds, oldest first, and `readings` is what the controller last said.
 pub type Session {
@@ -30,6 +31,16 @@ pub fn Session.reading(self, radio: Str) -> read Reading {
 
 // Reads the actual state, and forgets the changes that are over.
 pub fn Session.refresh(edit self) {
+  claim before journal.save(_, saved) {
+    last Controller.read returned readings
+      and every earlier in old @open { saved.has(earlier) or is_back(earlier, readings) }
+  }
+
+  claim if succeeds {
+    (journal.save never called and @open == old @open)
+      or (last journal.save(_, saved) returned _ and saved == @open)
+  }
+
   @readings = @controller.read(@site)
   open = reservations.still_open(@open, @readings)
   if open != @open { @store(open) }
@@ -40,9 +51,76 @@ fn Session.store(edit self, take open: List<Entry>) {
   @open = open
 }
 
+// The rules, in terms of nothing but the site file, the controller's readings and the journal.
+spec fn is_safe(
+  site: Site,
+  readings: Readings,
+  open: [Entry],
+  radio: Text,
+  number: Number,
+) -> Bool {
+  (every name, reading in readings {
+    if are_near(site.neighbors.listing, radio, name) {
+      reading.number != number and reading.pending_number != number and every entry in open {
+        if entry.radio == name { entry.from != number and entry.to != number }
+      }
+    }
+  })
+    and every _, area in site.areas {
+      if area.working and area.radios.has(radio) {
+        any name in area.radios { name != radio and is_dependable(readings, open, name) }
+      }
+    }
+}
+
+spec fn is_dependable(readings: Readings, open: [Entry], name: Text) -> Bool {
+  readings.get(name) is some(reading)
+    and reading.state is :live
+    and reading.pending_number is none
+    and every entry in open { entry.radio != name }
+}
+
+proof fn steady_is_dependable(radios: Radios, readings: Readings, open: [Entry]) {
+  require reservations.accounts_for(radios, readings, open)
+  claim every name: Text {
+    if radios.get(name) is some(radio) and radio.is_live and radio.reserved.size == 0 {
+      is_dependable(readings, open, name)
+    }
+  }
+}
+
 // Sends a change once, if a fresh reading shows it to be safe. Otherwise returns none. Nothing may
 // print between that reading and the request, since a print can block for any length of time.
 pub fn Session.request(edit self, entry: Entry) -> Answer? {
+  // The change is on disk before it's sent. It's safe by a reading that was taken during this call,
+  // with both numbers of every change in the journal reserved.
+  claim before Controller.request_change(_, radio, number, revision) {
+    last Controller.read returned readings
+      and last journal.save(_, saved) returned _
+      and saved.has(entry)
+      and (radio == entry.radio and number == entry.to and revision == entry.revision)
+      and is_safe(old @site, readings, saved, radio, number)
+  }
+
+  claim Controller.request_change.calls.size <= 1
+
+  // No save drops an earlier change, unless its radio was just seen to be back.
+  claim before journal.save(_, saved) {
+    last Controller.read returned readings
+      and every earlier in old @open { saved.has(earlier) or is_back(earlier, readings) }
+  }
+
+  // This change stays in the journal unless the controller's answer rules it out.
+  claim after Controller.request_change(_, _, _, _) returned answer {
+    answer is :busy(_) | :refused(_) or journal.save never called
+  }
+
+  // The next call starts from what's on disk.
+  claim if succeeds {
+    (journal.save never called and @open == old @open)
+      or (last journal.save(_, saved) returned _ and saved == @open)
+  }
+
   @refresh()
   reading = @reading(entry.radio)
   if reading.revision != entry.revision or reading.state is not :live { return none }
@@ -50,7 +128,10 @@ pub fn Session.request(edit self, entry: Entry) -> Answer? {
   earlier = copy @open
   open = earlier.filter(other => other != entry) + [entry]
   change = Change { radio: entry.radio, from: entry.from, to: entry.to }
-  if not safety.allows(@site, reservations.radios_from(@readings, open), change) { return none }
+  radios = reservations.radios_from(@readings, open)
+  if not safety.allows(@site, radios, change) { return none }
+  proof steady_is_dependable(radios, @readings, open)
+  prove is_safe(@site, @readings, open, entry.radio, entry.to)
 
   @store(open)
   answer = @controller.request_change(entry.radio, entry.to, entry.revision)
