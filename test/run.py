@@ -1,0 +1,111 @@
+#!/usr/bin/env python3
+# Runs the built program, $PROGRAM, over real sockets against the demo's controller.
+import json
+import os
+import pathlib
+import random
+import subprocess
+import sys
+import tempfile
+import time
+
+DEMO = pathlib.Path(__file__).resolve().parent.parent / "demo"
+sys.dont_write_bytecode = True
+sys.path.insert(0, str(DEMO))
+from controller import DEMO_NUMBERS, Controller
+
+
+def start(controller, *arguments):
+    settings = {"CONTROLLER_URL": f"http://127.0.0.1:{controller.server_port}"}
+    command = [os.environ["PROGRAM"], *arguments]
+    return subprocess.Popen(command, env={**os.environ, **settings}, stdout=subprocess.PIPE, text=True)
+
+
+def run(controller, exit_code, *arguments):
+    process = start(controller, *arguments)
+    output, _ = process.communicate()
+    assert process.returncode == exit_code, (process.returncode, output[-2000:])
+    return output
+
+
+def apply_arguments(site, poll):
+    return ["apply", site, "--state", tempfile.mkdtemp(dir="."), "--poll", poll]
+
+
+def survives_a_kill_and_a_dead_radio():
+    controller = Controller(0, DEMO_NUMBERS, restart_seconds=0.2, broken=["store"])
+    arguments = apply_arguments(DEMO / "site.json", "20ms")
+    process = start(controller, *arguments)
+    while not controller.changes and process.poll() is None:
+        time.sleep(0.01)
+    process.kill()
+    process.wait()
+
+    output = run(controller, 1, *arguments, "--timeout", "5s")
+    assert "store: is on 5 and needs 6, but has an unconfirmed change" in output, output
+    assert controller.changes == [("store", 6), ("press-1", 900), ("press-2", 1), ("press-1", 2)]
+
+    controller.broken.clear()
+    run(controller, 0, *arguments)
+    assert controller.changes[4:] == [("paint-2", 5), ("paint-1", 4)], controller.changes
+
+
+class Grid:
+    """A square hall, in which each radio has up to eight neighbors."""
+
+    def __init__(self, side):
+        cells = {(x, y): f"r{x}-{y}" for x in range(side) for y in range(side)}
+
+        def within(x, y, hops):
+            steps = range(-hops, hops + 1)
+            around = [(x + dx, y + dy) for dx in steps for dy in steps if dx or dy]
+            return [cells[cell] for cell in around if cell in cells]
+
+        self.near = {name: within(x, y, 2) for (x, y), name in cells.items()}
+        self.random = random.Random(side)
+        self.before, self.after = self.numbering(), self.numbering()
+        self.file = f"grid-{side}.json"
+        site = {
+            "neighbors": {name: within(x, y, 1) for (x, y), name in cells.items()},
+            "areas": {name: {"radios": within(x, y, 1)} for (x, y), name in cells.items()},
+            "numbering": self.after,
+            "spares": list(range(900, 908)),
+        }
+        pathlib.Path(self.file).write_text(json.dumps(site))
+
+    # Each radio takes the lowest free number, in a random order. Two numberings that are packed so
+    # tightly have many circular waits.
+    def numbering(self):
+        numbers = {}
+        for name in self.random.sample(list(self.near), len(self.near)):
+            taken = {numbers.get(other) for other in self.near[name]}
+            numbers[name] = next(number for number in range(25) if number not in taken)
+        return numbers
+
+    def check(self, changes):
+        numbers = dict(self.before)
+        for name, number in changes:
+            assert all(numbers[other] != number for other in self.near[name]), (name, number)
+            numbers[name] = number
+        assert numbers == self.after
+
+
+def plans_a_very_large_factory():
+    grid = Grid(45)
+    began = time.monotonic()
+    output = run(Controller(0, grid.before, 0), 0, "plan", grid.file, "--state", ".")
+    steps = [line.split() for line in output.splitlines()[1:]]
+    grid.check([(words[0].rstrip(":"), int(words[3])) for words in steps])
+    print(f"planned {len(steps)} changes to 2,025 radios in {time.monotonic() - began:.1f} s")
+
+
+def renumbers_a_large_factory():
+    grid = Grid(15)
+    controller = Controller(0, grid.before, restart_seconds=0)
+    run(controller, 0, *apply_arguments(grid.file, "1ms"))
+    grid.check(controller.changes)
+
+
+survives_a_kill_and_a_dead_radio()
+plans_a_very_large_factory()
+renumbers_a_large_factory()
