@@ -20,3 +20,21 @@
    to its new number.
 6. The command reports success only if every radio is confirmed on its new number. Otherwise it says
    which ones remain, and why.
+
+## Other rules
+- A run stops if the controller's radios aren't exactly those of the neighbor map.
+- A clash that's already there doesn't stop a run, since the new numbering may be its cure.
+- A radio that isn't live is never restarted. It keeps its number, and still links its neighbors.
+- A radio with an unconfirmed change doesn't count as an area's live radio, even while it looks live.
+- The only radio of a working area can't be renumbered until the area is marked as not working.
+- A spare isn't lent to a radio if a nearby one is due to get that number.
+- A radio that's refused a number, comes back on another or loses it later isn't restarted again in
+  that run. The next run tries it again.
+- A request with no clear answer, or one that the controller is too busy for, is sent again at each
+  poll until the timeout, if it's still safe.
+- A run begins by seeing earlier unconfirmed changes through, even one that the site file no longer
+  asks for, since its request might still arrive. It doesn't wait for a radio that's `down`.
+- A reservation never expires. If its radio can't reach a later revision, as when the controller's
+  revisions were reset, remove its entry from journal.json once no request can still be on its way.
+- A radio that's on its new number, with no unconfirmed change, counts as done even if it's down.
+- Ctrl-C reports what remains, and doesn't stop a restart that has begun.

@@ -1,2 +1,93 @@
 # renumber
-Changes the identity numbers of a factory's cellular radios, one at a time.
+Changes the identity numbers of a factory's cellular radios, one at a time, through their HTTP
+controller. It orders the changes so that nearby radios never share a number, borrows spare numbers
+to break circular waits, and keeps working areas covered. If a radio fails to return, it replans from
+the actual state and reports what remains.
+
+## Try it
+Build it with `stet release -o out/renumber`, and keep the files in out/ together. The demo's
+controller needs Python, and stops by itself after ten minutes. Here its radio `store` won't return.
+
+    python3 demo/controller.py 8040 store &
+    export CONTROLLER_URL=http://127.0.0.1:8040
+    mkdir -p tmp/state
+    out/renumber check demo/site.json
+    out/renumber plan demo/site.json --state tmp/state
+    out/renumber apply demo/site.json --state tmp/state --timeout 5s --poll 500ms
+
+`check` only reads the site file, and `plan` prints the changes without making them. `apply` prints:
+
+    Plan: 6 changes
+    store: 5 -> 6
+      not confirmed in time, so both numbers stay reserved
+    Replanned from the actual state: 3 changes
+    press-1: 1 -> 900 (spare)
+      confirmed
+    press-2: 2 -> 1
+      confirmed
+    press-1: 900 -> 2
+      confirmed
+    Remaining:
+      paint-1: is on 3 and needs 4, but waits for paint-2
+      paint-2: is on 4 and needs 5, but waits for store
+      store: is on 5 and needs 6, but has an unconfirmed change, which reserves 5 and 6
+
+You can stop `apply` at any point, and run it again to carry on.
+
+| Setting | Meaning |
+|-|-|
+| `CONTROLLER_URL` | The controller's address |
+| `CONTROLLER_TOKEN` | A bearer token, if it needs one. The address then has to be https, or on this machine |
+| `--state FOLDER` | An existing folder for the journal of unconfirmed changes. **Use the same one for every run against a controller,** and for no other controller. It also keeps a second `apply` out |
+| `--timeout 10m` | How long to wait for a radio to return, or for a controller that has stopped answering |
+| `--poll 2s` | How often to ask the controller meanwhile |
+
+It exits with 0 if every radio has its new number (for `plan`, would have), 1 if some remain, 2 for a
+bad option, setting or site file, and 3 if it couldn't use the controller or the state folder.
+
+## The site file
+[demo/site.json](demo/site.json) is a whole example.
+- `neighbors` has an entry for every radio. A pair need only be listed on one side.
+- `areas` lists the radios that cover each area. Add `"working": false` to one that may lose coverage.
+- `numbering` gives every radio's new number, from 0 to 1007, even if it's the one that it has now.
+- `spares` lists the numbers that may be borrowed, in order of preference. The search for an order
+  isn't exhaustive, so if the report says that a circle needs a spare, add more.
+
+## The controller
+`GET /radios` lists every radio. Other fields are ignored.
+
+    {"radios": {"press-1": {"number": 1, "state": "live", "revision": 7}}}
+
+`state` is `live`, `restarting` or `down`. A radio that's being changed may also have a
+`pending_number`.
+
+`POST /changes` asks for one restart, and a 2xx status says that it's accepted.
+
+    {"radio": "press-1", "number": 900, "revision": 7}
+
+The rules rely on the controller for three things:
+- It refuses a change, with 409, unless `revision` is the radio's current one, and raises the revision
+  when it accepts. So a late or repeated request can't restart a radio twice.
+- From then until the restart is over, the radio isn't `live`, or has a `pending_number`.
+- A 4xx status, or a 503 or 507 with Retry-After, means that the request did nothing.
+
+## What's proved, and what's tested
+Proved, of every request that's sent, by the controller's list as read just before it and the journal:
+- No neighbor or neighbor's neighbor has the new number, is changing to it, or has it as the old or
+  new number of a change in the journal.
+- Each of the radio's working areas has another radio that's live and has no unconfirmed change.
+- The change is saved in the journal first. It's only dropped from there once its radio is seen live
+  at a later revision, or when the controller's answer is taken to mean that it did nothing.
+
+It's also proved that a numbering which would leave a clash is refused, and that the list of what
+remains is empty only if every radio is on its new number with no unconfirmed change.
+
+Only tested, against a simulated controller with lost and late requests, kills and disk faults:
+- Reading and writing the files and the HTTP messages, which includes telling which answers mean that
+  nothing was done, and carrying the journal from one run to the next.
+- That restarts come one at a time, the replanning, the report's words and the exit codes.
+- That the plan finishes where it can, and leaves no radio on a spare unless something fails. It's
+  compared with a full search on small factories, and tried on one of 2,025 radios.
+
+Nothing can prevent a radio from failing by itself, or being changed by someone else, after the list
+was read.
