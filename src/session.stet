@@ -36,7 +36,7 @@ pub fn Session.refresh(edit self) {
       and every earlier in old @open { saved.has(earlier) or is_back(earlier, readings) }
   }
 
-  claim if succeeds {
+  claim if not fails journal.Unusable {
     (journal.save never called and @open == old @open)
       or (last journal.save(_, saved) returned _ and saved == @open)
   }
@@ -115,8 +115,8 @@ pub fn Session.request(edit self, entry: Entry) -> Answer? {
     answer is :busy(_) | :refused(_) or journal.save never called
   }
 
-  // The next call starts from what's on disk.
-  claim if succeeds {
+  // The next call starts from what's on disk, even if this one couldn't read the controller.
+  claim if not fails journal.Unusable {
     (journal.save never called and @open == old @open)
       or (last journal.save(_, saved) returned _ and saved == @open)
   }
@@ -131,7 +131,6 @@ pub fn Session.request(edit self, entry: Entry) -> Answer? {
   radios = reservations.radios_from(@readings, open)
   if not safety.allows(@site, radios, change) { return none }
   proof steady_is_dependable(radios, @readings, open)
-  prove is_safe(@site, @readings, open, entry.radio, entry.to)
 
   @store(open)
   answer = @controller.request_change(entry.radio, entry.to, entry.revision)

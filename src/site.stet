@@ -25,15 +25,17 @@ pub type Site {
 
 pub data Invalid { reason: Text }
 
-pub fn parse(source: [u8]) -> Site {
-  // A numbering that would leave a clash is refused before anything is changed.
-  claim if succeeds {
-    every a, number in result.numbering {
-      every b, other in result.numbering {
-        if are_near(result.neighbors.listing, a, b) { number != other }
-      }
+spec fn is_clash_free(listing: Listing, numbering: Map<Text, Number>) -> Bool {
+  every a, number in numbering {
+    every b, other in numbering {
+      if are_near(listing, a, b) { number != other }
     }
   }
+}
+
+pub fn parse(source: [u8]) -> Site {
+  // A numbering that would leave a clash is refused before anything is changed.
+  claim if succeeds { is_clash_free(result.neighbors.listing, result.numbering) }
 
   file = json.decode_strict<SiteFile>(source) catch e { fail Invalid { reason: "{e}" } }
   check_names(file)
@@ -81,6 +83,8 @@ fn check_known(file: SiteFile, radio: Str, place: Str) {
 }
 
 fn check_numbering(neighbors: NeighborMap, numbering: Map<Text, Number>) {
+  claim succeeds == is_clash_free(neighbors.listing, numbering)
+
   for a, number in numbering {
     for b, other in numbering {
       if number == other and neighbors.is_near(a, b) {
