@@ -54,7 +54,7 @@ bad option, setting or site file, and 3 if it couldn't use the controller or the
   isn't exhaustive, so if the report says that a circle needs a spare, add more.
 
 ## The controller
-`GET /radios` lists every radio. Other fields are ignored.
+`GET /radios` lists every radio as it is now, never from a cache. Other fields are ignored.
 
     {"radios": {"press-1": {"number": 1, "state": "live", "revision": 7}}}
 

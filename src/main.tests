@@ -251,6 +251,16 @@ test "a radio that dies by itself is no longer counted on" {
   })
 }
 
+test "apply needs a state folder that exists, and times above zero" {
+  in_factory(swap_world(), () => {
+    expect run_command("apply site.json").exit_code == 2
+    expect run_command("apply site.json --state state {each("--poll", "--timeout")} 0s").exit_code
+      == 2
+    expect run_command("apply site.json --state stat").exit_code == 3
+    expect changes_made() == ""
+  })
+}
+
 test "a second run is refused while the first is at work" {
   in_factory(swap_world(), () => {
     first = start_command(apply)

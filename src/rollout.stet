@@ -42,11 +42,12 @@ pub fn Rollout.remaining(self) -> List<Text> {
 
 // A radio that didn't take its number, or didn't keep it, isn't restarted again in this run.
 fn Rollout.failed(self) -> Set<Text> {
-  Set.of(@attempts.filter_map((radio, number) => if @session.reading(radio).number != number {
-    radio
-  } else {
-    none
-  }))
+  var failed = Set<Text>()
+  for radio, number in @attempts {
+    if @session.reading(radio).number != number { failed.add(radio) }
+  }
+
+  failed
 }
 
 // Sees an earlier run's changes through. The newest comes first, since its radio may be restarting.
