@@ -4,11 +4,33 @@ import server/scenarios { FakeResponse, PeerRequest, Peers }
 import ./worlds { World }
 
 const restart_time = 90s
+const default_timeout = 10m
 
 // What happens when a radio is asked to change. One that `returns_late` outlasts the default
 // timeout, and one that `forgets` is back on its old number a minute after it has returned.
 pub type Fate = returns | returns_late | never_returns | rolls_back | forgets | is_refused
 
+// The state that a radio is listed in while it restarts. `in_stages` takes the others in turn.
+pub type Look = restarting | down | live | in_stages
+
+// One of the ways in which README.md lets a controller show a restart.
+pub data Display {
+  look: Look = :restarting,
+  shows_pending: Bool = false,  // Without this, only a radio that looks live has a pending number.
+  shows_new_number: Bool = false,  // The new number is listed from the start of the restart.
+  hides_failure: Bool = false,  // A radio that doesn't return keeps its look, and isn't `down`.
+}
+
+pub fn each_display() -> Display {
+  Display {
+    look: each(Look.all),
+    shows_pending: each(false, true),
+    shows_new_number: each(false, true),
+    hides_failure: each(false, true),
+  }
+}
+
+// A radio as it really is, however it's shown.
 pub data FakeRadio {
   number: Int,
   state: Text = "live",
@@ -19,14 +41,15 @@ pub data FakeRadio {
   restarted_at: Moment = Moment.epoch(),
 }
 
-// `changes` has "a9" for a restart of a on 9. Unless it `shows_pending`, the controller doesn't say
-// which number a radio is changing to, so only the program's journal knows.
+// `changes` has "a9" for a restart of a on 9. By default, the controller doesn't say which number
+// a radio is changing to, so only the program's journal knows.
 pub shared type Factory {
   pub world: World = World { numbers: [], numbering: [], pairs: [] },
   pub radios: List<FakeRadio> = [],
   pub changes: List<Text> = [],
   pub token: Text? = none,
-  pub shows_pending: Bool = false,
+  pub display: Display = Display {},
+  pub timeout: Duration = default_timeout,  // The --timeout that the program is run with.
 }
 
 pub fn Factory.install(edit self, world: World) {
@@ -53,16 +76,35 @@ fn FakeRadio.advance(edit self, now: Moment) {
   if @fate is :forgets and @revision > 0 and elapsed >= restart_time + 1m { @number = @previous }
 }
 
-fn FakeRadio.reading(self, shows_pending: Bool) -> Text {
-  pending = if shows_pending and @pending is some(number) { "{number}" } else { "null" }
-  "\{\"number\": {@number}, \"state\": \"{@state}\", \"revision\": {@revision}, "
+fn FakeRadio.shown_state(self, display: Display, now: Moment) -> Text {
+  if @pending is none or @state == "live" { return @state }
+  if @state == "down" and not display.hides_failure { return @state }
+
+  elapsed = now - @restarted_at
+  match display.look {
+    :in_stages if elapsed < 40s => "live"
+    :in_stages if elapsed < 70s => "down"
+    :in_stages => "restarting"
+    else => display.look.name
+  }
+}
+
+fn FakeRadio.reading(self, display: Display, now: Moment) -> Text {
+  state = @shown_state(display, now)
+  var number = @number, pending = "null"
+  if @pending is some(new_number) {
+    if display.shows_new_number { number = new_number }
+    if display.shows_pending or state == "live" { pending = "{new_number}" }
+  }
+
+  "\{\"number\": {number}, \"state\": \"{state}\", \"revision\": {@revision}, "
     + "\"pending_number\": {pending}, \"model\": \"X1\"\}"
 }
 
-fn Factory.listing(self) -> Text {
+fn Factory.listing(self, now: Moment) -> Text {
   var entries = List<Text>()
   for at, radio in @radios {
-    entries.push("\"{worlds.name(at)}\": {radio.reading(@shows_pending)}")
+    entries.push("\"{worlds.name(at)}\": {radio.reading(@display, now)}")
   }
 
   "\{\"radios\": \{{entries.join(", ")}\}\}"
@@ -79,7 +121,12 @@ fn Factory.change(edit self, request: PeerRequest) -> FakeResponse {
   }
 
   expect not @world.is_last_live(at, @radios.map(radio => radio.state == "live"))
-  expect @radios[at].state == "live" and @radios.all(radio => radio.state != "restarting")
+  expect @radios[at].state == "live" and @radios[at].pending is none
+
+  // Every earlier restart is over, or has had the whole of its time.
+  for radio in @radios {
+    expect radio.pending is none or request.at - radio.restarted_at >= @timeout
+  }
 
   edit radio = @radios[at]
   (radio.state, radio.pending, radio.previous) = ("restarting", number, radio.number)
@@ -97,7 +144,7 @@ pub Factory is Peers {
 
     for edit radio in @radios { radio.advance(request.at) }
     match request.route {
-      ["GET", "radios"] => FakeResponse { body: @listing() }
+      ["GET", "radios"] => FakeResponse { body: @listing(request.at) }
       ["POST", "changes"] => @change(request)
       else => FakeResponse { status: 404 }
     }

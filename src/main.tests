@@ -4,7 +4,7 @@ import server/scenarios {
   Behavior, CommandResult, Peers, peer_address, run_command, set_peer, set_peer_behavior,
   start_command, read_file, wait, write_file,
 }
-import ./factory { Factory, FakeRadio, Fate }
+import ./factory { Factory, FakeRadio, Fate, each_display }
 import ./worlds { Area, World, row }
 
 with scenarios
@@ -59,7 +59,6 @@ test "plan says why each radio would remain" {
   in_factory(World { ..world, areas: [Area { radios: [3, 4] }] }, () => {
     Peers.radios[3].state = "down"
     Peers.radios[5].pending = 20
-    Peers.shows_pending = true
     stdout = lines([
       "Plan: 1 change",
       "  g: 7 -> 13",
@@ -157,6 +156,7 @@ test "a missing state folder or a damaged journal isn't taken for an empty one" 
 
 test "apply makes the changes one by one, and a second run has nothing to do" {
   in_factory(swap_world(), () => {
+    Peers.display = each_display()
     stdout = lines([
       "Plan: 3 changes",
       "a: 1 -> 9 (spare)",
@@ -176,7 +176,9 @@ test "apply makes the changes one by one, and a second run has nothing to do" {
 test "when a radio fails to return, the others avoid its numbers and its area's last radio" {
   world = row([1, 2, 3, 4, 5], [2, 1, 4, 3, 6], [8, 9])
   in_factory(World { ..world, areas: [Area { radios: [0, 1] }] }, () => {
+    Peers.display = each_display()
     Peers.radios[0].fate = :never_returns
+    shown = if Peers.display.shows_new_number { 8 } else { 1 }
     stdout = lines([
       "Plan: 7 changes",
       "e: 5 -> 6",
@@ -191,7 +193,7 @@ test "when a radio fails to return, the others avoid its numbers and its area's 
       "c: 9 -> 4",
       "  confirmed",
       "Remaining:",
-      "  a: is on 1 and needs 2, but has an unconfirmed change, which reserves 1 and 8",
+      "  a: is on {shown} and needs 2, but has an unconfirmed change, which reserves 1 and 8",
       "  b: is on 2 and needs 1, but is the last live radio in the working area Hall0",
     ])
     expect run_command(apply) == CommandResult { exit_code: 1, stdout }
@@ -202,8 +204,21 @@ test "when a radio fails to return, the others avoid its numbers and its area's 
   })
 }
 
+test "a radio that never returns keeps its old number reserved, and isn't taken for done" {
+  in_factory(row([1, 2], [5, 1]), () => {
+    Peers.display = each_display()
+    Peers.radios[0].fate = :never_returns
+    for _ in 0..2 {
+      run = run_command(apply)
+      expect run.stdout.contains("needs 5, but has an unconfirmed change, which reserves 1 and 5\n")
+      expect run.exit_code == 1 and changes_made() == "a5"
+    }
+  })
+}
+
 test "a radio that returns late is taken back into the plan" {
   in_factory(row([1, 2, 3, 4, 5], [2, 1, 3, 5, 4], [9]), () => {
+    Peers.display = each_display()
     Peers.radios[0].fate = :returns_late
     run = run_command(apply)
     expect changes_made() == "a9 d9 b1 a2 e4 d5" and run.exit_code == 0
@@ -216,6 +231,7 @@ test "a radio that's refused, or doesn't keep its number, is tried only once" {
     (Fate.is_refused, "failed: the controller didn't take it: status 422 it's locked"),
   )
   in_factory(row([1, 2, 3], [5, 3, 4]), () => {
+    Peers.display = each_display()
     Peers.radios[2].fate = fate
     stdout = lines([
       "Plan: 3 changes",
