@@ -41,6 +41,9 @@ pub data FakeRadio {
   restarted_at: Moment = Moment.epoch(),
 }
 
+// Once the radios have been listed so many times, one takes another number at the same revision.
+pub data Drift { after_reads: Int, radio: Int, number: Int }
+
 // `changes` has "a9" for a restart of a on 9. By default, the controller doesn't say which number
 // a radio is changing to, so only the program's journal knows.
 pub shared type Factory {
@@ -49,6 +52,8 @@ pub shared type Factory {
   pub changes: List<Text> = [],
   pub token: Text? = none,
   pub display: Display = Display {},
+  pub drift: Drift? = none,
+  pub reads: Int = 0,
   pub timeout: Duration = default_timeout,  // The --timeout that the program is run with.
 }
 
@@ -101,7 +106,12 @@ fn FakeRadio.reading(self, display: Display, now: Moment) -> Text {
     + "\"pending_number\": {pending}, \"model\": \"X1\"\}"
 }
 
-fn Factory.listing(self, now: Moment) -> Text {
+fn Factory.listing(edit self, now: Moment) -> Text {
+  if @drift is some(drift) and drift.after_reads == @reads {
+    @radios[drift.radio].number = drift.number
+  }
+
+  @reads += 1
   var entries = List<Text>()
   for at, radio in @radios {
     entries.push("\"{worlds.name(at)}\": {radio.reading(@display, now)}")

@@ -4,7 +4,7 @@ import server/scenarios {
   Behavior, CommandResult, Peers, peer_address, run_command, set_peer, set_peer_behavior,
   start_command, read_file, wait, write_file,
 }
-import ./factory { Factory, FakeRadio, Fate, each_display }
+import ./factory { Drift, Factory, FakeRadio, Fate, each_display }
 import ./worlds { Area, World, row }
 
 with scenarios
@@ -254,6 +254,34 @@ test "a radio that goes back to its old number later is reported, and not restar
     run = run_command(apply)
     expect run.stdout.ends_with("  a: is on 1 and needs 3, but its last change failed\n")
     expect changes_made() == "a3 b4" and run.exit_code == 1
+  })
+}
+
+test "a radio whose number changes just before its request reserves the number that it had" {
+  in_factory(row([1, 2], [5, 3]), () => {
+    Peers.display.shows_new_number = true
+    Peers.drift = Drift { after_reads: 1, radio: 0, number: 3 }
+    Peers.radios[0].fate = :never_returns
+    stdout = lines([
+      "Plan: 2 changes",
+      "a: 1 -> 5",
+      "  not sent, because the radios have changed",
+      "Replanned from the actual state: 2 changes",
+      "a: 3 -> 5",
+      "  not confirmed in time, so both numbers stay reserved",
+      "Replanned from the actual state: 0 changes",
+      "Remaining:",
+      "  a: is on 5 and needs 5, but has an unconfirmed change, which reserves 3 and 5",
+      "  b: is on 2 and needs 3, but waits for a",
+    ])
+    expect run_command(apply) == CommandResult { exit_code: 1, stdout }
+  })
+}
+
+test "a number that's taken just before its request isn't given out" {
+  in_factory(row([1, 2], [5, 3]), () => {
+    Peers.drift = Drift { after_reads: 1, radio: 1, number: 5 }
+    expect run_command(apply).exit_code == 0 and changes_made() == "b3 a5"
   })
 }
 

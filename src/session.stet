@@ -102,6 +102,14 @@ pub fn Session.request(edit self, entry: Entry) -> Answer? {
       and is_safe(old @site, readings, saved, radio, number)
   }
 
+  // The journal's old number is the one that the radio is live on, at the revision that's sent.
+  claim before Controller.request_change(_, radio, _, revision) {
+    last Controller.read returned readings
+      and readings.get(radio) is some(reading)
+      and (reading.number == entry.from and reading.revision == revision)
+      and (reading.state is :live and reading.pending_number is none)
+  }
+
   claim Controller.request_change.calls.size <= 1
 
   // No save drops an earlier change, unless its radio was just seen to be back.
@@ -122,8 +130,8 @@ pub fn Session.request(edit self, entry: Entry) -> Answer? {
   }
 
   @refresh()
-  reading = @reading(entry.radio)
-  if reading.revision != entry.revision or reading.state is not :live { return none }
+  untouched = Reading { number: entry.from, state: :live, revision: entry.revision }
+  if @reading(entry.radio) != untouched { return none }
 
   earlier = copy @open
   open = earlier.filter(other => other != entry) + [entry]
