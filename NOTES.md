@@ -15,7 +15,8 @@
 2. A change that isn't confirmed keeps both its old and its new number reserved, even if the command
    is killed and run again.
 3. A working area's last live radio is never restarted.
-4. Radios are restarted one at a time. The next waits until the last is back, or has run out of time.
+4. Radios are restarted one at a time. The next waits until the last is back, or has run out of time,
+   even if the command is killed and run again.
 5. A spare number is only borrowed to break a circular wait, by a radio that the plan then takes on
    to its new number.
 6. The command reports success only if every radio is confirmed on its new number. Otherwise it says
@@ -33,7 +34,10 @@
 - A request with no clear answer, or one that the controller is too busy for, is sent again at each
   poll until the timeout, if it's still safe.
 - A run begins by seeing earlier unconfirmed changes through, even one that the site file no longer
-  asks for, since its request might still arrive. It doesn't wait for a radio that's `down`.
+  asks for, since its request might still arrive. It skips a radio that's `down` only if the journal
+  says that a run has already waited at least this run's timeout for it.
+- A restart's time counts from the first reading that shows it has begun. If that's after its request
+  was given up on, it's waited for again before the next request.
 - A reservation never expires. If its radio can't reach a later revision, as when the controller's
   revisions were reset, remove its entry from journal.json once no request can still be on its way.
 - A radio that's on its new number, with no unconfirmed change, counts as done even if it's down.

@@ -7,8 +7,16 @@ const restart_time = 90s
 const default_timeout = 10m
 
 // What happens when a radio is asked to change. One that `returns_late` outlasts the default
-// timeout, and one that `forgets` is back on its old number a minute after it has returned.
-pub type Fate = returns | returns_late | never_returns | rolls_back | forgets | is_refused
+// timeout, and one that `forgets` is back on its old number a minute after it has returned. For one
+// that `is_held_up`, the request gets no clear answer, and the test chooses when it takes effect.
+pub type Fate =
+  | returns
+  | returns_late
+  | never_returns
+  | rolls_back
+  | forgets
+  | is_refused
+  | is_held_up
 
 // The state that a radio is listed in while it restarts. `in_stages` takes the others in turn.
 pub type Look = restarting | down | live | in_stages
@@ -125,6 +133,7 @@ fn Factory.change(edit self, request: PeerRequest) -> FakeResponse {
   number = request.int_at("number")
   if request.int_at("revision") != @radios[at].revision { return FakeResponse { status: 409 } }
   if @radios[at].fate is :is_refused { return FakeResponse { status: 422, body: "it's locked\n" } }
+  if @radios[at].fate is :is_held_up { return FakeResponse { status: 504 } }
 
   for other in @world.near(at, @radios.size) {
     expect @radios[other].number != number and @radios[other].pending != number
@@ -138,12 +147,16 @@ fn Factory.change(edit self, request: PeerRequest) -> FakeResponse {
     expect radio.pending is none or request.at - radio.restarted_at >= @timeout
   }
 
+  @restart(at, number, request.at)
+  FakeResponse { status: 202 }
+}
+
+pub fn Factory.restart(edit self, at: Int, number: Int, now: Moment) {
   edit radio = @radios[at]
   (radio.state, radio.pending, radio.previous) = ("restarting", number, radio.number)
   radio.revision += 1
-  radio.restarted_at = request.at
+  radio.restarted_at = now
   @changes.push("{worlds.name(at)}{number}")
-  FakeResponse { status: 202 }
 }
 
 pub Factory is Peers {

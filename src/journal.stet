@@ -5,7 +5,15 @@ import json { Json }
 import ./site { Number }
 
 // `revision` is the radio's revision before the change. The controller accepts it at no other.
-pub data Entry { radio: Text, from: Number, to: Number, revision: Int }
+// `waited` is none until a run has given up waiting for the radio, since the latest request.
+pub data Entry { radio: Text, from: Number, to: Number, revision: Int, waited: Wait? = none }
+
+// `had_begun` says whether the restart was under way throughout, or its request was still in doubt.
+pub data Wait { ms: Int, had_begun: Bool }
+
+pub fn Entry.is_same_change(self, other: Entry) -> Bool {
+  @radio == other.radio and @from == other.from and @to == other.to and @revision == other.revision
+}
 
 data JournalFile { unconfirmed: List<Entry> }
 JournalFile is Json { is_saved = true }

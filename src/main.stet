@@ -21,7 +21,7 @@ import ./site { Site }
 // Every change and every save goes through the functions whose claims cover it.
 claim never uses Controller.request_change except [Session.request]
 claim never uses network except [Controller.read, Controller.request_change]
-claim never uses journal.save except [Session.request, Session.refresh]
+claim never uses journal.save except [Session.request, Session.refresh, Session.give_up_on]
 claim never uses files except [files.read, journal.save, journal.lock]
 
 // Changes the identity numbers of a factory's radios, one at a time.

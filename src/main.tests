@@ -4,7 +4,7 @@ import server/scenarios {
   Behavior, CommandResult, Peers, peer_address, run_command, set_peer, set_peer_behavior,
   start_command, read_file, wait, write_file,
 }
-import ./factory { Drift, Factory, FakeRadio, Fate, each_display }
+import ./factory { Display, Drift, Factory, FakeRadio, Fate, each_display }
 import ./worlds { Area, World, row }
 
 with scenarios
@@ -375,6 +375,88 @@ test "Ctrl-C reports what remains, and the next run carries on" {
   })
 }
 
+// Starts a run, and kills it just after its first request.
+fn kill_during_first_restart() {
+  process = start_command(apply)
+  wait(1s)
+  process.signal(:kill)
+  _ = process.wait_for_exit(1s)
+  expect Peers.changes.size == 1
+}
+
+test "a run that follows a kill waits for the restart that's under way, however it's shown" {
+  in_factory(row([1, 2], [3, 4]), () => {
+    fate = each(Fate.returns, :never_returns)
+    Peers.display = each_display()
+    Peers.radios[0].fate = fate
+    kill_during_first_restart()
+    expect run_command(apply).exit_code == if fate is :returns { 0 } else { 1 }
+    expect changes_made() == "a3 b4"
+  })
+}
+
+test "every radio in a journal that says nothing of waits is waited for" {
+  in_factory(row([1, 2, 3], [4, 5, 6]), () => {
+    Peers.display.look = :down
+    Peers.restart(0, 4, Clock.now())
+    journal = `
+      {"unconfirmed": [
+        {"radio": "a", "from": 1, "to": 4, "revision": 0},
+        {"radio": "b", "from": 2, "to": 5, "revision": 0}
+      ]}
+      `
+    write_file("state/journal.json", journal)
+    run = run_command(apply)
+    expect run.stdout.contains("b: 2 -> 5\n  waiting for an earlier change to a\n  confirmed\n")
+    expect run.exit_code == 0 and changes_made() == "a4 b5 c6"
+  })
+}
+
+test "a radio that's down isn't waited for again once it has run out of time" {
+  in_factory(row([1, 2], [3, 4]), () => {
+    Peers.radios[0].fate = :never_returns
+    expect run_command(apply).exit_code == 1
+
+    write_file("site.json", row([1, 2], [3, 5]).site_file())
+    expect start_command(apply).wait_for_exit(2m) == 1 and changes_made() == "a3 b4 b5"
+  })
+}
+
+test "a run with a longer timeout waits for a radio that an earlier run gave up on" {
+  in_factory(row([1, 2], [3, 2]), () => {
+    Peers.display.look = :down
+    expect run_command("apply site.json --state state --timeout 5s").exit_code == 1
+
+    write_file("site.json", row([1, 2], [3, 4]).site_file())
+    expect run_command(apply).exit_code == 0 and changes_made() == "a3 b4"
+  })
+}
+
+test "a restart that begins after its request was given up on is waited for" {
+  in_factory(row([1, 2, 3], [4, 5, 6]), () => {
+    Peers.display = each_display()
+    Peers.radios[0].fate = :is_held_up
+    process = start_command(apply)
+    while changes_made() == "" { wait(10s) }
+
+    // The request for a arrives while b is restarting, which no program can prevent.
+    wait(45s)
+    Peers.restart(0, 4, Clock.now())
+    expect process.wait_for_exit(1h) == 0 and changes_made() == "b5 a4 c6"
+  })
+}
+
+test "a restart that begins late in its wait gets the whole timeout" {
+  in_factory(row([1, 2], [4, 5]), () => {
+    Peers.display.look = :down
+    Peers.radios[0].fate = :is_held_up
+    process = start_command(apply)
+    wait(19m + 30s)
+    Peers.restart(0, 4, Clock.now())
+    expect process.wait_for_exit(1h) == 0 and changes_made() == "a4 b5"
+  })
+}
+
 test "a change that the controller is always too busy for reserves nothing" {
   in_factory(row([1], [2]), () => {
     set_changes_response(:status(429))
@@ -435,6 +517,7 @@ test "an unconfirmed change to a radio that has left the site is in nobody's way
 test "whatever fails, no rule is broken, and another run finishes the job" {
   world = World { ..swap_world(), areas: [Area { radios: [0, 1] }] }
   in_factory(world, () => {
+    Peers.display = each(Display {}, Display { look: :down, shows_new_number: true })
     _ = simulate(() => run_command("apply site.json --state state --poll 100s"))
     expect run_command(apply).exit_code == 0
     expect changes_made() == "a9 b1 a2" and Peers.is_renumbered()
@@ -453,6 +536,7 @@ type Position = Int where 0 <= it < 10
 test "any factory stays safe with bad radios, a flaky controller and a kill" (
   seed: u64,
   fates: List<(Position, Fate)>,
+  display: Display,
   kill_after: u8,
 ) {
   world = worlds.generated(seed)
@@ -462,6 +546,7 @@ test "any factory stays safe with bad radios, a flaky controller and a kill" (
       if radio < Peers.radios.size and fate is not :forgets { Peers.radios[radio].fate = fate }
     }
 
+    Peers.display = display
     set_peer("controller", :flaky(20))
     process = start_command(apply)
     wait(5s * Int(kill_after))

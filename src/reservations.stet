@@ -25,6 +25,20 @@ pub fn still_open(entries: [Entry], readings: Readings) -> List<Entry> {
   entries.filter(entry => not is_over(entry, readings))
 }
 
+// Whether the controller has accepted this change, or another that has taken its place.
+pub fn has_begun(entry: Entry, readings: Readings) -> Bool {
+  readings.get(entry.radio) is some(reading) and reading.revision > entry.revision
+}
+
+// Whether the next restart has to wait for this one. A radio's state can't tell, since one that's
+// `down` may be restarting. A restart that began after its request was given up on has its own
+// time.
+pub fn is_awaited(entry: Entry, readings: Readings, timeout: Duration) -> Bool {
+  if not readings.has(entry.radio) { return false }
+  wait = entry.waited else return true
+  wait.ms < timeout.ms() or (has_begun(entry, readings) and not wait.had_begun)
+}
+
 // The radio is as the controller read it, and reserves both numbers of each unconfirmed change.
 spec fn is_faithful(radio: Radio, name: Text, reading: Reading, open: [Entry]) -> Bool {
   radio.number == reading.number

@@ -53,9 +53,10 @@ fn Rollout.failed(self) -> Set<Text> {
 // Sees an earlier run's changes through. The newest comes first, since its radio may be restarting.
 fn Rollout.resume(edit self) {
   for entry in @session.open.reversed() {
-    // A radio may have left the site since, and one that's down isn't worth a second wait.
-    if not @session.open.has(entry) or not @session.site.numbering.has(entry.radio) { continue }
-    if @session.reading(entry.radio).state is :down { continue }
+    // A radio may have left the site since, and one that's down isn't worth a second whole wait.
+    if not @session.is_open(entry) or not @session.site.numbering.has(entry.radio) { continue }
+    is_down = @session.reading(entry.radio).state is :down
+    if is_down and not @session.is_awaited(entry, @timing.timeout) { continue }
 
     Console.print("Resuming a change from an earlier run")
     _ = @carry_out(entry)
@@ -88,10 +89,12 @@ fn Rollout.carry_out(edit self, entry: Entry) -> Outcome {
 // Asks for the change until the controller answers or time runs out. Returns none if it may have
 // been accepted. Asking twice can't restart the radio twice, because the revision is the same.
 fn Rollout.deliver(edit self, entry: Entry) -> Outcome? {
+  var is_in_doubt = @session.is_open(entry)
+  @await_turn(entry.radio)
+
   deadline = Clock.monotonic() + @timing.timeout
-  var is_in_doubt = @session.open.has(entry)
   loop {
-    answer = patiently(@timing, () => @session.request(entry))
+    answer = patiently(@timing, () => @session.request(entry, @timing.timeout))
       else return if is_in_doubt { none } else { :overtaken }
     is_late = Clock.monotonic() >= deadline
     match answer {
@@ -116,10 +119,26 @@ fn Rollout.deliver(edit self, entry: Entry) -> Outcome? {
   }
 }
 
+fn Rollout.await_turn(edit self, radio: Text) {
+  while @session.change_ahead_of(radio, @timing.timeout) is some(earlier) {
+    Console.print("  waiting for an earlier change to {earlier.radio}")
+    _ = @await_return(earlier)
+  }
+}
+
+// The time starts again when the restart is first seen to have begun.
 fn Rollout.await_return(edit self, entry: Entry) -> Outcome {
-  deadline = Clock.monotonic() + @timing.timeout
-  while @session.open.has(entry) {
-    if Clock.monotonic() >= deadline { return :unconfirmed }
+  var since = Clock.monotonic(), has_begun = @session.has_begun(entry)
+  while @session.is_open(entry) {
+    if not has_begun and @session.has_begun(entry) {
+      (since, has_begun) = (Clock.monotonic(), true)
+    }
+
+    if Clock.monotonic() - since >= @timing.timeout {
+      @session.give_up_on(entry.radio, @timing.timeout)
+      return :unconfirmed
+    }
+
     pause(@timing)
     patiently(@timing, () => @session.refresh())
   }

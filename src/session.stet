@@ -1,6 +1,6 @@
 // The only code that sends a change or writes the journal.
 import ./controller { Answer, Controller, Reading, Readings }
-import ./journal { Entry }
+import ./journal { Entry, Wait }
 import ./neighbors { are_near }
 import ./reservations { is_back }
 import ./safety { Change, Radios }
@@ -27,6 +27,47 @@ pub fn Session.radios(self) -> Radios { reservations.radios_from(@readings, @ope
 
 pub fn Session.reading(self, radio: Str) -> read Reading {
   @readings.get(radio) else panic("the controller lists every radio of the site")
+}
+
+pub fn Session.is_open(self, entry: Entry) -> Bool {
+  @open.any(other => other.is_same_change(entry))
+}
+
+pub fn Session.has_begun(self, entry: Entry) -> Bool { reservations.has_begun(entry, @readings) }
+
+pub fn Session.is_awaited(self, entry: Entry, timeout: Duration) -> Bool {
+  reservations.is_awaited(entry, @readings, timeout)
+}
+
+// Returns another radio's change that has to end, or run out of time, before this radio restarts.
+pub fn Session.change_ahead_of(self, radio: Text, timeout: Duration) -> Entry? {
+  @open.first_where(entry => entry.radio != radio and @is_awaited(entry, timeout))
+}
+
+// The journal still has the entry. Only for the radio at hand may it say something else of waiting.
+spec fn keeps(saved: [Entry], entry: Entry, radio: Text) -> Bool {
+  if entry.radio != radio { return saved.has(entry) }
+  any other in saved {
+    other.radio == entry.radio
+      and other.from == entry.from
+      and other.to == entry.to
+      and other.revision == entry.revision
+  }
+}
+
+// Records that the radio has been waited for this long, so that later runs needn't wait again.
+pub fn Session.give_up_on(edit self, radio: Text, time: Duration) {
+  // Its numbers stay reserved, and no other radio's entry is touched.
+  claim before journal.save(_, saved) {
+    every earlier in old @open { keeps(saved, earlier, radio) }
+  }
+
+  claim if succeeds { last journal.save(_, saved) returned _ and saved == @open }
+
+  @store(@open.map(entry => {
+    waited = Wait { ms: time.ms(), had_begun: @has_begun(entry) }
+    if entry.radio == radio { Entry { ..entry, waited } } else { entry }
+  }))
 }
 
 // Reads the actual state, and forgets the changes that are over.
@@ -80,6 +121,16 @@ spec fn is_dependable(readings: Readings, open: [Entry], name: Text) -> Bool {
     and every entry in open { entry.radio != name }
 }
 
+// A run has waited the whole timeout for the radio, and if the restart has begun, that was after it
+// began. A radio that has left the site can't be waited for.
+spec fn is_out_of_time(entry: Entry, readings: Readings, timeout: Duration) -> Bool {
+  if readings.get(entry.radio) is some(reading) {
+    entry.waited is some(wait)
+      and wait.ms >= timeout.ms()
+      and (wait.had_begun or reading.revision <= entry.revision)
+  }
+}
+
 proof fn steady_is_dependable(radios: Radios, readings: Readings, open: [Entry]) {
   require reservations.accounts_for(radios, readings, open)
   claim every name: Text {
@@ -91,13 +142,13 @@ proof fn steady_is_dependable(radios: Radios, readings: Readings, open: [Entry])
 
 // Sends a change once, if a fresh reading shows it to be safe. Otherwise returns none. Nothing may
 // print between that reading and the request, since a print can block for any length of time.
-pub fn Session.request(edit self, entry: Entry) -> Answer? {
+pub fn Session.request(edit self, entry: Entry, timeout: Duration) -> Answer? {
   // The change is on disk before it's sent. It's safe by a reading that was taken during this call,
   // with both numbers of every change in the journal reserved.
   claim before Controller.request_change(_, radio, number, revision) {
     last Controller.read returned readings
       and last journal.save(_, saved) returned _
-      and saved.has(entry)
+      and saved.has(Entry { ..entry, waited: none })
       and (radio == entry.radio and number == entry.to and revision == entry.revision)
       and is_safe(old @site, readings, saved, radio, number)
   }
@@ -110,12 +161,22 @@ pub fn Session.request(edit self, entry: Entry) -> Answer? {
       and (reading.state is :live and reading.pending_number is none)
   }
 
+  // Every other radio that was asked to restart is back, or has run out of time.
+  claim before Controller.request_change(_, radio, _, _) {
+    last Controller.read returned readings
+      and last journal.save(_, saved) returned _
+      and every other in saved {
+        other.radio == radio or is_out_of_time(other, readings, timeout)
+      }
+  }
+
   claim Controller.request_change.calls.size <= 1
 
   // No save drops an earlier change, unless its radio was just seen to be back.
   claim before journal.save(_, saved) {
-    last Controller.read returned readings
-      and every earlier in old @open { saved.has(earlier) or is_back(earlier, readings) }
+    last Controller.read returned readings and every earlier in old @open {
+      keeps(saved, earlier, entry.radio) or is_back(earlier, readings)
+    }
   }
 
   // This change stays in the journal unless the controller's answer rules it out.
@@ -132,9 +193,11 @@ pub fn Session.request(edit self, entry: Entry) -> Answer? {
   @refresh()
   untouched = Reading { number: entry.from, state: :live, revision: entry.revision }
   if @reading(entry.radio) != untouched { return none }
+  if @change_ahead_of(entry.radio, timeout) is not none { return none }
 
   earlier = copy @open
-  open = earlier.filter(other => other != entry) + [entry]
+  sent = Entry { ..entry, waited: none }
+  open = earlier.filter(other => not other.is_same_change(entry)) + [sent]
   change = Change { radio: entry.radio, from: entry.from, to: entry.to }
   radios = reservations.radios_from(@readings, open)
   if not safety.allows(@site, radios, change) { return none }
