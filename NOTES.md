@@ -31,6 +31,8 @@
 - A spare isn't lent to a radio if a nearby one is due to get that number.
 - A radio that's refused a number, comes back on another or loses it later isn't restarted again in
   that run. The next run tries it again.
+- If a radio is seen on another number while its request is in doubt, that number is reserved too,
+  by a second entry in the journal.
 - A request with no clear answer, or one that the controller is too busy for, is sent again at each
   poll until the timeout, if it's still safe.
 - A run begins by seeing earlier unconfirmed changes through, even one that the site file no longer
@@ -39,6 +41,6 @@
 - A restart's time counts from the first reading that shows it has begun. If that's after its request
   was given up on, it's waited for again before the next request.
 - A reservation never expires. If its radio can't reach a later revision, as when the controller's
-  revisions were reset, remove its entry from journal.json once no request can still be on its way.
+  revisions were reset, remove its entries from journal.json once no request can still be on its way.
 - A radio that's on its new number, with no unconfirmed change, counts as done even if it's down.
 - Ctrl-C reports what remains, and doesn't stop a restart that has begun.

@@ -75,7 +75,7 @@ fn check(site: Site) -> Exit {
 fn preview(site: Site, controller: Controller, folder: Path) -> Exit {
   entries = journal.load(folder)
   readings = controller.read(site)
-  radios = reservations.radios_from(readings, reservations.still_open(entries, readings))
+  radios = reservations.radios_from(readings, reservations.reconcile(entries, readings))
   plan = planner.plan(site, radios, Set())
   steps = plan.changes.map(change => report.describe(site, change))
   Console.print(report.section("Plan: {report.count_changes(plan.changes)}", steps))

@@ -495,6 +495,38 @@ test "a request that arrives hours late still finds its number and its area safe
   })
 }
 
+test "a number that a radio takes while its request is in doubt is reserved too" {
+  in_factory(row([1, 2], [5, 2]), () => {
+    Peers.display.shows_new_number = true
+    Peers.radios[0].fate = :is_held_up
+    Peers.drift = Drift { after_reads: 3, radio: 0, number: 3 }
+    expect run_command(apply).exit_code == 1
+
+    // The request arrives at last, and takes a off 3 for good.
+    Peers.radios[0].fate = :never_returns
+    Peers.restart(0, 5, Clock.now())
+    write_file("site.json", row([1, 2], [5, each(1, 3)]).site_file())
+    run = run_command(apply)
+    expect run.exit_code == 1 and changes_made() == "a5"
+    expect run.stdout.contains("which reserves 1 and 5 and 3\n")
+  })
+}
+
+test "a change that never arrived is sent again from whichever number its radio has now" {
+  in_factory(row([1], [5]), () => {
+    Peers.display = each_display()
+    Peers.radios[0].fate = :is_held_up
+    Peers.drift = Drift { after_reads: 3, radio: 0, number: 3 }
+    expect run_command(apply).exit_code == 1
+
+    number = each(1, 3, 4)
+    Peers.radios[0] = FakeRadio { number, fate: :never_returns }
+    run = run_command(apply)
+    expect run.stdout.starts_with("Resuming a change from an earlier run\na: {number} -> 5\n")
+    expect run.stdout.count("Resuming") == 1 and changes_made() == "a5"
+  })
+}
+
 test "a change that never arrived is sent again, but not to an area's last live radio" {
   world = World { ..row([1, 2], [3, 2]), areas: [Area { radios: [0, 1] }] }
   in_factory(world, () => {

@@ -18,11 +18,48 @@ pub spec fn is_back(entry: Entry, readings: Readings) -> Bool {
     and reading.pending_number is none
 }
 
-pub fn still_open(entries: [Entry], readings: Readings) -> List<Entry> {
+fn still_open(entries: [Entry], readings: Readings) -> List<Entry> {
   // No change is forgotten until its radio is seen to be live again, at a later revision.
   claim every entry in entries { result.has(entry) or is_back(entry, readings) }
 
   entries.filter(entry => not is_over(entry, readings))
+}
+
+// Until a request is accepted, the number that it would take its radio off is the one that's read.
+pub spec fn has_old_number(open: [Entry], entry: Entry, readings: Readings) -> Bool {
+  if readings.get(entry.radio) is some(reading) and reading.revision == entry.revision {
+    any other in open {
+      other.radio == entry.radio
+        and other.revision == entry.revision
+        and other.from == reading.number
+    }
+  }
+}
+
+// Returns what the journal should hold after these readings. A radio may take another number while
+// its request is on its way, and then its change gets a second entry, from that number.
+pub fn reconcile(entries: [Entry], readings: Readings) -> List<Entry> {
+  claim every entry in entries { result.has(entry) or is_back(entry, readings) }
+  claim every entry in result { has_old_number(result, entry, readings) }
+
+  kept = still_open(entries, readings)
+  var open = copy kept
+  for at, entry in kept {
+    invariant every other in kept { open.has(other) }
+    invariant every other in kept[..at] { has_old_number(open, other, readings) }
+    invariant every other in open { kept.has(other) or has_old_number(open, other, readings) }
+
+    seen = as_seen(entry, readings)
+    if not open.any(other => other.is_same_change(seen)) { open.push(seen) }
+  }
+
+  open
+}
+
+// Returns the change that the entry's request would make if it arrived now.
+pub fn as_seen(entry: Entry, readings: Readings) -> Entry {
+  reading = readings.get(entry.radio) else return entry
+  if reading.revision == entry.revision { Entry { ..entry, from: reading.number } } else { entry }
 }
 
 // Whether the controller has accepted this change, or another that has taken its place.

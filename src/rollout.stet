@@ -52,7 +52,11 @@ fn Rollout.failed(self) -> Set<Text> {
 
 // Sees an earlier run's changes through. The newest comes first, since its radio may be restarting.
 fn Rollout.resume(edit self) {
-  for entry in @session.open.reversed() {
+  var resumed = Set<Text>()
+  for earlier in @session.open.reversed() {
+    entry = @session.as_seen(earlier)
+    if not resumed.add(entry.radio) { continue }
+
     // A radio may have left the site since, and one that's down isn't worth a second whole wait.
     if not @session.is_open(entry) or not @session.site.numbering.has(entry.radio) { continue }
     is_down = @session.reading(entry.radio).state is :down

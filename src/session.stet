@@ -33,6 +33,8 @@ pub fn Session.is_open(self, entry: Entry) -> Bool {
   @open.any(other => other.is_same_change(entry))
 }
 
+pub fn Session.as_seen(self, entry: Entry) -> Entry { reservations.as_seen(entry, @readings) }
+
 pub fn Session.has_begun(self, entry: Entry) -> Bool { reservations.has_begun(entry, @readings) }
 
 pub fn Session.is_awaited(self, entry: Entry, timeout: Duration) -> Bool {
@@ -82,8 +84,14 @@ pub fn Session.refresh(edit self) {
       or (last journal.save(_, saved) returned _ and saved == @open)
   }
 
+  // Whichever number a request may yet take its radio off is in the journal.
+  claim if succeeds {
+    last Controller.read returned readings
+      and every entry in @open { reservations.has_old_number(@open, entry, readings) }
+  }
+
   @readings = @controller.read(@site)
-  open = reservations.still_open(@open, @readings)
+  open = reservations.reconcile(@open, @readings)
   if open != @open { @store(open) }
 }
 
