@@ -86,8 +86,12 @@ Only tested, against a simulated controller with lost and late requests, kills a
 - Reading and writing the files and the HTTP messages, which includes telling which answers mean that
   nothing was done, and carrying the journal from one run to the next.
 - That restarts come one at a time, the replanning, the report's words and the exit codes.
-- That the plan finishes where it can, and leaves no radio on a spare unless something fails. It's
-  compared with a full search on small factories, and tried on one of 2,025 radios.
+- That a spare is only lent to a radio in a circular wait, and never if a nearby one is due to get it.
+- How much the plan finishes. With enough unused spares, it only leaves a radio that can't restart, or
+  that waits for one that can't. With fewer, **it can miss an order that exists.** On 1,000 small
+  factories with areas and up to two spares, it finished the same 630 as a full search that keeps the
+  rules on lending, and a search that ignores them finished 10 more. A test has a rarer factory where
+  it misses an order that keeps them. It's also tried on a factory of 2,025 radios.
 
 Nothing can prevent a radio from failing by itself, or being changed by someone else, after the list
 was read.

@@ -77,6 +77,7 @@ test "every planned change keeps the rules" (seed: u64, down: (Position, Positio
     expect is_live[radio] and not world.is_last_live(radio, is_live)
     expect world.near(radio, numbers.size).all(other => numbers[other] != change.to)
     expect change.from == numbers[radio] and change.from != world.numbering[radio]
+    expect change.to == world.numbering[radio] or world.may_lend(change.to, radio, numbers)
     numbers[radio] = change.to
   }
 
@@ -86,29 +87,89 @@ test "every planned change keeps the rules" (seed: u64, down: (Position, Positio
   }
 }
 
+// Which radios a full search may lend a spare to.
+type Lending = freely | by_the_rules
+
 // Tries every order of changes in which a radio goes to its new number, directly or by one spare.
-fn can_finish(world: World, numbers: List<Number>, edit seen: Set<List<Number>>) -> Bool {
-  if numbers == world.numbering { return true }
-  if not seen.add(numbers) { return false }
-  for radio, goal in world.numbering {
-    if numbers[radio] == goal { continue }
-    choices = if numbers[radio] == world.numbers[radio] { world.spares + [goal] } else { [goal] }
-    for to in choices {
-      if world.near(radio, numbers.size).any(other => numbers[other] == to) { continue }
-      var next = copy numbers
-      next[radio] = to
-      if can_finish(world, next, edit seen) { return true }
+fn can_finish(world: World, lending: Lending) -> Bool {
+  all_live = List.filled(world.numbers.size, true)
+  var seen = Set<List<Number>>(), states: List<List<Number>> = [world.numbers]
+  while states.pop() is some(numbers) {
+    if numbers == world.numbering { return true }
+    for radio, goal in world.numbering {
+      if numbers[radio] == goal or world.is_last_live(radio, all_live) { continue }
+      spares = world.spares.filter(spare => {
+        numbers[radio] == world.numbers[radio]
+          and (lending is :freely or world.may_lend(spare, radio, numbers))
+      })
+
+      for to in spares + [goal] {
+        if world.near(radio, numbers.size).any(other => numbers[other] == to) { continue }
+        var next = copy numbers
+        next[radio] = to
+        if seen.add(next) { states.push(next) }
+      }
     }
   }
 
   false
 }
 
+fn is_finished(world: World) -> Bool {
+  plan_for(world).after.values().map(radio => radio.number) == world.numbering
+}
+
 test "small factories are finished whenever a full search can finish them" {
   for seed in 0..1000 {
     world = World { ..worlds.generated(u64(seed)), areas: [], spares: [20] }
-    numbers = plan_for(world).after.values().map(radio => radio.number)
-    var seen = Set<List<Number>>()
-    expect (numbers == world.numbering) == can_finish(world, world.numbers, edit seen)
+    expect is_finished(world) == can_finish(world, :freely)
+  }
+}
+
+test "with areas, and spares that are in use, only the rules on lending cost a finish" {
+  var finished = 0, prevented = 0
+  for seed in 0..1000 {
+    world = worlds.generated(u64(seed))
+    is_possible = can_finish(world, :by_the_rules)
+    expect is_finished(world) == is_possible
+    if is_possible { finished += 1 } else if can_finish(world, :freely) { prevented += 1 }
+  }
+
+  // README.md gives these counts.
+  expect (finished, prevented) == (630, 10)
+}
+
+test "a circle stays unbroken if its only spare is due to a nearby radio" {
+  world = row([1, 2, 7], [2, 1, 8], [8])
+  expect can_finish(world, :freely) and plan_for(world).steps() == "c8"
+}
+
+test "the plan can miss an order that keeps the rules, and one more spare mends that" {
+  // b and d swap, and need a spare that's only free once the other circle, which waits for d, has
+  // been broken. The planner doesn't lend to a circle that waits for another.
+  world = World {
+    numbers: [1, 6, 3, 0, 5, 0, 2],
+    numbering: [2, 0, 5, 6, 1, 3, 0],
+    pairs: [(2, 0), (2, 3), (2, 6), (3, 0), (3, 1), (4, 5), (5, 6), (6, 0), (6, 4)],
+    spares: [6, 3, 2],
+  }
+
+  expect can_finish(world, :by_the_rules) and plan_for(world).steps() == ""
+  expect is_finished(World { ..world, spares: world.spares + [20] })
+}
+
+test "with enough spares, a radio is only left if it, or one that it waits for, can't restart" (
+  seed: u64,
+  down: Position,
+  failed: Position,
+) {
+  world = World { ..worlds.generated(seed), spares: List.filled_by(10, at => Number(20 + at)) }
+  is_live = List.filled_by(world.numbers.size, radio => radio != down)
+  after = plan_for(world, [down], [worlds.name(failed)]).after.values()
+  for radio, goal in world.numbering {
+    is_held_up = (world.waited_for(radio, world.numbers) + [radio]).any(
+      other => other == down or other == failed or world.is_last_live(other, is_live)
+    )
+    expect after[radio].number == if is_held_up { world.numbers[radio] } else { goal }
   }
 }

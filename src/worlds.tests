@@ -68,6 +68,28 @@ pub fn World.near(self, radio: Int, size: Size) -> List<Int> {
   )
 }
 
+// Returns the radios that hold this one's new number, those that hold theirs, and so on.
+pub fn World.waited_for(self, radio: Int, numbers: [Number]) -> List<Int> {
+  var reached = List<Int>(), waiters: List<Int> = [radio]
+  while waiters.pop() is some(waiter) {
+    for other in @near(waiter, numbers.size) {
+      if numbers[other] == @numbering[waiter] and not reached.has(other) {
+        reached.push(other)
+        waiters.push(other)
+      }
+    }
+  }
+
+  reached
+}
+
+// NOTES.md's rules on spares: the radio is in a circular wait, and none nearby is due to get it.
+pub fn World.may_lend(self, spare: Number, radio: Int, numbers: [Number]) -> Bool {
+  @spares.has(spare)
+    and @waited_for(radio, numbers).has(radio)
+    and @near(radio, numbers.size).all(other => @numbering[other] != spare)
+}
+
 pub fn World.is_last_live(self, radio: Int, is_live: [Bool]) -> Bool {
   @areas.any(
     area => area.working
