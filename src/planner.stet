@@ -15,6 +15,16 @@ pub type Obstacle = unconfirmed | down | failed | last_live(area: Text)
 pub type Waits = Map<Text, List<Text>>
 
 type Draft { radios: Radios, waits: Waits, changes: List<Change> = [] }
+  claim every at, change in @changes {
+    @radios.get(change.radio) is some(radio) and is_taken_to(@changes, at, radio.number)
+  }
+
+// The change at this position, or a later one to the same radio, gives it the number.
+spec fn is_taken_to(changes: [Change], at: Int, number: Number) -> Bool {
+  any later in at..changes.size {
+    0 <= at and changes[later].radio == changes[at].radio and changes[later].to == number
+  }
+}
 
 pub fn radio_named(radios: Radios, name: Str) -> read Radio {
   radios.get(name) else panic("every radio of the site has a state")
@@ -99,32 +109,37 @@ fn may_borrow(site: Site, radios: Radios, name: Text, spare: Number) -> Bool {
     )
 }
 
-// Moves one deadlocked radio to a spare, and returns it. Nobody waits for it after that, so it's
-// never deadlocked again.
-fn Draft.borrow_spare(edit self, site: Site, ruled_out: Set<Text>) -> Text? {
+// Moves one deadlocked radio to a spare, if it can. Nobody waits for it after that, so it's never
+// deadlocked again.
+fn Draft.borrow_spare(edit self, site: Site, ruled_out: Set<Text>) -> Bool {
   for name in deadlocked(@waits) {
     if ruled_out.has(name) { continue }
     spare = site.spares.first_where(spare => may_borrow(site, @radios, name, spare)) else continue
     @move(site, name, spare)
-    return name
+    return true
   }
 
-  none
+  false
 }
 
 // Makes every change that it can, and returns the radios that it has left on a spare.
 fn Draft.complete(edit self, site: Site, ruled_out: Set<Text>) -> List<Text> {
-  var borrowers = List<Text>()
   loop {
     @finish_ready(site)
-    borrowers.push(@borrow_spare(site, ruled_out) else break)
+    if not @borrow_spare(site, ruled_out) { break }
   }
 
-  borrowers.filter(name => @waits.has(name))
+  moved = @changes.map(change => change.radio)
+  moved.filter(name => radio_named(@radios, name).number != new_number(site, name))
 }
 
 // Plans as much of the renumbering as it can, without restarting any radio that's in `failed`.
 pub fn plan(site: Site, radios: Radios, failed: Set<Text>) -> Plan {
+  // A radio that's given a spare is given its new number later in the same plan.
+  claim every at, change in result.changes {
+    site.numbering.get(change.radio) is some(number) and is_taken_to(result.changes, at, number)
+  }
+
   waits = find_waits(site, radios, failed)
 
   // Where circles overlap, a radio may borrow the last spare and still have to wait. That draft is
