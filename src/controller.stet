@@ -29,6 +29,11 @@ pub fn from_settings() -> Controller {
 
 // Returns a reading of each of the site's radios.
 pub fn Controller.read(self, site: Site) -> Readings {
+  // The safety rules look at the radios that were read, so none may be missing.
+  claim if succeeds {
+    every name: Text { result.has(name) == site.numbering.has(name) }
+  }
+
   api = web.Client { ..@api, retry: web.Retry { statuses: [429, 500, 502, 503, 504] } }
   response = api.request("/radios", web.Request {
     headers: [("cache-control", "no-cache")],
@@ -46,6 +51,14 @@ pub fn Controller.read(self, site: Site) -> Readings {
 
 // Nothing is safe near a radio whose number is unknown, and one that's off the map may be anywhere.
 fn check_same_radios(site: Site, readings: Readings) {
+  claim if succeeds {
+    every name, _ in site.numbering { readings.has(name) }
+  }
+
+  claim if succeeds {
+    every name, _ in readings { site.numbering.has(name) }
+  }
+
   for name, _ in site.numbering {
     if not readings.has(name) {
       fail Unreadable { reason: "it doesn't list the radio {name}" }

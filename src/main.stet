@@ -73,6 +73,9 @@ fn check(site: Site) -> Exit {
 }
 
 fn preview(site: Site, controller: Controller, folder: Path) -> Exit {
+  claim never uses Controller.request_change
+  claim never uses journal.save
+
   entries = journal.load(folder)
   readings = controller.read(site)
   radios = reservations.radios_from(readings, reservations.reconcile(entries, readings))
@@ -87,6 +90,9 @@ fn preview(site: Site, controller: Controller, folder: Path) -> Exit {
 }
 
 fn renumber(take site: Site, take controller: Controller, folder: Path, timing: Timing) -> Exit {
+  claim before journal.load(_) { journal.lock returned _ }
+  claim if succeeds { last print_remaining returned exit and result == exit }
+
   _lock = journal.lock(folder)
   var rollout = Rollout(Session(site, controller, folder), timing)
   rollout.run() catch e {
@@ -98,6 +104,8 @@ fn renumber(take site: Site, take controller: Controller, folder: Path, timing: 
 }
 
 fn print_remaining(rollout: Rollout, title: Str) -> Exit {
+  claim if result is :finished { rollout.session.is_done() }
+
   remaining = rollout.remaining()
   if remaining.is_empty() {
     Console.print("Every radio has its new number.")

@@ -13,7 +13,11 @@ pub data Timing { timeout: Duration, poll: Duration }
 pub data Interrupted {}
 
 // `attempts` has the number that this run last tried to give each radio.
-pub type Rollout { session: Session, timing: Timing, attempts: Map<Text, Number> = Map() }
+pub type Rollout {
+  pub readonly session: Session,
+  timing: Timing,
+  attempts: Map<Text, Number> = Map(),
+}
 
 pub fn Rollout.new(take session: Session, timing: Timing) -> Rollout { Rollout { session, timing } }
 
@@ -37,6 +41,8 @@ pub fn Rollout.run(edit self) {
 }
 
 pub fn Rollout.remaining(self) -> List<Text> {
+  claim if result.is_empty() { @session.is_done() }
+
   report.remaining(@session.site, @session.radios(), @failed())
 }
 

@@ -17,6 +17,13 @@ pub type Session {
 
 // The caller holds the folder's lock for as long as it uses the session.
 pub fn Session.new(take site: Site, take controller: Controller, take folder: Path) -> Session {
+  // An earlier run's change is carried into this one, unless its radio is seen to be back.
+  claim if succeeds {
+    last journal.load returned loaded
+      and last Controller.read returned readings
+      and every earlier in loaded { result.open.has(earlier) or is_back(earlier, readings) }
+  }
+
   open = journal.load(folder)
   var session = Session { site, open, readings: Readings(), controller, folder }
   session.refresh()
@@ -24,6 +31,16 @@ pub fn Session.new(take site: Site, take controller: Controller, take folder: Pa
 }
 
 pub fn Session.radios(self) -> Radios { reservations.radios_from(@readings, @open) }
+
+// Every radio was last read on its new number, with no change pending or in the journal.
+pub spec fn Session.is_done(self) -> Bool {
+  every name, number in @site.numbering {
+    @readings.get(name) is some(reading)
+      and reading.number == number
+      and reading.pending_number is none
+      and every entry in @open { entry.radio != name }
+  }
+}
 
 pub fn Session.reading(self, radio: Str) -> read Reading {
   @readings.get(radio) else panic("the controller lists every radio of the site")
@@ -82,6 +99,12 @@ pub fn Session.refresh(edit self) {
   claim if not fails journal.Unusable {
     (journal.save never called and @open == old @open)
       or (last journal.save(_, saved) returned _ and saved == @open)
+  }
+
+  claim if succeeds {
+    last Controller.read returned readings
+      and identical(@readings, readings)
+      and every earlier in old @open { @open.has(earlier) or is_back(earlier, readings) }
   }
 
   // Whichever number a request may yet take its radio off is in the journal.
