@@ -69,7 +69,7 @@ The rules rely on the controller for three things:
 - It refuses a change, with 409, unless `revision` is the radio's current one, and raises the revision
   when it accepts. So a late or repeated request can't restart a radio twice.
 - From then until the restart is over, the radio isn't `live`, or has a `pending_number`.
-- A 4xx status, or a 503 or 507 with Retry-After, means that the request did nothing.
+- A 4xx status other than 408, or a 503 or 507 with Retry-After, means that the request did nothing.
 
 ## What's proved, and what's tested
 Proved, of every request that's sent, by the controller's list as read just before it and the journal:

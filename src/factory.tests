@@ -60,6 +60,8 @@ pub shared type Factory {
   pub changes: List<Text> = [],
   pub token: Text? = none,
   pub display: Display = Display {},
+  // Its answer when it makes a change.
+  pub acceptance: FakeResponse = FakeResponse { status: 202 },
   pub drift: Drift? = none,
   pub reads: Int = 0,
   pub timeout: Duration = default_timeout,  // The --timeout that the program is run with.
@@ -148,7 +150,7 @@ fn Factory.change(edit self, request: PeerRequest) -> FakeResponse {
   }
 
   @restart(at, number, request.at)
-  FakeResponse { status: 202 }
+  @acceptance
 }
 
 pub fn Factory.restart(edit self, at: Int, number: Int, now: Moment) {

@@ -1,8 +1,8 @@
 // These tests run the real main on a simulated machine, against a fake controller.
 import tasks
 import server/scenarios {
-  Behavior, CommandResult, Peers, peer_address, run_command, set_peer, set_peer_behavior,
-  start_command, read_file, wait, write_file,
+  Behavior, CommandResult, FakeResponse, Peers, peer_address, run_command, set_peer,
+  set_peer_behavior, start_command, read_file, wait, write_file,
 }
 import ./factory { Display, Drift, Factory, FakeRadio, Fate, each_display }
 import ./worlds { Area, World, row }
@@ -103,6 +103,28 @@ test "a controller that fails or talks nonsense gets no plan" {
     )
     run = run_command(plan)
     expect run.exit_code == 3 and run.stdout == "" and run.stderr.lines().size == 1
+  })
+}
+
+test "a list of radios that's incomplete or ambiguous isn't acted on" {
+  in_factory(row([1], [2]), () => {
+    valid = `"a": {"number": 1, "state": "live", "revision": 0}`
+    radios = each(
+      "{valid}, {valid.replace("1", "3")}",
+      valid.replace(`"number": 1, `, ""),
+      valid.replace(`"state": "live", `, ""),
+      valid.replace(`, "revision": 0`, ""),
+      valid.replace("1", "1008"),
+      valid.replace("0", `0, "pending_number": "2"`),
+    )
+    set_peer_behavior("controller", Behavior {
+      path: "/radios",
+      body: "\{\"radios\": \{{radios}\}\}",
+    })
+
+    run = run_command(apply)
+    expect run.exit_code == 3 and run.stderr.contains("its list of radios is invalid")
+    expect changes_made() == ""
   })
 }
 
@@ -466,6 +488,34 @@ test "a change that the controller is always too busy for reserves nothing" {
   })
 }
 
+test "a change stays reserved after any answer that doesn't rule it out" {
+  in_factory(row([1, 2], [5, 1]), () => {
+    status = each(0, 200, 204, 301, 303, 307, 408, 500, 501, 502, 503, 504, 507)  // 0 hangs up.
+    Peers.acceptance = FakeResponse { status, headers: [("location", "/elsewhere")] }
+    Peers.display.shows_new_number = true
+    Peers.radios[0].fate = :never_returns
+    run = run_command(apply)
+    expect run.exit_code == 1 and changes_made() == "a5"
+    expect run.stdout.contains("has an unconfirmed change, which reserves 1 and 5")
+  })
+}
+
+test "a change reserves nothing after an answer that rules it out" {
+  in_factory(row([1], [2]), () => {
+    status = each(400, 403, 404, 409, 422, 429, 503, 507)
+    headers: List<(Text, Text)> = if status > 500 { [("retry-after", "1")] } else { [] }
+    set_peer_behavior("controller", Behavior {
+      path: "/changes",
+      response: :status(status),
+      headers,
+    })
+
+    run = run_command(apply)
+    expect run.exit_code == 1 and run.stdout.contains("didn't take it: status {status}")
+    expect read_file("state/journal.json") == "\{\"unconfirmed\":[]\}\n"
+  })
+}
+
 test "a request that arrives hours late still finds its number and its area safe" {
   world = World { ..row([1, 2, 3], [7, 5, 3]), areas: [Area { radios: [0, 1] }] }
   in_factory(world, () => {
@@ -553,6 +603,17 @@ test "whatever fails, no rule is broken, and another run finishes the job" {
     _ = simulate(() => run_command("apply site.json --state state --poll 100s"))
     expect run_command(apply).exit_code == 0
     expect changes_made() == "a9 b1 a2" and Peers.is_renumbered()
+  })
+}
+
+test "whatever fails, a radio that never returns keeps its old number and its time" {
+  in_factory(row([1, 2, 3], [5, 1, 6]), () => {
+    Peers.display = Display { look: :down, shows_new_number: true }
+    Peers.radios[0].fate = :never_returns
+    _ = simulate(() => run_command("apply site.json --state state --poll 200s"))
+    run = run_command(apply)
+    expect run.stdout.ends_with("  b: is on 2 and needs 1, but waits for a\n")
+    expect run.exit_code == 1 and Peers.changes.sorted() == ["a5", "c6"]
   })
 }
 
