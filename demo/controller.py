@@ -12,7 +12,9 @@ import time
 
 
 class Controller(http.server.HTTPServer):
-    def __init__(self, port, numbers, restart_seconds, broken=()):
+    """A restarting radio is listed in the state `look`, on its new number if that `shows_early`."""
+
+    def __init__(self, port, numbers, restart_seconds, broken=(), look="restarting", shows_early=False):
         super().__init__(("127.0.0.1", port), Handler)
         self.radios = {
             name: {"number": number, "state": "live", "revision": 0}
@@ -20,8 +22,10 @@ class Controller(http.server.HTTPServer):
         }
         self.restart_seconds = restart_seconds
         self.broken = set(broken)
+        self.look, self.shows_early = look, shows_early
         self.restarts = {}  # For each radio that's restarting, its new number and when it's due.
         self.changes = []
+        self.overlaps = []  # The radios that were restarted while another was on its way back.
         threading.Thread(target=self.serve_forever, daemon=True).start()
 
     def finish_restarts(self):
@@ -31,13 +35,19 @@ class Controller(http.server.HTTPServer):
             if name in self.broken:
                 self.radios[name].update(state="down")
             else:
-                self.radios[name].update(state="live", number=number)
+                self.radios[name].update(state="live", number=number, pending_number=None)
                 del self.restarts[name]
 
     def change(self, radio, number, revision):
         if revision != self.radios[radio]["revision"]:
             return 409
-        self.radios[radio].update(state="restarting", revision=revision + 1)
+        if self.restarts.keys() - self.broken:
+            self.overlaps.append(radio)
+        self.radios[radio].update(state=self.look, revision=revision + 1)
+        if self.look == "live":
+            self.radios[radio].update(pending_number=number)
+        if self.shows_early:
+            self.radios[radio].update(number=number)
         self.restarts[radio] = (number, time.monotonic() + self.restart_seconds)
         self.changes.append((radio, number))
         return 202

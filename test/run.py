@@ -32,14 +32,27 @@ def apply_arguments(site, poll):
     return ["apply", site, "--state", tempfile.mkdtemp(dir="."), "--poll", poll]
 
 
-def survives_a_kill_and_a_dead_radio():
-    controller = Controller(0, DEMO_NUMBERS, restart_seconds=0.2, broken=["store"])
-    arguments = apply_arguments(DEMO / "site.json", "20ms")
+def kill_after_first_request(controller, arguments):
     process = start(controller, *arguments)
     while not controller.changes and process.poll() is None:
         time.sleep(0.01)
     process.kill()
     process.wait()
+
+
+def waits_for_the_restart_that_a_killed_run_began(look, shows_early):
+    controller = Controller(0, DEMO_NUMBERS, restart_seconds=1, look=look, shows_early=shows_early)
+    arguments = apply_arguments(DEMO / "site.json", "20ms")
+    kill_after_first_request(controller, arguments)
+    controller.restart_seconds = 0.05
+    run(controller, 0, *arguments)
+    assert len(controller.changes) == 6 and not controller.overlaps, (look, controller.overlaps)
+
+
+def survives_a_kill_and_a_dead_radio():
+    controller = Controller(0, DEMO_NUMBERS, restart_seconds=0.2, broken=["store"])
+    arguments = apply_arguments(DEMO / "site.json", "20ms")
+    kill_after_first_request(controller, arguments)
 
     output = run(controller, 1, *arguments, "--timeout", "5s")
     assert "store: is on 5 and needs 6, but has an unconfirmed change" in output, output
@@ -106,6 +119,9 @@ def renumbers_a_large_factory():
     grid.check(controller.changes)
 
 
+for look in ["restarting", "down", "live"]:
+    for shows_early in [False, True]:
+        waits_for_the_restart_that_a_killed_run_began(look, shows_early)
 survives_a_kill_and_a_dead_radio()
 plans_a_very_large_factory()
 renumbers_a_large_factory()
