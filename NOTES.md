@@ -9,6 +9,8 @@
   include LTE's.
 - **Should a run give up after several radios fail to return?** SPEC.md says to replan, so it goes
   on for as long as a safe change is left.
+- **Should a restart that someone else began hold up a run?** Rules 2 and 4 are taken to be about this
+  command's changes. Another's isn't waited for, and holds only the numbers that the controller shows.
 
 ## Rules that must always hold
 1. No change gives a radio the same number as a neighbor or a neighbor's neighbor.

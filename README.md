@@ -68,24 +68,40 @@ bad option, setting or site file, and 3 if it couldn't use the controller or the
 The rules rely on the controller for three things:
 - It refuses a change, with 409, unless `revision` is the radio's current one, and raises the revision
   when it accepts. So a late or repeated request can't restart a radio twice.
-- From then until the restart is over, the radio isn't `live`, or has a `pending_number`.
+- From then until the restart is over, the radio isn't `live`, or has a `pending_number`. Its `number`
+  may be the old one or the new.
 - A 4xx status other than 408, or a 503 or 507 with Retry-After, means that the request did nothing.
 
 ## What's proved, and what's tested
 Proved, of every request that's sent, by the controller's list as read just before it and the journal:
-- No neighbor or neighbor's neighbor has the new number, is changing to it, or has it as the old or
-  new number of a change in the journal.
+- The list has every radio of the site. No neighbor or neighbor's neighbor has the new number, is
+  changing to it, or has it as the old or new number of a change in the journal.
 - Each of the radio's working areas has another radio that's live and has no unconfirmed change.
-- The change is saved in the journal first. It's only dropped from there once its radio is seen live
-  at a later revision, or when the controller's answer is taken to mean that it did nothing.
+- The change is saved in the journal first, with the number that the radio was just read on as its old
+  number. It's only dropped from there once its radio is seen live at a later revision, or when the
+  controller's answer is taken to mean that it did nothing.
+- No other radio of the site has a change in the journal, unless the journal says that it has been
+  waited for until the timeout. If its restart has begun, the journal says that the wait came after
+  that. Timing the wait is only tested.
 
-It's also proved that a numbering which would leave a clash is refused, and that the list of what
-remains is empty only if every radio is on its new number with no unconfirmed change.
+Also proved:
+- A numbering that would leave a clash is refused.
+- `apply` starts with every change that it loads from the journal, except those whose radio is back.
+  If it sees a radio on another number while its request is in doubt, the journal gets that one too.
+- `apply` only counts as finished if every radio was read on its new number, with no change pending or
+  in the journal. Turning that into the exit code is only tested.
+- `plan` sends no change and doesn't write the journal.
+- A plan takes each radio that borrows a spare on to its new number. The planner checks that of every
+  draft and drops those that don't, so it isn't proved that it ever settles on one.
 
-Only tested, against a simulated controller with lost and late requests, kills and disk faults:
-- Reading and writing the files and the HTTP messages, which includes telling which answers mean that
-  nothing was done, and carrying the journal from one run to the next.
-- That restarts come one at a time, the replanning, the report's words and the exit codes.
+The proofs stop at the files and the HTTP messages, and a program that sent nothing would meet them.
+The rest is only tested, against a simulated controller with lost and late requests, kills and disk
+faults. It shows a restart as `restarting`, `down`, `live` with a `pending_number`, or each in turn,
+and on the old number or the new. Tested:
+- Reading and writing the files and the messages, which includes telling which answers mean that
+  nothing was done, and that the journal survives a kill or a power cut.
+- That each wait lasts the whole timeout, and that the lock keeps a second `apply` out.
+- That changes are made, the replanning, the report's words and the exit codes.
 - That a spare is only lent to a radio in a circular wait, and never if a nearby one is due to get it.
 - How much the plan finishes. With enough unused spares, it only leaves a radio that can't restart, or
   that waits for one that can't. With fewer, **it can miss an order that exists.** On 1,000 small
@@ -94,4 +110,5 @@ Only tested, against a simulated controller with lost and late requests, kills a
   it misses an order that keeps them. It's also tried on a factory of 2,025 radios.
 
 Nothing can prevent a radio from failing by itself, or being changed by someone else, after the list
-was read.
+was read. A request that was given up on may also arrive during another radio's restart. Its numbers
+and its areas are still safe then.
