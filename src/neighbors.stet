@@ -55,6 +55,7 @@ fn link_all(edit links: Links, radio: Text, others: [Text]) {
   }
 
   for at, other in others {
+    // The links so far are the old ones, and both directions of each neighbor that has been passed.
     invariant every a: Text, b: Text {
       is_linked(links, a, b)
         == (is_linked(old links, a, b)
