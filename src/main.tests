@@ -417,6 +417,22 @@ test "a run that follows a kill waits for the restart that's under way, however 
   })
 }
 
+test "a run that's killed with a spare on loan is finished by the next" {
+  world = World {
+    numbers: [0, 1, 3, 2, 0, 1, 1, 3, 0],
+    numbering: [1, 0, 2, 0, 1, 3, 3, 1, 2],
+    pairs: [(1, 0), (2, 0), (3, 2), (4, 3), (5, 2), (6, 3), (7, 6), (8, 6)],
+    spares: [30],
+  }
+
+  in_factory(world, () => {
+    expect run_command(plan).exit_code == 0
+    kill_during_first_restart()
+    expect changes_made().ends_with("30")
+    expect run_command(apply).exit_code == 0 and Peers.is_renumbered()
+  })
+}
+
 test "every radio in a journal that says nothing of waits is waited for" {
   in_factory(row([1, 2, 3], [4, 5, 6]), () => {
     Peers.display.look = :down
