@@ -87,6 +87,23 @@ test "every planned change keeps the rules" (seed: u64, down: (Position, Positio
   }
 }
 
+test "wherever a plan is cut short, the next one repays every spare" {
+  set_time_limit(120s)
+  for seed in 0..1500 {
+    world = worlds.crowded(u64(seed))
+    site = site.parse(world.site_file())
+    var numbers = copy world.numbers
+    for change in plan_for(world).changes {
+      numbers[worlds.position(change.radio)] = change.to
+
+      // The controller needn't list the radios in the same order as before.
+      var radios = Radios()
+      for radio, number in reverse numbers { radios[worlds.name(radio)] = Radio { number } }
+      expect plan(site, radios, Set()).after.all((_, radio) => not world.spares.has(radio.number))
+    }
+  }
+}
+
 // Which radios a full search may lend a spare to.
 type Lending = freely | by_the_rules
 

@@ -57,6 +57,29 @@ fn World.clash_free_numbers(self, size: Size, edit rng: random.Rng) -> List<Numb
   numbers
 }
 
+// A long, narrow hall with one spare, whose numbers are packed so tightly that its circles overlap.
+pub fn crowded(seed: u64) -> World {
+  var rng = random.new(seed), world = World { numbers: [], numbering: [], pairs: [], spares: [30] }
+  size = 14 + rng.below(13)
+  for radio in 1..size { world.pairs.push((radio, max(0, radio - 1 - rng.below(3)))) }
+  world.numbers = world.packed_numbers(size, edit rng)
+  world.numbering = world.packed_numbers(size, edit rng)
+  world
+}
+
+// Each radio takes the lowest free number, in a random order.
+fn World.packed_numbers(self, size: Size, edit rng: random.Rng) -> List<Number> {
+  var numbers = List.filled(size, Number(1007)), order = List.filled_by(size, radio => Int(radio))
+  rng.shuffle(edit order)
+  for radio in order {
+    taken = @near(radio, size).map(other => numbers[other])
+    numbers[radio] = 0
+    while taken.has(numbers[radio]) { numbers[radio] += 1 }
+  }
+
+  numbers
+}
+
 fn World.are_neighbors(self, a: Int, b: Int) -> Bool { @pairs.has((a, b)) or @pairs.has((b, a)) }
 
 // Returns the radio's neighbors and their neighbors, among the first `size` radios.
