@@ -26,6 +26,13 @@ spec fn is_taken_to(changes: [Change], at: Int, number: Number) -> Bool {
   }
 }
 
+// Every radio that the draft changes ends on its new number.
+spec fn Draft.is_settled(self, site: Site) -> Bool {
+  every change in @changes {
+    @radios.get(change.radio) is some(radio) and site.numbering.get(change.radio) == radio.number
+  }
+}
+
 pub fn radio_named(radios: Radios, name: Str) -> read Radio {
   radios.get(name) else panic("every radio of the site has a state")
 }
@@ -71,7 +78,11 @@ fn Draft.next_ready(self) -> Text? {
 }
 
 fn Draft.finish_ready(edit self, site: Site) {
+  claim if old @is_settled(site) { @is_settled(site) }
+
   while @next_ready() is some(name) {
+    invariant if old @is_settled(site) { @is_settled(site) }
+
     @move(site, name, new_number(site, name))
     @waits.retain((waiter, _) => waiter != name)
   }
@@ -80,6 +91,7 @@ fn Draft.finish_ready(edit self, site: Site) {
 // Returns the radios in circular waits that depend on nothing outside their circles. A spare can't
 // help any other radio yet. One that can't restart has no waits, so it's in no circle. The most
 // entangled come first, since moving one of those may break several circles with one restart.
+// Ties go by name, since the controller may list its radios in another order each time.
 pub fn deadlocked(waits: Waits) -> List<Text> {
   var edges = List<(Text, Text)>(), degree = Map<Text, Int>()
   for name, holders in waits {
@@ -99,6 +111,7 @@ pub fn deadlocked(waits: Waits) -> List<Text> {
     if group.size > 1 and is_closed { names.extend(group) }
   }
 
+  names.sort()
   names.sorted_by(name => -(degree.get(name) else panic("a radio in a circle has a wait")))
 }
 
@@ -109,28 +122,84 @@ fn may_borrow(site: Site, radios: Radios, name: Text, spare: Number) -> Bool {
     )
 }
 
-// Moves one deadlocked radio to a spare, if it can. Nobody waits for it after that, so it's never
+// Moves a deadlocked radio to a spare, if it can. Nobody waits for it after that, so it's never
 // deadlocked again.
-fn Draft.borrow_spare(edit self, site: Site, ruled_out: Set<Text>) -> Bool {
-  for name in deadlocked(@waits) {
-    if ruled_out.has(name) { continue }
-    spare = site.spares.first_where(spare => may_borrow(site, @radios, name, spare)) else continue
-    @move(site, name, spare)
-    return true
-  }
-
-  false
+fn Draft.lend_spare(edit self, site: Site, name: Text) -> Bool {
+  spare = site.spares.first_where(spare => may_borrow(site, @radios, name, spare)) else return false
+  @move(site, name, spare)
+  true
 }
 
-// Makes every change that it can, and returns the radios that it has left on a spare.
-fn Draft.complete(edit self, site: Site, ruled_out: Set<Text>) -> List<Text> {
+fn Draft.lend_to_first(edit self, site: Site, names: [Text]) -> Text? {
+  for name in names {
+    if @lend_spare(site, name) { return name }
+  }
+
+  none
+}
+
+// Returns the waits of these radios, of those that they wait for, and so on.
+fn waits_behind(waits: Waits, names: [Text]) -> Waits {
+  var reached = Waits(), waiters = copy names
+  while waiters.pop() is some(name) {
+    if reached.has(name) { continue }
+    holders = waits.get(name) else continue
+    reached[name] = holders
+    waiters.extend(holders)
+  }
+
+  reached
+}
+
+// Returns the radios that are on a spare, and aren't held up by one that can't restart.
+fn Draft.on_spares(self, site: Site) -> List<Text> {
+  @waits.keys().filter(name => {
+    site.spares.has(radio_named(@radios, name).number)
+      and waits_behind(@waits, [name]).all((_, holders) => holders.all(other => @waits.has(other)))
+  })
+}
+
+// Takes the borrowers on to their new numbers, lending more spares to the radios in their way, and
+// returns the radios that are left on a spare. No choice here may depend on an earlier one: a run
+// that's stopped partway has only the radios' numbers from which to find the rest again.
+fn Draft.repay(edit self, site: Site, take borrowers: List<Text>) -> List<Text> {
+  claim if result.is_empty() { @is_settled(site) }
+
   loop {
     @finish_ready(site)
-    if not @borrow_spare(site, ruled_out) { break }
+    in_the_way = deadlocked(waits_behind(@waits, borrowers))
+    name = @lend_to_first(site, in_the_way) else break
+    borrowers.push(name)
   }
 
   moved = @changes.map(change => change.radio)
-  moved.filter(name => radio_named(@radios, name).number != new_number(site, name))
+  @unfinished(site, moved) + @unfinished(site, borrowers)
+}
+
+fn Draft.unfinished(self, site: Site, names: [Text]) -> List<Text> {
+  names.filter(name => radio_named(@radios, name).number != new_number(site, name))
+}
+
+// Lends a spare that can be repaid, if it finds one. Where circles overlap, a radio may borrow the
+// last spare and still have to wait. That trial is dropped, and no later one starts with that
+// radio.
+fn Draft.break_circle(edit self, site: Site, edit ruled_out: Set<Text>) -> Bool {
+  claim if old @is_settled(site) { @is_settled(site) }
+
+  for name in deadlocked(@waits) {
+    if ruled_out.has(name) { continue }
+    var trial = copy self
+    if not trial.lend_spare(site, name) { continue }
+    stranded = trial.repay(site, [name])
+    if stranded.is_empty() {
+      self = trial
+      return true
+    }
+
+    ruled_out.extend(stranded)
+  }
+
+  false
 }
 
 // Plans as much of the renumbering as it can, without restarting any radio that's in `failed`.
@@ -140,15 +209,17 @@ pub fn plan(site: Site, radios: Radios, failed: Set<Text>) -> Plan {
     site.numbering.get(change.radio) is some(number) and is_taken_to(result.changes, at, number)
   }
 
-  waits = find_waits(site, radios, failed)
+  var draft = Draft { radios, waits: find_waits(site, radios, failed) }
+  draft.finish_ready(site)
 
-  // Where circles overlap, a radio may borrow the last spare and still have to wait. That draft is
-  // dropped, and the next one lends the spare to another radio.
+  // An earlier plan may have been cut short with spares on loan.
+  var trial = copy draft
+  if trial.repay(site, draft.on_spares(site)).is_empty() { draft = trial }
+
   var ruled_out = Set<Text>()
-  loop {
-    var draft = Draft { radios, waits }
-    stranded = draft.complete(site, ruled_out)
-    if stranded.is_empty() { return Plan { changes: draft.changes, after: draft.radios } }
-    ruled_out.extend(stranded)
+  while draft.break_circle(site, edit ruled_out) {
+    invariant draft.is_settled(site)
   }
+
+  Plan { changes: draft.changes, after: draft.radios }
 }

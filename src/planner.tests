@@ -55,7 +55,7 @@ test "where two circles overlap, the radio that's in both borrows the spare" {
   expect plan_for(world).steps() == "b9 a2 d2 b1"
 }
 
-test "a draft that would leave a radio on the only spare is dropped for one that finishes" {
+test "overlapping circles can be broken with one loan" {
   world = World {
     numbers: [5, 1, 4, 3, 8, 4, 5, 6, 7],
     numbering: [7, 6, 7, 4, 4, 3, 2, 1, 8],
@@ -63,7 +63,18 @@ test "a draft that would leave a radio on the only spare is dropped for one that
     spares: [20],
   }
 
-  expect plan_for(world).steps() == "b6 g2 h1 f20 e4 i8 a7 c7 d4 f3"
+  expect plan_for(world).steps() == "b6 g2 h1 d20 f3 e4 i8 a7 c7 d4"
+}
+
+test "a loan that would leave a radio on the only spare is dropped for one that's repaid" {
+  world = World {
+    numbers: [0, 2, 1, 3, 2, 0],
+    numbering: [1, 3, 0, 2, 1, 3],
+    pairs: [(1, 0), (2, 1), (3, 2), (4, 3), (5, 3)],
+    spares: [30],
+  }
+
+  expect plan_for(world).steps() == "d30 b3 f3 a30 c0 a1 e1 d2"
 }
 
 type Position = Int where 0 <= it < 20
