@@ -3,6 +3,10 @@ import graph
 import ./safety { Change, Radio, Radios }
 import ./site { Number, Site }
 
+// How many radios of one tangle of circles are tried as its first borrower. A tangle can span a
+// factory, and then each trial costs about as much as a whole plan.
+const max_trials = 10
+
 // `after` is how the radios would stand if every change worked.
 pub data Plan { changes: List<Change>, after: Radios }
 
@@ -160,10 +164,10 @@ fn Draft.on_spares(self, site: Site) -> List<Text> {
 }
 
 // Takes the borrowers on to their new numbers, lending more spares to the radios in their way, and
-// returns the radios that are left on a spare. No choice here may depend on an earlier one: a run
+// returns false if any is left on a spare. No choice here may depend on an earlier one: a run
 // that's stopped partway has only the radios' numbers from which to find the rest again.
-fn Draft.repay(edit self, site: Site, take borrowers: List<Text>) -> List<Text> {
-  claim if result.is_empty() { @is_settled(site) }
+fn Draft.repay(edit self, site: Site, take borrowers: List<Text>) -> Bool {
+  claim if result { @is_settled(site) }
 
   loop {
     @finish_ready(site)
@@ -172,12 +176,10 @@ fn Draft.repay(edit self, site: Site, take borrowers: List<Text>) -> List<Text> 
     borrowers.push(name)
   }
 
-  moved = @changes.map(change => change.radio)
-  @unfinished(site, moved) + @unfinished(site, borrowers)
-}
-
-fn Draft.unfinished(self, site: Site, names: [Text]) -> List<Text> {
-  names.filter(name => radio_named(@radios, name).number != new_number(site, name))
+  not borrowers.any(name => @waits.has(name))
+    and @changes.all(
+      change => radio_named(@radios, change.radio).number == new_number(site, change.radio)
+    )
 }
 
 // Lends a spare that can be repaid, if it finds one. Where circles overlap, a radio may borrow the
@@ -190,13 +192,14 @@ fn Draft.break_circle(edit self, site: Site, edit ruled_out: Set<Text>) -> Bool 
     if ruled_out.has(name) { continue }
     var trial = copy self
     if not trial.lend_spare(site, name) { continue }
-    stranded = trial.repay(site, [name])
-    if stranded.is_empty() {
+    if trial.repay(site, [name]) {
       self = trial
       return true
     }
 
-    ruled_out.extend(stranded)
+    ruled_out.add(name)
+    tangle = waits_behind(@waits, [name]).keys()
+    if tangle.count(other => ruled_out.has(other)) >= max_trials { ruled_out.extend(tangle) }
   }
 
   false
@@ -214,7 +217,7 @@ pub fn plan(site: Site, radios: Radios, failed: Set<Text>) -> Plan {
 
   // An earlier plan may have been cut short with spares on loan.
   var trial = copy draft
-  if trial.repay(site, draft.on_spares(site)).is_empty() { draft = trial }
+  if trial.repay(site, draft.on_spares(site)) { draft = trial }
 
   var ruled_out = Set<Text>()
   while draft.break_circle(site, edit ruled_out) {

@@ -66,7 +66,7 @@ def survives_a_kill_and_a_dead_radio():
 class Grid:
     """A square hall, in which each radio has up to eight neighbors."""
 
-    def __init__(self, side):
+    def __init__(self, side, spares=8):
         cells = {(x, y): f"r{x}-{y}" for x in range(side) for y in range(side)}
 
         def within(x, y, hops):
@@ -82,7 +82,7 @@ class Grid:
             "neighbors": {name: within(x, y, 1) for (x, y), name in cells.items()},
             "areas": {name: {"radios": within(x, y, 1)} for (x, y), name in cells.items()},
             "numbering": self.after,
-            "spares": list(range(900, 908)),
+            "spares": list(range(900, 900 + spares)),
         }
         pathlib.Path(self.file).write_text(json.dumps(site))
 
@@ -112,6 +112,14 @@ def plans_a_very_large_factory():
     print(f"planned {len(steps)} changes to 2,025 radios in {time.monotonic() - began:.1f} s")
 
 
+def gives_up_soon_with_too_few_spares():
+    grid = Grid(45, spares=2)
+    cpu_before = os.times().children_user
+    output = run(Controller(0, grid.before, 0), 1, "plan", grid.file, "--state", ".")
+    assert "in a circle that needs a spare" in output
+    assert os.times().children_user - cpu_before < 60
+
+
 def renumbers_a_large_factory():
     grid = Grid(15)
     controller = Controller(0, grid.before, restart_seconds=0)
@@ -124,4 +132,5 @@ for look in ["restarting", "down", "live"]:
         waits_for_the_restart_that_a_killed_run_began(look, shows_early)
 survives_a_kill_and_a_dead_radio()
 plans_a_very_large_factory()
+gives_up_soon_with_too_few_spares()
 renumbers_a_large_factory()
