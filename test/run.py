@@ -66,7 +66,7 @@ def survives_a_kill_and_a_dead_radio():
 class Grid:
     """A square hall, in which each radio has up to eight neighbors."""
 
-    def __init__(self, side, spares=8):
+    def __init__(self, side, spares=8, trade=None):
         cells = {(x, y): f"r{x}-{y}" for x in range(side) for y in range(side)}
 
         def within(x, y, hops):
@@ -77,6 +77,9 @@ class Grid:
         self.near = {name: within(x, y, 2) for (x, y), name in cells.items()}
         self.random = random.Random(side)
         self.before, self.after = self.numbering(), self.numbering()
+        if trade:  # Nine numbers repeat across the hall, and each is traded for another.
+            self.before = {name: x % 3 * 3 + y % 3 for (x, y), name in cells.items()}
+            self.after = {name: trade(number) for name, number in self.before.items()}
         self.file = f"grid-{side}.json"
         site = {
             "neighbors": {name: within(x, y, 1) for (x, y), name in cells.items()},
@@ -103,8 +106,7 @@ class Grid:
         assert numbers == self.after
 
 
-def plans_a_very_large_factory():
-    grid = Grid(45)
+def plans_a_very_large_factory(grid):
     began = time.monotonic()
     output = run(Controller(0, grid.before, 0), 0, "plan", grid.file, "--state", ".")
     steps = [line.split() for line in output.splitlines()[1:]]
@@ -131,6 +133,7 @@ for look in ["restarting", "down", "live"]:
     for shows_early in [False, True]:
         waits_for_the_restart_that_a_killed_run_began(look, shows_early)
 survives_a_kill_and_a_dead_radio()
-plans_a_very_large_factory()
+plans_a_very_large_factory(Grid(45))
+plans_a_very_large_factory(Grid(45, spares=1, trade=lambda number: number % 3 * 3 + number // 3))
 gives_up_soon_with_too_few_spares()
 renumbers_a_large_factory()
