@@ -106,12 +106,29 @@ class Grid:
         assert numbers == self.after
 
 
-def plans_a_very_large_factory(grid):
-    began = time.monotonic()
+def whole_plan(grid):
     output = run(Controller(0, grid.before, 0), 0, "plan", grid.file, "--state", ".")
     steps = [line.split() for line in output.splitlines()[1:]]
-    grid.check([(words[0].rstrip(":"), int(words[3])) for words in steps])
+    changes = [(words[0].rstrip(":"), int(words[3])) for words in steps]
+    grid.check(changes)
+    return changes
+
+
+def plans_a_very_large_factory(grid):
+    began = time.monotonic()
+    steps = whole_plan(grid)
     print(f"planned {len(steps)} changes to 2,025 radios in {time.monotonic() - began:.1f} s")
+
+
+def whole_numbers_trade_places_with_any_spares(seed):
+    draw = random.Random(seed)
+    traded = draw.sample(range(9), 9)
+    grid = Grid(draw.randint(4, 24), spares=draw.randint(1, 3), trade=lambda number: traded[number])
+    changes = whole_plan(grid)
+
+    # The same goes for a run that follows one that was stopped.
+    grid.before.update(changes[:draw.randint(0, len(changes))])
+    whole_plan(grid)
 
 
 def gives_up_soon_with_too_few_spares():
@@ -135,5 +152,7 @@ for look in ["restarting", "down", "live"]:
 survives_a_kill_and_a_dead_radio()
 plans_a_very_large_factory(Grid(45))
 plans_a_very_large_factory(Grid(45, spares=1, trade=lambda number: number % 3 * 3 + number // 3))
+for seed in range(60):
+    whole_numbers_trade_places_with_any_spares(seed)
 gives_up_soon_with_too_few_spares()
 renumbers_a_large_factory()
