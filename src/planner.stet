@@ -119,6 +119,18 @@ pub fn deadlocked(waits: Waits) -> List<Text> {
   names.sorted_by(name => -(degree.get(name) else panic("a radio in a circle has a wait")))
 }
 
+// Which deadlocked radio is offered a spare first. The most entangled usually costs the fewest
+// restarts. But radios that are on the same number can all share one spare, so going by number
+// needs only one wherever whole numbers trade places.
+type Preference = most_entangled | lowest_number
+
+fn candidates(waits: Waits, radios: Radios, preference: Preference) -> List<Text> {
+  match preference {
+    :most_entangled => deadlocked(waits)
+    :lowest_number => deadlocked(waits).sorted_by(name => radio_named(radios, name).number)
+  }
+}
+
 fn may_borrow(site: Site, radios: Radios, name: Text, spare: Number) -> Bool {
   safety.nearby_holders(site, radios, name, spare).is_empty()
     and not site.numbering.any(
@@ -166,12 +178,12 @@ fn Draft.on_spares(self, site: Site) -> List<Text> {
 // Takes the borrowers on to their new numbers, lending more spares to the radios in their way, and
 // returns false if any is left on a spare. No choice here may depend on an earlier one: a run
 // that's stopped partway has only the radios' numbers from which to find the rest again.
-fn Draft.repay(edit self, site: Site, take borrowers: List<Text>) -> Bool {
+fn Draft.repay(edit self, site: Site, take borrowers: List<Text>, preference: Preference) -> Bool {
   claim if result { @is_settled(site) }
 
   loop {
     @finish_ready(site)
-    in_the_way = deadlocked(waits_behind(@waits, borrowers))
+    in_the_way = candidates(waits_behind(@waits, borrowers), @radios, preference)
     name = @lend_to_first(site, in_the_way) else break
     borrowers.push(name)
   }
@@ -185,21 +197,24 @@ fn Draft.repay(edit self, site: Site, take borrowers: List<Text>) -> Bool {
 // Lends a spare that can be repaid, if it finds one. Where circles overlap, a radio may borrow the
 // last spare and still have to wait. That trial is dropped, and no later one starts with that
 // radio.
-fn Draft.break_circle(edit self, site: Site, edit ruled_out: Set<Text>) -> Bool {
+fn Draft.break_circle(edit self, site: Site, edit ruled_out: Map<Preference, Set<Text>>) -> Bool {
   claim if old @is_settled(site) { @is_settled(site) }
 
-  for name in deadlocked(@waits) {
-    if ruled_out.has(name) { continue }
-    var trial = copy self
-    if not trial.lend_spare(site, name) { continue }
-    if trial.repay(site, [name]) {
-      self = trial
-      return true
-    }
+  for preference in Preference.all {
+    edit tried = ruled_out.get_or_insert(preference, Set())
+    for name in candidates(@waits, @radios, preference) {
+      if tried.has(name) { continue }
+      var trial = copy self
+      if not trial.lend_spare(site, name) { continue }
+      if trial.repay(site, [name], preference) {
+        self = trial
+        return true
+      }
 
-    ruled_out.add(name)
-    tangle = waits_behind(@waits, [name]).keys()
-    if tangle.count(other => ruled_out.has(other)) >= max_trials { ruled_out.extend(tangle) }
+      tried.add(name)
+      tangle = waits_behind(@waits, [name]).keys()
+      if tangle.count(other => tried.has(other)) >= max_trials { tried.extend(tangle) }
+    }
   }
 
   false
@@ -216,10 +231,12 @@ pub fn plan(site: Site, radios: Radios, failed: Set<Text>) -> Plan {
   draft.finish_ready(site)
 
   // An earlier plan may have been cut short with spares on loan.
-  var trial = copy draft
-  if trial.repay(site, draft.on_spares(site)) { draft = trial }
+  for preference in Preference.all {
+    var trial = copy draft
+    if trial.repay(site, draft.on_spares(site), preference) { draft = trial }
+  }
 
-  var ruled_out = Set<Text>()
+  var ruled_out = Map<Preference, Set<Text>>()
   while draft.break_circle(site, edit ruled_out) {
     invariant draft.is_settled(site)
   }
