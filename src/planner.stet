@@ -3,9 +3,9 @@ import graph
 import ./safety { Change, Radio, Radios }
 import ./site { Number, Site }
 
-// How many radios of one tangle of circles are tried as its first borrower. A tangle can span a
-// factory, and then each trial costs about as much as a whole plan.
-const max_trials = 10
+// A tangle of n radios in overlapping circles has up to `trial_budget / n` of them tried as its
+// first borrower. One can span a factory, and then each trial costs about as much as a whole plan.
+const trial_budget = 20_000
 
 // `after` is how the radios would stand if every change worked.
 pub data Plan { changes: List<Change>, after: Radios }
@@ -213,7 +213,8 @@ fn Draft.break_circle(edit self, site: Site, edit ruled_out: Map<Preference, Set
 
       tried.add(name)
       tangle = waits_behind(@waits, [name]).keys()
-      if tangle.count(other => tried.has(other)) >= max_trials { tried.extend(tangle) }
+      trials = tangle.count(other => tried.has(other))
+      if trials * tangle.size >= trial_budget { tried.extend(tangle) }
     }
   }
 
