@@ -605,6 +605,18 @@ test "a change that never arrived is sent again, but not to an area's last live 
   })
 }
 
+test "a radio that rolls back a resumed change isn't restarted again until the next run" {
+  in_factory(row([1], [2]), () => {
+    leave_unconfirmed("a", 1, 2)
+    Peers.radios[0].fate = :rolls_back
+    expect run_command(apply).stdout.ends_with("needs 2, but its last change failed\n")
+    expect changes_made() == "a2"
+
+    Peers.radios[0].fate = :returns
+    expect run_command(apply).exit_code == 0 and changes_made() == "a2 a2"
+  })
+}
+
 test "an unconfirmed change to a radio that has left the site is in nobody's way" {
   in_factory(swap_world(), () => {
     leave_unconfirmed("gone", 1, 9)
