@@ -141,11 +141,16 @@ test "the controller's address is required, and its token is sent if there is on
 
 // ## The journal
 
-// Writes the journal of a run that asked for one change and then ended.
-fn leave_unconfirmed(radio: Str, from: Int, to: Int) {
-  entry = "\{\"radio\": \"{radio}\", \"from\": {from}, \"to\": {to}, \"revision\": 0\}"
-  write_file("state/journal.json", "\{\"unconfirmed\": [{entry}]\}")
+fn entry(radio: Str, from: Int, to: Int) -> Text {
+  "\{\"radio\": \"{radio}\", \"from\": {from}, \"to\": {to}, \"revision\": 0\}"
 }
+
+fn write_journal(entries: [Text]) {
+  write_file("state/journal.json", "\{\"unconfirmed\": [{entries.join(", ")}]\}")
+}
+
+// Writes the journal of a run that asked for one change and then ended.
+fn leave_unconfirmed(radio: Str, from: Int, to: Int) { write_journal([entry(radio, from, to)]) }
 
 test "plan keeps clear of both numbers of a change that the controller hasn't heard of" {
   in_factory(row([1, 2, 3], [2, 5, 9]), () => {
@@ -614,6 +619,28 @@ test "a radio that rolls back a resumed change isn't restarted again until the n
 
     Peers.radios[0].fate = :returns
     expect run_command(apply).exit_code == 0 and changes_made() == "a2 a2"
+  })
+}
+
+// How far an earlier run got with a radio's change.
+type Progress = not_asked | in_doubt | begun
+
+test "no radio gets a second restart in the run that sees it fail, whichever run asked for it" {
+  in_factory(row([1, 2, 3], [4, 5, 6]), () => {
+    fate = each(Fate.rolls_back, :forgets)
+    var entries = List<Text>()
+    for radio in 0..2 {
+      Peers.radios[radio].fate = fate
+      progress = each(Progress.all)
+      if progress is :begun { Peers.restart(radio, radio + 4, Clock.now()) }
+      if progress is not :not_asked {
+        entries.push(entry(worlds.name(radio), radio + 1, radio + 4))
+      }
+    }
+
+    write_journal(entries)
+    expect run_command(apply).exit_code == 1
+    expect Peers.changes.sorted() == ["a4", "b5", "c6"]
   })
 }
 
