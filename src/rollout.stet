@@ -12,14 +12,18 @@ pub data Timing { timeout: Duration, poll: Duration }
 
 pub data Interrupted {}
 
-// `attempts` has the number that this run last tried to give each radio.
+// `attempts` has the number that each radio was last asked to take, by this run or by a change that
+// it found in the journal.
 pub type Rollout {
   pub readonly session: Session,
   timing: Timing,
   attempts: Map<Text, Number> = Map(),
 }
 
-pub fn Rollout.new(take session: Session, timing: Timing) -> Rollout { Rollout { session, timing } }
+pub fn Rollout.new(take session: Session, timing: Timing) -> Rollout {
+  inherited = session.open.filter(entry => session.site.numbering.has(entry.radio))
+  Rollout { session, timing, attempts: Map.of(inherited, entry => (entry.radio, entry.to)) }
+}
 
 type Outcome =
   | confirmed
