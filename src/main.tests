@@ -371,6 +371,19 @@ test "a controller that's away or busy for a few minutes only delays the run" {
   })
 }
 
+test "a radio isn't sent to a spare once its partner is seen to be down" {
+  in_factory(swap_world(), () => {
+    set_changes_response(:status(429))
+    process = start_command(apply)
+    wait(45s)
+    Peers.radios[1].state = "down"
+    wait(5m)
+    set_peer("controller", :ok)
+    expect process.wait_for_exit(1h) == 1
+    expect changes_made() == ""
+  })
+}
+
 test "a controller that stays away ends the run with a report, and the next run carries on" {
   in_factory(swap_world(), () => {
     process = start_command(apply)
