@@ -384,6 +384,30 @@ test "a radio isn't sent to a spare once its partner is seen to be down" {
   })
 }
 
+type Mishap = goes_down | takes_another_number | is_being_changed
+
+test "a delayed loan is made only if its circle is still there, and can still be broken" {
+  // a and b swap numbers, c covers for b, and d has no part in it.
+  world = World { ..row([1, 2, 3, 4], [2, 1, 3, 4], [9]), areas: [Area { radios: [1, 2] }] }
+  in_factory(world, () => {
+    set_changes_response(:status(429))
+    process = start_command(apply)
+    wait(45s)
+    (radio, mishap) = (each(0..4), each(Mishap.all))
+    match mishap {
+      :goes_down => Peers.radios[radio].state = "down"
+      :takes_another_number => Peers.radios[radio].number = 7
+      :is_being_changed => Peers.radios[radio].pending = 7
+    }
+
+    set_peer("controller", :ok)
+    expect process.wait_for_exit(1h) is 0 | 1
+    is_still_useful = radio == 3 or (radio == 2 and mishap is :takes_another_number)
+    expect Peers.changes.has("a9") == is_still_useful
+    expect Peers.radios.all(other => other.number != 9)
+  })
+}
+
 test "a controller that stays away ends the run with a report, and the next run carries on" {
   in_factory(swap_world(), () => {
     process = start_command(apply)
