@@ -119,6 +119,12 @@ pub fn deadlocked(waits: Waits) -> List<Text> {
   names.sorted_by(name => -(degree.get(name) else panic("a radio in a circle has a wait")))
 }
 
+// Whether the change takes its radio to its new number, or else out of a circular wait.
+pub fn is_useful(site: Site, radios: Radios, change: Change) -> Bool {
+  change.to == new_number(site, change.radio)
+    or deadlocked(find_waits(site, radios, Set())).has(change.radio)
+}
+
 // Which deadlocked radio is offered a spare first. The most entangled usually costs the fewest
 // restarts. But radios that are on the same number can all share one spare, so going by number
 // needs only one wherever whole numbers trade places.

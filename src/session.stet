@@ -2,6 +2,7 @@
 import ./controller { Answer, Controller, Reading, Readings }
 import ./journal { Entry, Wait }
 import ./neighbors { are_near }
+import ./planner
 import ./reservations { is_back }
 import ./safety { Change, Radios }
 import ./site { Number, Site }
@@ -171,8 +172,8 @@ proof fn steady_is_dependable(radios: Radios, readings: Readings, open: [Entry])
   }
 }
 
-// Sends a change once, if a fresh reading shows it to be safe. Otherwise returns none. Nothing may
-// print between that reading and the request, since a print can block for any length of time.
+// Sends a change once, if a fresh reading shows it to be safe and useful. Otherwise returns none.
+// Nothing may print between that reading and the request, since a print can block for any time.
 pub fn Session.request(edit self, entry: Entry, timeout: Duration) -> Answer? {
   // The change is on disk before it's sent. It's safe by a reading that was taken during this call,
   // with both numbers of every change in the journal reserved.
@@ -226,10 +227,14 @@ pub fn Session.request(edit self, entry: Entry, timeout: Duration) -> Answer? {
   if @reading(entry.radio) != untouched { return none }
   if @change_ahead_of(entry.radio, timeout) is not none { return none }
 
+  // A request that's in doubt is seen through whether it's still useful or not, since it may
+  // arrive.
+  change = Change { radio: entry.radio, from: entry.from, to: entry.to }
+  if not @is_open(entry) and not planner.is_useful(@site, @radios(), change) { return none }
+
   earlier = copy @open
   sent = Entry { ..entry, waited: none }
   open = earlier.filter(other => not other.is_same_change(entry)) + [sent]
-  change = Change { radio: entry.radio, from: entry.from, to: entry.to }
   radios = reservations.radios_from(@readings, open)
   if not safety.allows(@site, radios, change) { return none }
   proof steady_is_dependable(radios, @readings, open)
