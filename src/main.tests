@@ -322,6 +322,18 @@ test "a radio that dies by itself is no longer counted on" {
   })
 }
 
+test "a radio that someone else is restarting isn't taken for done" {
+  in_factory(row([1, 2], [1, 2]), () => {
+    Peers.restart(1, 7, Clock.now())
+    run = run_command(each(plan, apply))
+    expect run.exit_code == 1
+    expect run.stdout.contains("b: is on 2 and needs 2, but has an unconfirmed change")
+
+    wait(2m)
+    expect run_command(apply).exit_code == 0 and changes_made() == "b7 b2"
+  })
+}
+
 test "apply needs a state folder that exists, and times above zero" {
   in_factory(swap_world(), () => {
     expect run_command("apply site.json").exit_code == 2
