@@ -33,11 +33,12 @@ pub fn Session.new(take site: Site, take controller: Controller, take folder: Pa
 
 pub fn Session.radios(self) -> Radios { reservations.radios_from(@readings, @open) }
 
-// Every radio was last read on its new number, with no change pending or in the journal.
+// Every radio was last read on its new number, with no change pending, under way or in the journal.
 pub spec fn Session.is_done(self) -> Bool {
   every name, number in @site.numbering {
     @readings.get(name) is some(reading)
       and reading.number == number
+      and reading.state is not :restarting
       and reading.pending_number is none
       and every entry in @open { entry.radio != name }
   }
