@@ -81,6 +81,7 @@ spec fn is_faithful(radio: Radio, name: Text, reading: Reading, open: [Entry]) -
   radio.number == reading.number
     and radio.is_live == (reading.state is :live)
     and (if reading.pending_number is some(pending) { radio.reserved.has(pending) })
+    and (if reading.state is :restarting { radio.reserved.has(reading.number) })
     and every entry in open {
       if entry.radio == name {
         radio.reserved.has(entry.from) and radio.reserved.has(entry.to)
@@ -97,6 +98,7 @@ fn radio_from(name: Text, reading: Reading, open: [Entry]) -> Radio {
   }
 
   if reading.pending_number is some(pending) { reserved.extend([reading.number, pending]) }
+  if reading.state is :restarting { reserved.push(reading.number) }
   Radio { number: reading.number, is_live: reading.state is :live, reserved }
 }
 
