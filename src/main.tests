@@ -166,6 +166,14 @@ test "plan keeps clear of both numbers of a change that the controller hasn't he
   })
 }
 
+test "plan shows an earlier run's change, which apply would send though it's no longer wanted" {
+  in_factory(row([1], [1]), () => {
+    leave_unconfirmed("a", 1, 9)
+    expect run_command(plan).stdout.contains("  a: 1 -> 9\n")
+    expect run_command(apply).exit_code == 0 and changes_made() == "a9 a1"
+  })
+}
+
 test "a missing state folder or a damaged journal isn't taken for an empty one" {
   in_factory(swap_world(), () => {
     expect run_command("plan site.json --state stat") == CommandResult {
