@@ -174,6 +174,25 @@ test "plan shows an earlier run's change, which apply would send though it's no 
   })
 }
 
+test "apply begins with the change that plan prints first, and with no journal makes them all" (
+  seed: u64,
+  in_doubt: List<Position>,
+) {
+  world = worlds.generated(seed)
+  in_factory(World { ..world, areas: [] }, () => {
+    radios = Set.of(in_doubt.first_items(2).map(radio => radio % world.numbers.size)).keys()
+    write_journal(radios.map(radio => entry(worlds.name(radio), world.numbers[radio], 20 + radio)))
+    planned = printed_changes(run_command(plan))
+    made = printed_changes(run_command(apply))
+    expect made.first_items(1) == planned.first_items(1)
+    if radios.is_empty() { expect made == planned }
+  })
+}
+
+fn printed_changes(run: CommandResult) -> List<Text> {
+  run.stdout.lines().filter(line => line.contains(" -> ")).map(line => "{line.trim()}")
+}
+
 test "a missing state folder or a damaged journal isn't taken for an empty one" {
   in_factory(swap_world(), () => {
     expect run_command("plan site.json --state stat") == CommandResult {
