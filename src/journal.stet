@@ -2,6 +2,7 @@
 // controller can't list them all itself, since a request may still be on its way there.
 import io
 import json { Json }
+import ./safety { Change }
 import ./site { Number }
 
 // `revision` is the radio's revision before the change. The controller accepts it at no other.
@@ -10,6 +11,8 @@ pub data Entry { radio: Text, from: Number, to: Number, revision: Int, waited: W
 
 // `had_begun` says whether the restart was under way throughout, or its request was still in doubt.
 pub data Wait { ms: Int, had_begun: Bool }
+
+pub fn Entry.change(self) -> Change { Change { radio: @radio, from: @from, to: @to } }
 
 pub fn Entry.is_same_change(self, other: Entry) -> Bool {
   @radio == other.radio and @from == other.from and @to == other.to and @revision == other.revision

@@ -78,8 +78,15 @@ fn preview(site: Site, controller: Controller, folder: Path) -> Exit {
 
   entries = journal.load(folder)
   readings = controller.read(site)
-  radios = reservations.radios_from(readings, reservations.reconcile(entries, readings))
-  plan = planner.plan(site, radios, Set())
+  open = reservations.reconcile(entries, readings)
+  earlier =
+    reservations.to_resume(open, readings).map(entry => report.describe(site, entry.change()))
+  if not earlier.is_empty() {
+    title = "apply would first resume these, which may restart their radios and alter the plan:"
+    Console.print(report.section(title, earlier))
+  }
+
+  plan = planner.plan(site, reservations.radios_from(readings, open), Set())
   steps = plan.changes.map(change => report.describe(site, change))
   Console.print(report.section("Plan: {report.count_changes(plan.changes)}", steps))
 

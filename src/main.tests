@@ -156,6 +156,8 @@ test "plan keeps clear of both numbers of a change that the controller hasn't he
   in_factory(row([1, 2, 3], [2, 5, 9]), () => {
     leave_unconfirmed("b", 2, 9)
     stdout = lines([
+      "apply would first resume these, which may restart their radios and alter the plan:",
+      "  b: 2 -> 9",
       "Plan: 0 changes",
       "Would remain:",
       "  a: is on 1 and needs 2, but waits for b",

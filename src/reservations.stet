@@ -62,6 +62,19 @@ pub fn as_seen(entry: Entry, readings: Readings) -> Entry {
   if reading.revision == entry.revision { Entry { ..entry, from: reading.number } } else { entry }
 }
 
+// Returns the changes that a run sees through first: each radio's latest, unless it has left the
+// site. The newest comes first, since its radio may be restarting.
+pub fn to_resume(open: [Entry], readings: Readings) -> List<Entry> {
+  var radios = Set<Text>(), latest = List<Entry>()
+  for entry in reverse open {
+    if readings.has(entry.radio) and radios.add(entry.radio) {
+      latest.push(as_seen(entry, readings))
+    }
+  }
+
+  latest
+}
+
 // Whether the controller has accepted this change, or another that has taken its place.
 pub fn has_begun(entry: Entry, readings: Readings) -> Bool {
   readings.get(entry.radio) is some(reading) and reading.revision > entry.revision

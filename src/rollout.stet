@@ -4,7 +4,7 @@ import ./controller { Unreadable }
 import ./journal { Entry }
 import ./planner { Plan }
 import ./report
-import ./safety { Change, Radio }
+import ./safety { Radio }
 import ./session { Session }
 import ./site { Number }
 
@@ -21,8 +21,8 @@ pub type Rollout {
 }
 
 pub fn Rollout.new(take session: Session, timing: Timing) -> Rollout {
-  inherited = session.open.filter(entry => session.site.numbering.has(entry.radio))
-  Rollout { session, timing, attempts: Map.of(inherited, entry => (entry.radio, entry.to)) }
+  attempts = Map.of(session.to_resume(), entry => (entry.radio, entry.to))
+  Rollout { session, timing, attempts }
 }
 
 type Outcome =
@@ -60,15 +60,13 @@ fn Rollout.failed(self) -> Set<Text> {
   failed
 }
 
-// Sees an earlier run's changes through. The newest comes first, since its radio may be restarting.
+// Sees an earlier run's changes through.
 fn Rollout.resume(edit self) {
-  var resumed = Set<Text>()
-  for earlier in @session.open.reversed() {
+  for earlier in @session.to_resume() {
     entry = @session.as_seen(earlier)
-    if not resumed.add(entry.radio) { continue }
+    if not @session.is_open(entry) { continue }
 
-    // A radio may have left the site since, and one that's down isn't worth a second whole wait.
-    if not @session.is_open(entry) or not @session.site.numbering.has(entry.radio) { continue }
+    // A radio that's down isn't worth a second whole wait.
     is_down = @session.reading(entry.radio).state is :down
     if is_down and not @session.is_awaited(entry, @timing.timeout) { continue }
 
@@ -93,8 +91,7 @@ fn Rollout.follow(edit self, plan: Plan) -> Bool {
 }
 
 fn Rollout.carry_out(edit self, entry: Entry) -> Outcome {
-  change = Change { radio: entry.radio, from: entry.from, to: entry.to }
-  Console.print(report.describe(@session.site, change))
+  Console.print(report.describe(@session.site, entry.change()))
   outcome = @deliver(entry) else @await_return(entry)
   Console.print("  {describe(outcome)}")
   outcome

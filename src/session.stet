@@ -4,7 +4,7 @@ import ./journal { Entry, Wait }
 import ./neighbors { are_near }
 import ./planner
 import ./reservations { is_back }
-import ./safety { Change, Radios }
+import ./safety { Radios }
 import ./site { Number, Site }
 
 // `open` is what the journal holds, oldest first, and `readings` is what the controller last said.
@@ -51,6 +51,8 @@ pub fn Session.reading(self, radio: Str) -> read Reading {
 pub fn Session.is_open(self, entry: Entry) -> Bool {
   @open.any(other => other.is_same_change(entry))
 }
+
+pub fn Session.to_resume(self) -> List<Entry> { reservations.to_resume(@open, @readings) }
 
 pub fn Session.as_seen(self, entry: Entry) -> Entry { reservations.as_seen(entry, @readings) }
 
@@ -230,7 +232,7 @@ pub fn Session.request(edit self, entry: Entry, timeout: Duration) -> Answer? {
 
   // A request that's in doubt is seen through whether it's still useful or not, since it may
   // arrive.
-  change = Change { radio: entry.radio, from: entry.from, to: entry.to }
+  change = entry.change()
   if not @is_open(entry) and not planner.is_useful(@site, @radios(), change) { return none }
 
   earlier = copy @open
