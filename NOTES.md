@@ -1,16 +1,27 @@
 # Notes
 
 ## Open questions
+- **Should a restart that someone else began hold up a run?** It doesn't, and it holds only the numbers
+  that the controller shows. With no `pending_number`, **a nearby radio can be given the number that
+  it comes back on,** against rule 1. The alternatives are to require `pending_number` of the
+  controller, or to change nothing near a radio that isn't live, which a dead one would block too.
 - **What is the controller's API?** SPEC.md gives none, so README.md defines a small one. A real
   controller needs an adapter, or a change to src/controller.stet.
 - **What is a "working" area?** It's taken to be one where production is running. The site file says
-  which areas are idle, and every other area is working for the whole run.
+  which areas are idle, and every other area is working for the whole run. The file is read once, so
+  if production starts in an idle area, the run has to be stopped or its last radio may restart.
 - **Which numbers exist?** They're taken to be 5G's physical cell identities, 0 to 1007, which
   include LTE's.
 - **Should a run give up after several radios fail to return?** SPEC.md says to replan, so it goes
-  on for as long as a safe change is left.
-- **Should a restart that someone else began hold up a run?** Rules 2 and 4 are taken to be about this
-  command's changes. Another's isn't waited for, and holds only the numbers that the controller shows.
+  on for as long as a safe change is left. If every restart fails, that can leave each working area
+  with one live radio.
+- **Is a radio that's `down` on its new number done?** It's taken to be, so that a dead radio can't
+  block success for good. But `down` may hide someone else's change, or one from a lost journal.
+- **Should a request that's in doubt be sent again once it's no longer wanted?** It is, since only a
+  later revision frees its numbers. That can cost two restarts. A way to cancel it would cost none.
+- **Should a state folder be tied to its controller?** It isn't, since an address may change. So
+  another controller's journal is acted on, and a run with a fresh folder knows of no reservation.
+- **May a spare be lent more freely?** That would finish some factories that now need another spare.
 
 ## Rules that must always hold
 1. No change gives a radio the same number as a neighbor or a neighbor's neighbor.
@@ -27,12 +38,15 @@
 ## Other rules
 - A run stops if the controller's radios aren't exactly those of the neighbor map.
 - A clash that's already there doesn't stop a run, since the new numbering may be its cure.
+- A radio that's `restarting` counts as having an unconfirmed change, whoever began it.
 - A radio that isn't live is never restarted. It keeps its number, and still links its neighbors.
 - A radio with an unconfirmed change doesn't count as an area's live radio, even while it looks live.
 - The only radio of a working area can't be renumbered until the area is marked as not working.
 - A spare isn't lent to a radio if a nearby one is due to get that number.
+- A loan is called off if its circle has gone, or can't be broken, by the time that it would be sent,
+  unless an earlier request for it is in doubt.
 - A radio that's refused a number, comes back on another or loses it later isn't restarted again in
-  that run. The next run tries it again.
+  the run that sees it, even if an earlier run asked for the change. The next run tries it again.
 - If a radio is seen on another number while its request is in doubt, that number is reserved too,
   by a second entry in the journal.
 - A request with no clear answer, or one that the controller is too busy for, is sent again at each

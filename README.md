@@ -15,7 +15,8 @@ controller needs Python, and stops by itself after ten minutes. Here its radio `
     out/renumber plan demo/site.json --state tmp/state
     out/renumber apply demo/site.json --state tmp/state --timeout 5s --poll 500ms
 
-`check` only reads the site file, and `plan` prints the changes without making them. `apply` prints:
+`check` only reads the site file, and `plan` prints the changes without making them, starting with any
+that an earlier run left unconfirmed. `apply` prints:
 
     Plan: 6 changes
     store: 5 -> 6
@@ -74,8 +75,8 @@ The rules rely on the controller for three things:
 
 ## What's proved, and what's tested
 Proved, of every request that's sent, by the controller's list as read just before it and the journal:
-- The list has every radio of the site. No neighbor or neighbor's neighbor has the new number, is
-  changing to it, or has it as the old or new number of a change in the journal.
+- The list has every radio of the site. No neighbor or neighbor's neighbor has the new number, has it
+  as its `pending_number`, or has it as the old or new number of a change in the journal.
 - Each of the radio's working areas has another radio that's live and has no unconfirmed change.
 - The change is saved in the journal first, with the number that the radio was just read on as its old
   number. It's only dropped from there once its radio is seen live at a later revision, or when the
@@ -88,11 +89,11 @@ Also proved:
 - A numbering that would leave a clash is refused.
 - `apply` starts with every change that it loads from the journal, except those whose radio is back.
   If it sees a radio on another number while its request is in doubt, the journal gets that one too.
-- `apply` only counts as finished if every radio was read on its new number, with no change pending or
-  in the journal. Turning that into the exit code is only tested.
+- `apply` only counts as finished if every radio was read on its new number, not `restarting`, and
+  with no change pending or in the journal. It may be `down`. The exit code is only tested.
 - `plan` sends no change and doesn't write the journal.
 - A plan takes each radio that borrows a spare on to its new number. The planner checks that of every
-  draft and drops those that don't, so it isn't proved that it ever settles on one.
+  loan and drops those that fail, so it isn't proved that it breaks any circle.
 
 The proofs stop at the files and the HTTP messages, and a program that sent nothing would meet them.
 The rest is only tested, against a simulated controller with lost and late requests, kills and disk
@@ -103,11 +104,19 @@ and on the old number or the new. Tested:
 - That each wait lasts the whole timeout, and that the lock keeps a second `apply` out.
 - That changes are made, the replanning, the report's words and the exit codes.
 - That a spare is only lent to a radio in a circular wait, and never if a nearby one is due to get it.
+- That wherever a plan is cut short, the next takes every borrower off its spare. That's tried with
+  spares that no radio began on.
 - How much the plan finishes. With enough unused spares, it only leaves a radio that can't restart, or
-  that waits for one that can't. With fewer, **it can miss an order that exists.** On 1,000 small
-  factories with areas and up to two spares, it finished the same 630 as a full search that keeps the
-  rules on lending, and a search that ignores them finished 10 more. A test has a rarer factory where
-  it misses an order that keeps them. It's also tried on a factory of 2,025 radios.
+  that waits for one that can't. One unused spare is enough where whole numbers trade places, as
+  when every radio on 1 goes to 2 and every radio on 2 goes to 1.
+
+With too few spares, **the plan can miss an order that exists.** On 1,000 small factories with areas
+and up to two spares, it finished the same 630 as a full search that keeps the rules on lending, and
+a search that ignores them finished 10 more. A test has a factory where it misses an order that keeps
+them. It's also tried on 2,025 radios, but how often it misses one in a large factory isn't known.
+
+**Let nobody else change radios during a run.** If one is already restarting with no `pending_number`,
+a nearby radio may be given the number that it comes back on.
 
 Nothing can prevent a radio from failing by itself, or being changed by someone else, after the list
 was read. A request that was given up on may also arrive during another radio's restart. Its numbers
