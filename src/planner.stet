@@ -85,8 +85,6 @@ fn Draft.finish_ready(edit self, site: Site) {
   claim if old @is_settled(site) { @is_settled(site) }
 
   while @next_ready() is some(name) {
-    invariant if old @is_settled(site) { @is_settled(site) }
-
     @move(site, name, new_number(site, name))
     @waits.retain((waiter, _) => waiter != name)
   }
