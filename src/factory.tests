@@ -47,6 +47,8 @@ pub data FakeRadio {
   fate: Fate = :returns,
   previous: Int = 0,
   restarted_at: Moment = Moment.epoch(),
+  restart_takes: Duration = restart_time,
+  is_outside_restart: Bool = false,  // Someone else began its latest restart.
 }
 
 // Once the radios have been listed so many times, one takes another number at the same revision.
@@ -79,7 +81,7 @@ pub fn Factory.is_renumbered(self) -> Bool {
 
 fn FakeRadio.advance(edit self, now: Moment) {
   elapsed = now - @restarted_at
-  if @pending is some(number) and @state != "live" and elapsed >= restart_time {
+  if @pending is some(number) and @state != "live" and elapsed >= @restart_takes {
     if @fate is :never_returns or (@fate is :returns_late and elapsed < 11m) {
       @state = "down"
     } else {
@@ -144,8 +146,9 @@ fn Factory.change(edit self, request: PeerRequest) -> FakeResponse {
   expect not @world.is_last_live(at, @radios.map(radio => radio.state == "live"))
   expect @radios[at].state == "live" and @radios[at].pending is none
 
-  // Every earlier restart is over, or has had the whole of its time.
+  // Every earlier restart of the program's is over, or has had the whole of its time.
   for radio in @radios {
+    if radio.is_outside_restart { continue }
     expect radio.pending is none or request.at - radio.restarted_at >= @timeout
   }
 
@@ -153,12 +156,20 @@ fn Factory.change(edit self, request: PeerRequest) -> FakeResponse {
   @acceptance
 }
 
+fn FakeRadio.restart(edit self, number: Int, now: Moment, takes: Duration, is_outside: Bool) {
+  (@state, @pending, @previous) = ("restarting", number, @number)
+  (@restarted_at, @restart_takes, @is_outside_restart) = (now, takes, is_outside)
+  @revision += 1
+}
+
 pub fn Factory.restart(edit self, at: Int, number: Int, now: Moment) {
-  edit radio = @radios[at]
-  (radio.state, radio.pending, radio.previous) = ("restarting", number, radio.number)
-  radio.revision += 1
-  radio.restarted_at = now
+  @radios[at].restart(number, now, restart_time, is_outside: false)
   @changes.push("{worlds.name(at)}{number}")
+}
+
+// Someone else restarts a radio. That isn't listed in `changes`.
+pub fn Factory.outside_restart(edit self, at: Int, number: Int, now: Moment, takes: Duration) {
+  @radios[at].restart(number, now, takes, is_outside: true)
 }
 
 pub Factory is Peers {

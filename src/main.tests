@@ -785,3 +785,17 @@ test "any factory stays safe with bad radios, a flaky controller and a kill" (
     if run.exit_code == 1 { expect not Peers.is_renumbered() }
   })
 }
+
+// ## A restart onto an unknown number
+
+// c is two hops from a, and d is three.
+fn four_in_a_row() -> World { row([1, 2, 3, 4], [1, 2, 7, 8]) }
+
+test "a radio isn't given the number that someone else is moving a nearby one to" {
+  in_factory(four_in_a_row(), () => {
+    Peers.outside_restart(0, 7, Clock.now(), 5m)
+    run = run_command(apply)
+    expect printed_changes(run) == ["d: 4 -> 8", "a: 7 -> 1", "c: 3 -> 7"]
+    expect run.exit_code == 0 and changes_made() == "d8 a1 c7"
+  })
+}
