@@ -106,6 +106,11 @@ fn FakeRadio.shown_state(self, display: Display, now: Moment) -> Text {
   }
 }
 
+// It's listed as restarting, and neither the list nor the program's journal says onto what.
+fn FakeRadio.hides_number(self, display: Display, now: Moment) -> Bool {
+  @is_outside_restart and @shown_state(display, now) == "restarting" and not display.shows_pending
+}
+
 fn FakeRadio.reading(self, display: Display, now: Moment) -> Text {
   state = @shown_state(display, now)
   var number = @number, pending = "null"
@@ -135,6 +140,10 @@ fn Factory.listing(edit self, now: Moment) -> Text {
 fn Factory.change(edit self, request: PeerRequest) -> FakeResponse {
   at = worlds.position(request.text_at("radio"))
   number = request.int_at("number")
+  for other in @world.near(at, @radios.size) {
+    expect not @radios[other].hides_number(@display, request.at)
+  }
+
   if request.int_at("revision") != @radios[at].revision { return FakeResponse { status: 409 } }
   if @radios[at].fate is :is_refused { return FakeResponse { status: 422, body: "it's locked\n" } }
   if @radios[at].fate is :is_held_up { return FakeResponse { status: 504 } }

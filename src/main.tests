@@ -799,3 +799,41 @@ test "a radio isn't given the number that someone else is moving a nearby one to
     expect run.exit_code == 0 and changes_made() == "d8 a1 c7"
   })
 }
+
+data OutsideRestart { radio: Position, number: Position, after_polls: Position }
+
+// The fake controller fails this test at any clash, and at any request near such a restart.
+test "any factory stays safe during other people's restarts, and the other radios are finished" (
+  seed: u64,
+  restarts: List<OutsideRestart>,
+  in_doubt: Position?,
+  shows_new_number: Bool,
+) {
+  spares = List.filled_by(10, at => site.Number(20 + at))
+  world = World { ..worlds.generated(seed), areas: [], spares }
+  size = world.numbers.size
+  in_factory(world, () => {
+    Peers.display.shows_new_number = shows_new_number
+    if in_doubt.map(radio => radio % size) is some(radio) {
+      leave_unconfirmed(worlds.name(radio), world.numbers[radio], 40)
+    }
+
+    process = start_command(apply)
+    var restarted = Set<Int>()
+    for restart in restarts.first_items(3) {
+      wait(31s * restart.after_polls)
+      radio = restart.radio % size
+
+      // A radio with a change in the journal is taken to be restarting for that change.
+      saved = read_file("state/journal.json") else ""
+      if not saved.contains("\"{worlds.name(radio)}\"") and restarted.add(radio) {
+        Peers.outside_restart(radio, restart.number, Clock.now(), 160s)
+      }
+    }
+
+    expect process.wait_for_exit(3h) is 0 | 1
+    for radio, number in world.numbering {
+      expect restarted.has(radio) or Peers.radios[radio].number == number
+    }
+  })
+}

@@ -188,6 +188,17 @@ pub fn Session.request(edit self, entry: Entry, timeout: Duration) -> Answer? {
       and is_safe(old @site, readings, saved, radio, number)
   }
 
+  // Any nearby radio that's restarting has its new number in the controller's list or the journal.
+  claim before Controller.request_change(_, radio, _, _) {
+    last Controller.read returned readings
+      and last journal.save(_, saved) returned _
+      and every name, reading in readings {
+        if are_near((old @site).neighbors.listing, radio, name) and reading.state is :restarting {
+          reading.pending_number is not none or any other in saved { other.radio == name }
+        }
+      }
+  }
+
   // The journal's old number is the one that the radio is live on, at the revision that's sent.
   claim before Controller.request_change(_, radio, _, revision) {
     last Controller.read returned readings
