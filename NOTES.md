@@ -1,10 +1,9 @@
 # Notes
 
 ## Open questions
-- **Should a restart that someone else began hold up a run?** It doesn't, and it holds only the numbers
-  that the controller shows. With no `pending_number`, **a nearby radio can be given the number that
-  it comes back on,** against rule 1. The alternatives are to require `pending_number` of the
-  controller, or to change nothing near a radio that isn't live, which a dead one would block too.
+- **Should a change in the journal vouch for any later restart of its radio?** It does, since the
+  revision may rise by any amount. So if someone else restarts a radio before a run has seen it back,
+  only the journal's numbers are held, and a nearby radio could be given the one that it takes.
 - **What is the controller's API?** SPEC.md gives none, so README.md defines a small one. A real
   controller needs an adapter, or a change to src/controller.stet.
 - **What is a "working" area?** It's taken to be one where production is running. The site file says
@@ -34,11 +33,17 @@
    to its new number.
 6. The command reports success only if every radio is confirmed on its new number. Otherwise it says
    which ones remain, and why.
+7. No change, new or repeated, is sent to a radio near one that's restarting onto an unknown number:
+   one that's `restarting`, with no `pending_number` and no change in the journal.
 
 ## Other rules
 - A run stops if the controller's radios aren't exactly those of the neighbor map.
 - A clash that's already there doesn't stop a run, since the new numbering may be its cure.
 - A radio that's `restarting` counts as having an unconfirmed change, whoever began it.
+- Someone else's restart holds up no radio beyond rule 7, the numbers that it holds and the areas
+  that it covers. Rule 4 is only about this program's restarts.
+- A restart onto an unknown number is only waited for if its return could let a nearby radio change,
+  even one that it leaves as an area's last. Of several near a radio, the report names the first by name.
 - A radio that isn't live is never restarted. It keeps its number, and still links its neighbors.
 - A radio with an unconfirmed change doesn't count as an area's live radio, even while it looks live.
 - The only radio of a working area can't be renumbered until the area is marked as not working.
@@ -51,6 +56,8 @@
   by a second entry in the journal.
 - A request with no clear answer, or one that the controller is too busy for, is sent again at each
   poll until the timeout, if it's still safe.
+- A request in doubt that rule 7 holds up is sent again later in the run, if that becomes safe. Other
+  changes only go ahead of it once it has had its timeout, as rule 4 requires.
 - A run begins by seeing earlier unconfirmed changes through, even one that the site file no longer
   asks for, since its request might still arrive. It skips a radio that's `down` only if the journal
   says that a run has already waited at least this run's timeout for it.

@@ -46,6 +46,19 @@ You can stop `apply` at any point, and run it again to carry on.
 It exits with 0 if every radio has its new number (for `plan`, would have), 1 if some remain, 2 for a
 bad option, setting or site file, and 3 if it couldn't use the controller or the state folder.
 
+## When someone else restarts a radio
+A radio that's `restarting`, with no `pending_number` and no change in the journal, may come back on
+any number. So no change, new or repeated, is sent to its neighbors or their neighbors. `apply` makes
+the other changes first. If a radio is still held up, it then waits, for at most `--timeout` in all,
+and replans as such radios return. `plan` doesn't wait. Unless the radio has an obstacle of its own,
+both report:
+
+    c: is on 3 and needs 7, but waits for a, which is restarting onto an unknown number
+
+**A radio that's `down` holds only its known numbers,** so that a dead one can't freeze its
+neighborhood. So does one that has a change in the journal. If someone else is in fact moving such a
+radio, with no `pending_number`, a nearby one may be given the number that it comes back on.
+
 ## The site file
 [demo/site.json](demo/site.json) is a whole example.
 - `neighbors` has an entry for every radio. A pair need only be listed on one side.
@@ -77,6 +90,8 @@ The rules rely on the controller for three things:
 Proved, of every request that's sent, by the controller's list as read just before it and the journal:
 - The list has every radio of the site. No neighbor or neighbor's neighbor has the new number, has it
   as its `pending_number`, or has it as the old or new number of a change in the journal.
+- No neighbor or neighbor's neighbor is `restarting` with neither a `pending_number` nor a change in
+  the journal.
 - Each of the radio's working areas has another radio that's live and has no unconfirmed change.
 - The change is saved in the journal first, with the number that the radio was just read on as its old
   number. It's only dropped from there once its radio is seen live at a later revision, or when the
@@ -102,6 +117,7 @@ and on the old number or the new. Tested:
 - Reading and writing the files and the messages, which includes telling which answers mean that
   nothing was done, and that the journal survives a kill or a power cut.
 - That each wait lasts the whole timeout, and that the lock keeps a second `apply` out.
+- The wait for someone else's restart, and that the changes which it held up are made afterward.
 - That changes are made, the replanning, the report's words and the exit codes.
 - That a spare is only lent to a radio in a circular wait, and never if a nearby one is due to get it.
 - That wherever a plan is cut short, the next takes every borrower off its spare. That's tried with
@@ -115,9 +131,6 @@ and up to two spares, it finished the same 630 as a full search that keeps the r
 a search that ignores them finished 10 more. A test has a factory where it misses an order that keeps
 them. It's also tried on 2,025 radios, but how often it misses one in a large factory isn't known.
 
-**Let nobody else change radios during a run.** If one is already restarting with no `pending_number`,
-a nearby radio may be given the number that it comes back on.
-
-Nothing can prevent a radio from failing by itself, or being changed by someone else, after the list
-was read. A request that was given up on may also arrive during another radio's restart. Its numbers
-and its areas are still safe then.
+**Let nobody else change radios during a run.** Nothing can prevent a radio from failing by itself, or
+being changed by someone else, after the list was read. A request that was given up on may also arrive
+during another radio's restart. Its numbers and its areas are still safe from this program then.

@@ -11,7 +11,7 @@ const trial_budget = 20_000
 pub data Plan { changes: List<Change>, after: Radios }
 
 // Why a radio can't be restarted, whichever number it would get.
-pub type Obstacle = unconfirmed | down | failed | last_live(area: Text)
+pub type Obstacle = unconfirmed | down | failed | last_live(area: Text) | unknown_restart(of: Text)
 
 // For each radio that needs a change and can restart, the nearby radios that hold its new number.
 // The numbering has no clashes, and nobody borrows a spare that a nearby radio is due to get. So a
@@ -50,7 +50,22 @@ pub fn obstacle(site: Site, radios: Radios, failed: Set<Text>, name: Text) -> Ob
   if not radio.reserved.is_empty() { return :unconfirmed }
   if not radio.is_live { return :down }
   if failed.has(name) { return :failed }
-  :last_live(try safety.area_relying_on(site, radios, name))
+  if safety.area_relying_on(site, radios, name) is some(area) { return :last_live(area) }
+  :unknown_restart(try safety.unknown_restarts_near(site, radios, name).min())
+}
+
+// Returns the restarts onto unknown numbers that keep a nearby radio from a change that it needs.
+// That radio may be its area's last live one, so long as their return would end that too.
+pub fn restarts_in_the_way(site: Site, radios: Radios, failed: Set<Text>) -> List<Text> {
+  var once_back = copy radios
+  for _, edit radio in once_back {
+    if radio.may_take_any_number { radio = Radio { number: radio.number } }
+  }
+
+  find_waits(site, once_back, failed)
+    .keys()
+    .filter(name => radio_named(radios, name).is_steady())
+    .flat_map(name => safety.unknown_restarts_near(site, radios, name))
 }
 
 pub fn find_waits(site: Site, radios: Radios, failed: Set<Text>) -> Waits {

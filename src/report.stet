@@ -43,6 +43,7 @@ fn describe_obstacle(obstacle: planner.Obstacle, reserved: [Number]) -> Text {
     :down => "isn't live"
     :failed => "its last change failed"
     :last_live(area) => "is the last live radio in the working area {area}"
+    :unknown_restart(other) => "waits for {other}, which is restarting onto an unknown number"
   }
 }
 

@@ -95,6 +95,10 @@ spec fn is_faithful(radio: Radio, name: Text, reading: Reading, open: [Entry]) -
     and radio.is_live == (reading.state is :live)
     and (if reading.pending_number is some(pending) { radio.reserved.has(pending) })
     and (if reading.state is :restarting { radio.reserved.has(reading.number) })
+    and radio.may_take_any_number
+      == (reading.state is :restarting
+        and reading.pending_number is none
+        and every entry in open { entry.radio != name })
     and every entry in open {
       if entry.radio == name {
         radio.reserved.has(entry.from) and radio.reserved.has(entry.to)
@@ -112,7 +116,10 @@ fn radio_from(name: Text, reading: Reading, open: [Entry]) -> Radio {
 
   if reading.pending_number is some(pending) { reserved.extend([reading.number, pending]) }
   if reading.state is :restarting { reserved.push(reading.number) }
-  Radio { number: reading.number, is_live: reading.state is :live, reserved }
+  may_take_any_number = reading.state is :restarting
+    and reading.pending_number is none
+    and not open.any(entry => entry.radio == name)
+  Radio { number: reading.number, is_live: reading.state is :live, reserved, may_take_any_number }
 }
 
 pub spec fn accounts_for(radios: Radios, readings: Readings, open: [Entry]) -> Bool {

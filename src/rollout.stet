@@ -13,11 +13,14 @@ pub data Timing { timeout: Duration, poll: Duration }
 pub data Interrupted {}
 
 // `attempts` has the number that each radio was last asked to take, by this run or by a change that
-// it found in the journal.
+// it found in the journal. `postponed` has the requests in doubt that are still to be sent again,
+// because a nearby radio was restarting onto an unknown number.
 pub type Rollout {
   pub readonly session: Session,
   timing: Timing,
   attempts: Map<Text, Number> = Map(),
+  postponed: Map<Text, Entry> = Map(),
+  time_held_up: Duration = 0s,  // How long this run has waited for restarts onto unknown numbers.
 }
 
 pub fn Rollout.new(take session: Session, timing: Timing) -> Rollout {
@@ -37,9 +40,10 @@ pub fn Rollout.run(edit self) {
 
   var title = "Plan"
   loop {
+    @resume_postponed()
     plan = planner.plan(@session.site, @session.radios(), @failed())
     Console.print("{title}: {report.count_changes(plan.changes)}")
-    if @follow(plan) { return }
+    if @follow(plan) and @next_to_resend() is none and not @await_unknown_restarts() { return }
     title = "Replanned from the actual state"
   }
 }
@@ -66,12 +70,31 @@ fn Rollout.resume(edit self) {
     entry = @session.as_seen(earlier)
     if not @session.is_open(entry) { continue }
 
-    // A radio that's down isn't worth a second whole wait.
-    is_down = @session.reading(entry.radio).state is :down
-    if is_down and not @session.is_awaited(entry, @timing.timeout) { continue }
+    // A radio that's down, or can't be asked yet, isn't worth a second whole wait.
+    if not @session.is_awaited(entry, @timing.timeout) {
+      if @session.reading(entry.radio).state is :down or @postpone_if_held_up(entry) { continue }
+    }
 
     Console.print("Resuming a change from an earlier run")
     _ = @carry_out(entry)
+  }
+}
+
+fn Rollout.postpone_if_held_up(edit self, entry: Entry) -> Bool {
+  if @session.restarts_holding_up(entry).is_empty() { return false }
+  @postponed[entry.radio] = entry
+  true
+}
+
+fn Rollout.next_to_resend(self) -> Entry? {
+  @postponed.values().first_where(entry => @session.may_resend(entry))
+}
+
+fn Rollout.resume_postponed(edit self) {
+  while @next_to_resend() is some(entry) {
+    _ = @postponed.swap_remove(entry.radio)
+    Console.print("Resuming a change that was held up")
+    _ = @carry_out(@session.as_seen(entry))
   }
 }
 
@@ -104,10 +127,21 @@ fn Rollout.deliver(edit self, entry: Entry) -> Outcome? {
   @await_turn(entry.radio)
 
   deadline = Clock.monotonic() + @timing.timeout
+  var asked_at = Clock.monotonic()
   loop {
-    answer = patiently(@timing, () => @session.request(entry, @timing.timeout))
-      else return if is_in_doubt { none } else { :overtaken }
-    is_late = Clock.monotonic() >= deadline
+    answer = patiently(@timing, () => @session.request(entry, @timing.timeout)) else {
+      if not is_in_doubt { return :overtaken }
+      if not @postpone_if_held_up(entry) { return none }
+
+      // No other radio may restart until the last request has had its time, so keep trying.
+      if Clock.monotonic() - asked_at >= @timing.timeout { return @give_up_on(entry) }
+      pause(@timing)
+      continue
+    }
+
+    _ = @postponed.swap_remove(entry.radio)
+    asked_at = Clock.monotonic()
+    is_late = asked_at >= deadline
     match answer {
       :accepted => return none
       :unknown(reason) => {
@@ -145,17 +179,41 @@ fn Rollout.await_return(edit self, entry: Entry) -> Outcome {
       (since, has_begun) = (Clock.monotonic(), true)
     }
 
-    if Clock.monotonic() - since >= @timing.timeout {
-      @session.give_up_on(entry.radio, @timing.timeout)
-      return :unconfirmed
-    }
-
-    pause(@timing)
-    patiently(@timing, () => @session.refresh())
+    if Clock.monotonic() - since >= @timing.timeout { return @give_up_on(entry) }
+    @poll()
   }
 
   number = @session.reading(entry.radio).number
   if number == entry.to { :confirmed } else { :came_back_on(number) }
+}
+
+fn Rollout.give_up_on(edit self, entry: Entry) -> Outcome {
+  @session.give_up_on(entry.radio, @timing.timeout)
+  :unconfirmed
+}
+
+// Waits while a restart onto an unknown number holds up a change, for one timeout in the whole run.
+// Returns true as soon as the radios have changed, and false if there's no more to wait for.
+fn Rollout.await_unknown_restarts(edit self) -> Bool {
+  radios = @session.radios()
+  var restarting = Set.of(planner.restarts_in_the_way(@session.site, radios, @failed()))
+  for _, entry in @postponed { restarting.extend(@session.restarts_holding_up(entry)) }
+  if restarting.is_empty() or @time_held_up >= @timing.timeout { return false }
+
+  Console.print("Waiting for {restarting.keys().sorted().join(" and ")} to return")
+  while @time_held_up < @timing.timeout {
+    since = Clock.monotonic()
+    @poll()
+    @time_held_up += Clock.monotonic() - since
+    if @session.radios() != radios { return true }
+  }
+
+  false
+}
+
+fn Rollout.poll(edit self) {
+  pause(@timing)
+  patiently(@timing, () => @session.refresh())
 }
 
 // Rides out a controller that can't be read for a while.

@@ -3,8 +3,13 @@ import ./neighbors { are_near }
 import ./site { Area, Number, Site }
 
 // What's known of one radio. `reserved` is empty unless it has an unconfirmed change, and then has
-// the numbers that it may turn out to be on.
-pub data Radio { number: Number, is_live: Bool = true, reserved: List<Number> = [] }
+// the known numbers that it may turn out to be on.
+pub data Radio {
+  number: Number,
+  is_live: Bool = true,
+  reserved: List<Number> = [],
+  may_take_any_number: Bool = false,  // It's restarting, and nothing says onto which number.
+}
 
 pub type Radios = Map<Text, Radio>
 
@@ -38,6 +43,25 @@ pub spec fn keeps_coverage(site: Site, radios: Radios, radio: Text) -> Bool {
   }
 }
 
+// No neighbor, and no neighbor's neighbor, is restarting onto an unknown number.
+pub spec fn knows_nearby_numbers(site: Site, radios: Radios, radio: Text) -> Bool {
+  every name, other in radios {
+    if are_near(site.neighbors.listing, radio, name) { not other.may_take_any_number }
+  }
+}
+
+// Returns the radios near this one that are restarting onto an unknown number.
+pub fn unknown_restarts_near(site: Site, radios: Radios, radio: Text) -> List<Text> {
+  claim result.is_empty() == knows_nearby_numbers(site, radios, radio)
+
+  var restarting = List<Text>()
+  for name, other in radios {
+    if other.may_take_any_number and site.neighbors.is_near(radio, name) { restarting.push(name) }
+  }
+
+  restarting
+}
+
 // Returns the radios near this one that hold the number.
 pub fn nearby_holders(site: Site, radios: Radios, radio: Text, number: Number) -> List<Text> {
   claim result.is_empty() == is_free_for(site, radios, radio, number)
@@ -68,9 +92,11 @@ fn has_backup(area: Area, radios: Radios, radio: Text) -> Bool {
 pub fn allows(site: Site, radios: Radios, change: Change) -> Bool {
   claim result
     == (is_free_for(site, radios, change.radio, change.to)
+      and knows_nearby_numbers(site, radios, change.radio)
       and keeps_coverage(site, radios, change.radio))
 
   nearby_holders(site, radios, change.radio, change.to).is_empty()
+    and unknown_restarts_near(site, radios, change.radio).is_empty()
     and area_relying_on(site, radios, change.radio) is none
 }
 
@@ -82,6 +108,7 @@ spec fn may_follow(before: Radios, change: Change, after: Radios) -> Bool {
   every name: Text {
     match (before.get(name), after.get(name)) {
       (some(was), some(now)) => (was.holds(now.number)
+          or was.may_take_any_number
           or (name == change.radio and now.number == change.to))
         and (now.is_live == was.is_live or name == change.radio or not was.reserved.is_empty())
       (none, none) => true

@@ -67,6 +67,21 @@ pub fn Session.change_ahead_of(self, radio: Text, timeout: Duration) -> Entry? {
   @open.first_where(entry => entry.radio != radio and @is_awaited(entry, timeout))
 }
 
+// The radio is live on the entry's old number and revision, so a request could still take effect.
+fn Session.is_untouched(self, entry: Entry) -> Bool {
+  @reading(entry.radio) == Reading { number: entry.from, state: :live, revision: entry.revision }
+}
+
+// Returns the restarts onto unknown numbers that keep a request in doubt from being sent again.
+pub fn Session.restarts_holding_up(self, entry: Entry) -> List<Text> {
+  if not @is_untouched(@as_seen(entry)) { return [] }
+  safety.unknown_restarts_near(@site, @radios(), entry.radio)
+}
+
+pub fn Session.may_resend(self, entry: Entry) -> Bool {
+  @is_untouched(@as_seen(entry)) and safety.allows(@site, @radios(), entry.change())
+}
+
 // The journal still has the entry. Only for the radio at hand may it say something else of waiting.
 spec fn keeps(saved: [Entry], entry: Entry, radio: Text) -> Bool {
   if entry.radio != radio { return saved.has(entry) }
@@ -237,8 +252,7 @@ pub fn Session.request(edit self, entry: Entry, timeout: Duration) -> Answer? {
   }
 
   @refresh()
-  untouched = Reading { number: entry.from, state: :live, revision: entry.revision }
-  if @reading(entry.radio) != untouched { return none }
+  if not @is_untouched(entry) { return none }
   if @change_ahead_of(entry.radio, timeout) is not none { return none }
 
   // A request that's in doubt is seen through whether it's still useful or not, since it may
