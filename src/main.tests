@@ -970,3 +970,32 @@ test "any factory stays safe during other people's restarts, and the other radio
     }
   })
 }
+
+// ## Lost radios
+
+fn five_apart() -> World {
+  World { numbers: [1, 1, 1, 1, 1], numbering: [9, 9, 9, 9, 9], pairs: [] }
+}
+
+test "a run stops once it has lost three radios, and the next run counts afresh" {
+  in_factory(five_apart(), () => {
+    for radio in 0..5 { Peers.radios[radio].fate = :never_returns }
+    first = run_command(apply)
+    expect changes_made() == "a9 b9 c9" and first.exit_code == 1
+    expect first.stdout.ends_with(lines([
+      "c: 1 -> 9",
+      "  not confirmed in time, so both numbers stay reserved",
+      "Stopped, because 3 radios didn't return.",
+      "Remaining:",
+      "  a: is on 1 and needs 9, but has an unconfirmed change, which reserves 1 and 9",
+      "  b: is on 1 and needs 9, but has an unconfirmed change, which reserves 1 and 9",
+      "  c: is on 1 and needs 9, but has an unconfirmed change, which reserves 1 and 9",
+      "  d: is on 1 and needs 9, but its turn hasn't come",
+      "  e: is on 1 and needs 9, but its turn hasn't come",
+    ]))
+
+    second = run_command(apply)
+    expect changes_made() == "a9 b9 c9 d9 e9" and second.exit_code == 1
+    expect not second.stdout.contains("Stopped")
+  })
+}
