@@ -60,6 +60,7 @@ pub shared type Factory {
   pub world: World = World { numbers: [], numbering: [], pairs: [] },
   pub radios: List<FakeRadio> = [],
   pub changes: List<Text> = [],
+  pub asked: List<Int> = [],  // The radio of each request for a change, whatever came of it.
   pub token: Text? = none,
   pub display: Display = Display {},
   // Its answer when it makes a change.
@@ -140,6 +141,7 @@ fn Factory.listing(edit self, now: Moment) -> Text {
 fn Factory.change(edit self, request: PeerRequest) -> FakeResponse {
   at = worlds.position(request.text_at("radio"))
   number = request.int_at("number")
+  @asked.push(at)
   for other in @world.near(at, @radios.size) {
     expect not @radios[other].hides_number(@display, request.at)
   }

@@ -999,3 +999,29 @@ test "a run stops once it has lost three radios, and the next run counts afresh"
     expect not second.stdout.contains("Stopped")
   })
 }
+
+test "in any factory, a run stops just when it has lost its limit, and asks for nothing more" (
+  seed: u64,
+  fates: [Fate; 10],
+  display: Display,
+) {
+  in_factory(worlds.generated(seed), () => {
+    for radio in 0..Peers.radios.size {
+      // A radio that changes its number by itself can clash whatever the program does.
+      if fates[radio] is not :forgets { Peers.radios[radio].fate = fates[radio] }
+    }
+
+    Peers.display = display
+    run = run_command(apply)
+    limit = 3
+    var lost = List<Int>()
+    for radio in Peers.asked {
+      is_repeated = fates[radio] is :is_held_up and lost.last() == radio
+      expect lost.size < limit or is_repeated
+      if fates[radio] is :never_returns | :returns_late | :is_held_up { lost.push_unique(radio) }
+    }
+
+    expect run.stdout.contains("Stopped, because") == (lost.size == limit)
+    expect run.exit_code == if lost.size < limit and Peers.is_renumbered() { 0 } else { 1 }
+  })
+}
