@@ -11,9 +11,6 @@
   if production starts in an idle area, the run has to be stopped or its last radio may restart.
 - **Which numbers exist?** They're taken to be 5G's physical cell identities, 0 to 1007, which
   include LTE's.
-- **Should a run give up after several radios fail to return?** SPEC.md says to replan, so it goes
-  on for as long as a safe change is left. If every restart fails, that can leave each working area
-  with one live radio.
 - **Is a radio that's `down` on its new number done?** It's taken to be, so that a dead radio can't
   block success for good. But `down` may hide someone else's change, or one from a lost journal.
 - **Should a request that's in doubt be sent again once it's no longer wanted?** It is, since only a
@@ -35,6 +32,7 @@
    which ones remain, and why.
 7. No change, new or repeated, is sent to a radio near one that's restarting onto an unknown number:
    one that's `restarting`, with no `pending_number` and no change in the journal.
+8. A run that has lost its limit of radios sends no further change.
 
 ## Other rules
 - A run stops if the controller's radios aren't exactly those of the neighbor map.
@@ -66,4 +64,6 @@
 - A reservation never expires. If its radio can't reach a later revision, as when the controller's
   revisions were reset, remove its entries from journal.json once no request can still be on its way.
 - A radio that's on its new number, with no unconfirmed change, counts as done even if it's down.
+- A radio is lost even if its request never had a clear answer, since that change isn't confirmed in
+  time either. A run that reaches its limit says so even if it had nothing more to send.
 - Ctrl-C reports what remains, and doesn't stop a restart that has begun.

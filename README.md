@@ -42,9 +42,17 @@ You can stop `apply` at any point, and run it again to carry on.
 | `--state FOLDER` | An existing folder for the journal of unconfirmed changes. **Use the same one for every run against a controller,** and for no other controller. It also keeps a second `apply` out |
 | `--timeout 10m` | How long to wait for a radio to return, or for a controller that has stopped answering |
 | `--poll 2s` | How often to ask the controller meanwhile |
+| `--max-lost 3` | How many radios `apply` may lose before it stops, from 1 up |
 
 It exits with 0 if every radio has its new number (for `plan`, would have), 1 if some remain, 2 for a
 bad option, setting or site file, and 3 if it couldn't use the controller or the state folder.
+
+## When radios don't return
+A radio is lost when a change that this run planned isn't confirmed in time. It counts once, even if
+it returns later. A refusal, a return on another number and a change resumed from an earlier run don't
+count. Once `--max-lost` radios are lost, the run sends nothing more, and even a borrower stays on its
+spare for the next run to take on. It prints `Stopped, because 3 radios didn't return.`, then what
+remains, and exits with 1. Each run counts afresh, so find the cause before you run it again.
 
 ## When someone else restarts a radio
 A radio that's `restarting`, with no `pending_number` and no change in the journal, may come back on
@@ -99,6 +107,9 @@ Proved, of every request that's sent, by the controller's list as read just befo
 - No other radio of the site has a change in the journal, unless the journal says that it has been
   waited for until the timeout. If its restart has begun, the journal says that the wait came after
   that. Timing the wait is only tested.
+- The run has counted fewer lost radios than its limit, and it counts each planned change that it
+  reports as not confirmed in time. Taking the limit from `--max-lost`, and keeping the count from one
+  plan to the next, are only tested.
 
 Also proved:
 - A numbering that would leave a clash is refused.

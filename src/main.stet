@@ -1,6 +1,6 @@
 // renumber check SITE
 // renumber plan SITE --state FOLDER
-// renumber apply SITE --state FOLDER [--timeout 10m] [--poll 2s]
+// renumber apply SITE --state FOLDER [--timeout 10m] [--poll 2s] [--max-lost 3]
 //
 // CONTROLLER_URL says where the controller is, and CONTROLLER_TOKEN is its token if it needs one.
 import cli
@@ -14,12 +14,13 @@ import ./journal
 import ./planner
 import ./report
 import ./reservations
-import ./rollout { Interrupted, Rollout, Timing }
+import ./rollout { Interrupted, LossLimit, Rollout, Timing }
 import ./session { Session }
 import ./site { Site }
 
 // Every change and every save goes through the functions whose claims cover it.
 claim never uses Controller.request_change except [Session.request]
+claim never uses Session.request except [Rollout.deliver]
 claim never uses network except [Controller.read, Controller.request_change]
 claim never uses journal.save except [Session.request, Session.refresh, Session.give_up_on]
 claim never uses files except [files.read, journal.save, journal.lock]
@@ -38,6 +39,7 @@ data ApplyOptions {
   state: cli.File,          // the folder that keeps this factory's unconfirmed changes
   timeout: Interval = 10m,  // how long to wait for a radio to return, or for the controller
   poll: Interval = 2s,      // how often to ask the controller meanwhile
+  max_lost: LossLimit = 3,  // stop once this many radios haven't returned in time
 }
 
 type Interval = Duration where it > 0s, "must be more than zero"
@@ -96,12 +98,14 @@ fn preview(site: Site, controller: Controller, folder: Path) -> Exit {
   :work_remains
 }
 
-fn renumber(take site: Site, take controller: Controller, folder: Path, timing: Timing) -> Exit {
+fn renumber(take site: Site, take controller: Controller, options: ApplyOptions) -> Exit {
   claim before journal.load(_) { journal.lock returned _ }
   claim if succeeds { last print_remaining returned exit and result == exit }
 
+  folder = options.state.path()
   _lock = journal.lock(folder)
-  var rollout = Rollout(Session(site, controller, folder), timing)
+  timing = Timing { timeout: options.timeout, poll: options.poll }
+  var rollout = Rollout(Session(site, controller, folder), timing, options.max_lost)
   rollout.run() catch e {
     _ = print_remaining(rollout, "Stopped early. Remaining, as last seen:")
     fail e
@@ -127,10 +131,7 @@ fn run(command: Command) -> Exit {
   match command {
     :check(file) => check(load_site(file.path()))
     :plan(file, options) => preview(load_site(file.path()), connect(), options.state.path())
-    :apply(file, options) => {
-      timing = Timing { timeout: options.timeout, poll: options.poll }
-      renumber(load_site(file.path()), connect(), options.state.path(), timing)
-    }
+    :apply(file, options) => renumber(load_site(file.path()), connect(), options)
   }
 }
 

@@ -1000,10 +1000,78 @@ test "a run stops once it has lost three radios, and the next run counts afresh"
   })
 }
 
+test "with --max-lost 1, each run restarts one radio that doesn't return" {
+  in_factory(five_apart(), () => {
+    // A radio that still looks as if it's restarting is resumed, and runs out of time again.
+    Peers.display.hides_failure = each(false, true)
+    for radio in 0..5 { Peers.radios[radio].fate = :never_returns }
+    for runs in 1..=5 {
+      run = run_command("{apply} --max-lost 1")
+      expect run.stdout.contains("\nStopped, because 1 radio didn't return.\nRemaining:\n")
+      expect run.exit_code == 1 and Peers.changes.size == runs
+    }
+  })
+}
+
+test "a radio that's refused, or comes back on another number, isn't lost" {
+  in_factory(five_apart(), () => {
+    fate = each(Fate.rolls_back, :is_refused)
+    for radio in 0..5 { Peers.radios[radio].fate = fate }
+    run = run_command(apply)
+    expect Peers.asked == [0, 1, 2, 3, 4]
+    expect run.exit_code == 1 and not run.stdout.contains("Stopped")
+  })
+}
+
+test "a radio that's late twice counts once, and still counts after it has returned" {
+  in_factory(row([1, 2, 3, 4, 5], [2, 1, 3, 5, 4], [9]), () => {
+    Peers.radios[0].fate = :returns_late
+    (fate, changes) = each((Fate.returns, "a9 d9 b1 a2 e4 d5"), (Fate.never_returns, "a9 d9 b1"))
+    Peers.radios[1].fate = fate
+    run = run_command("{apply} --max-lost 2")
+    expect changes_made() == changes
+    expect run.stdout.contains("Stopped, because 2 radios") == (fate is :never_returns)
+  })
+}
+
+test "a run that stops leaves a borrower on its spare, for the next to take on" {
+  in_factory(swap_world(), () => {
+    Peers.radios[1].fate = :returns_late
+    expect run_command("{apply} --max-lost 1").exit_code == 1 and changes_made() == "a9 b1"
+
+    wait(5m)
+    expect run_command("{apply} --max-lost 1").exit_code == 0 and changes_made() == "a9 b1 a2"
+  })
+}
+
+test "a run that stops doesn't wait for someone else's restart, or repeat what it held up" {
+  in_factory(four_in_a_row(), () => {
+    leave_unconfirmed("c", 3, 7)
+    Peers.outside_restart(0, 1, Clock.now(), each(15m, 24h))
+    Peers.radios[3].fate = :never_returns
+    expect start_command("{apply} --max-lost 1").wait_for_exit(22m) == 1 and Peers.asked == [3]
+  })
+}
+
+test "--max-lost is a whole number from 1 up, and only for apply" {
+  in_factory(four_in_a_row(), () => {
+    expect run_command("check site.json")
+      == CommandResult { stdout: "The site file is valid, and has 4 radios.\n" }
+
+    (command, value) =
+      each((apply, "0"), (apply, "-1"), (apply, "1.5"), (apply, "many"), (plan, "3"))
+    run = run_command("{command} --max-lost {value}")
+    expect run.exit_code == 2 and run.stdout == "" and run.stderr.lines()[0].contains("--max-lost")
+  })
+}
+
+type SmallLimit = Int where 1 <= it <= 4
+
 test "in any factory, a run stops just when it has lost its limit, and asks for nothing more" (
   seed: u64,
   fates: [Fate; 10],
   display: Display,
+  max_lost: SmallLimit?,
 ) {
   in_factory(worlds.generated(seed), () => {
     for radio in 0..Peers.radios.size {
@@ -1012,8 +1080,8 @@ test "in any factory, a run stops just when it has lost its limit, and asks for 
     }
 
     Peers.display = display
-    run = run_command(apply)
-    limit = 3
+    run = run_command(apply + (max_lost.map(limit => " --max-lost {limit}") else ""))
+    limit = max_lost else 3
     var lost = List<Int>()
     for radio in Peers.asked {
       is_repeated = fates[radio] is :is_held_up and lost.last() == radio

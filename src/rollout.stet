@@ -10,22 +10,27 @@ import ./site { Number }
 
 pub data Timing { timeout: Duration, poll: Duration }
 
+pub type LossLimit = Int where it >= 1
+
 pub data Interrupted {}
 
 // `attempts` has the number that each radio was last asked to take, by this run or by a change that
 // it found in the journal. `postponed` has the requests in doubt that are still to be sent again,
-// because a nearby radio was restarting onto an unknown number.
+// because a nearby radio was restarting onto an unknown number. `lost` has the radios with a change
+// that this run planned, and that wasn't confirmed in time.
 pub type Rollout {
   pub readonly session: Session,
   timing: Timing,
+  max_lost: LossLimit,
+  lost: Set<Text> = Set(),
   attempts: Map<Text, Number> = Map(),
   postponed: Map<Text, Entry> = Map(),
   time_held_up: Duration = 0s,  // How long this run has waited for restarts onto unknown numbers.
 }
 
-pub fn Rollout.new(take session: Session, timing: Timing) -> Rollout {
+pub fn Rollout.new(take session: Session, timing: Timing, max_lost: LossLimit) -> Rollout {
   attempts = Map.of(session.to_resume(), entry => (entry.radio, entry.to))
-  Rollout { session, timing, attempts }
+  Rollout { session, timing, max_lost, attempts }
 }
 
 type Outcome =
@@ -36,6 +41,8 @@ type Outcome =
   | overtaken  // It wasn't sent, because the radios had changed since it was planned.
 
 pub fn Rollout.run(edit self) {
+  proved require @may_go_on()
+
   @resume()
 
   var title = "Plan"
@@ -43,10 +50,18 @@ pub fn Rollout.run(edit self) {
     @resume_postponed()
     plan = planner.plan(@session.site, @session.radios(), @failed())
     Console.print("{title}: {report.count_changes(plan.changes)}")
-    if @follow(plan) and @next_to_resend() is none and not @await_unknown_restarts() { return }
+    went_as_planned = @follow(plan)
+    if not @may_go_on() {
+      Console.print("Stopped, because {@lost.size.with_noun("radio", "radios")} didn't return.")
+      return
+    }
+
+    if went_as_planned and @next_to_resend() is none and not @await_unknown_restarts() { return }
     title = "Replanned from the actual state"
   }
 }
+
+fn Rollout.may_go_on(self) -> Bool { @lost.size < @max_lost }
 
 pub fn Rollout.remaining(self) -> List<Text> {
   claim if result.is_empty() { @session.is_done() }
@@ -66,6 +81,8 @@ fn Rollout.failed(self) -> Set<Text> {
 
 // Sees an earlier run's changes through.
 fn Rollout.resume(edit self) {
+  proved require @may_go_on()
+
   for earlier in @session.to_resume() {
     entry = @session.as_seen(earlier)
     if not @session.is_open(entry) { continue }
@@ -91,6 +108,8 @@ fn Rollout.next_to_resend(self) -> Entry? {
 }
 
 fn Rollout.resume_postponed(edit self) {
+  proved require @may_go_on()
+
   while @next_to_resend() is some(entry) {
     _ = @postponed.swap_remove(entry.radio)
     Console.print("Resuming a change that was held up")
@@ -100,11 +119,25 @@ fn Rollout.resume_postponed(edit self) {
 
 // Returns false as soon as any radio isn't as the plan expects.
 fn Rollout.follow(edit self, plan: Plan) -> Bool {
+  proved require @may_go_on()
+
+  // Each planned change that runs out of time is counted, and a radio that's counted stays so.
+  claim every Rollout.carry_out(_, entry) returned outcome {
+    if outcome is :unconfirmed { @lost.has(entry.radio) }
+  }
+
+  claim every radio in old @lost { @lost.has(radio) }
+
   var expected = @session.radios()
   for change in plan.changes {
     revision = @session.reading(change.radio).revision
     entry = Entry { radio: change.radio, from: change.from, to: change.to, revision }
-    if @carry_out(entry) is not :overtaken { @attempts[change.radio] = change.to }
+    outcome = @carry_out(entry)
+    if outcome is not :overtaken { @attempts[change.radio] = change.to }
+    if outcome is :unconfirmed {
+      @lost.add(change.radio)
+      return false
+    }
 
     expected[change.radio] = Radio { number: change.to }
     if @session.radios() != expected { return false }
@@ -114,6 +147,8 @@ fn Rollout.follow(edit self, plan: Plan) -> Bool {
 }
 
 fn Rollout.carry_out(edit self, entry: Entry) -> Outcome {
+  proved require @may_go_on()
+
   Console.print(report.describe(@session.site, entry.change()))
   outcome = @deliver(entry) else @await_return(entry)
   Console.print("  {describe(outcome)}")
@@ -123,6 +158,8 @@ fn Rollout.carry_out(edit self, entry: Entry) -> Outcome {
 // Asks for the change until the controller answers or time runs out. Returns none if it may have
 // been accepted. Asking twice can't restart the radio twice, because the revision is the same.
 fn Rollout.deliver(edit self, entry: Entry) -> Outcome? {
+  proved require @may_go_on()
+
   var is_in_doubt = @session.is_open(entry)
   @await_turn(entry.radio)
 
