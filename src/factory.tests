@@ -67,6 +67,7 @@ pub shared type Factory {
   pub acceptance: FakeResponse = FakeResponse { status: 202 },
   pub drift: Drift? = none,
   pub reads: Int = 0,
+  pub calls: Int = 0,
   pub timeout: Duration = default_timeout,  // The --timeout that the program is run with.
 }
 
@@ -185,6 +186,7 @@ pub fn Factory.outside_restart(edit self, at: Int, number: Int, now: Moment, tak
 
 pub Factory is Peers {
   fn respond(edit self, request: PeerRequest) -> FakeResponse {
+    @calls += 1
     if request.header("authorization") != @token.map(token => "Bearer {token}") {
       return FakeResponse { status: 401 }
     }

@@ -1093,3 +1093,37 @@ test "in any factory, a run stops just when it has lost its limit, and asks for 
     expect run.exit_code == if lost.size < limit and Peers.is_renumbered() { 0 } else { 1 }
   })
 }
+
+// ## Another controller's journal
+
+// One fake answers at every address, so a test installs the radios that each controller has.
+fn run_at(address: Str, command: Str) -> CommandResult {
+  run_command("CONTROLLER_URL={address} {command}")
+}
+
+test "a rehearsal's change is resumed in the lab, and never in the real factory" {
+  (lab, real) = (peer_address("lab"), peer_address("controller"))
+  in_factory(row([1], [5]), () => {
+    Peers.radios[0].fate = :is_held_up
+    expect run_at(lab, apply).exit_code == 1
+
+    Peers.install(row([1], [1]))
+    write_file("real.json", row([1], [1]).site_file())
+    (saved, calls) = (read_file("state/journal.json"), Peers.calls)
+    run = run_at(real, "apply real.json --state state --poll 30s")
+    expect changes_made() == ""
+    expect run == CommandResult {
+      exit_code: 3,
+      stderr: "renumber: can't use the state folder: its unconfirmed changes are for the "
+        + "controller at {lab}, but CONTROLLER_URL is {real}\n",
+    }
+
+    expect Peers.calls == calls and read_file("state/journal.json") == saved
+
+    expect run_at(lab, apply).stdout
+      .starts_with("Resuming a change from an earlier run\na: 1 -> 5\n  confirmed\n")
+
+    Peers.install(row([1], [1]))
+    expect run_at(real, "apply real.json --state state").exit_code == 0 and changes_made() == "a5"
+  })
+}
