@@ -1127,3 +1127,36 @@ test "a rehearsal's change is resumed in the lab, and never in the real factory"
     expect run_at(real, "apply real.json --state state").exit_code == 0 and changes_made() == "a5"
   })
 }
+
+test "however a change was left, no other address is called, and the journal is left alone" {
+  lab = peer_address("lab")
+  in_factory(row([1, 2], [5, 6]), () => {
+    // The journal was last saved for a request, a wait that ran out, a confirmation or a refusal.
+    Peers.radios[0].fate = each(Fate.is_held_up, :never_returns)
+    Peers.radios[1].fate = each(Fate.returns, :never_returns, :is_refused)
+    process = start_command("CONTROLLER_URL={lab} {apply}")
+    wait(each(1s, 1h))
+    process.signal(:kill)
+    _ = process.wait_for_exit(1s)
+
+    (saved, calls) = (read_file("state/journal.json"), Peers.calls)
+    others: List<Text> = [
+      peer_address("controller"),
+      lab.replace("http:", "https:"),
+      "{lab}/real",
+      "{lab}//",
+      "{lab}?site=real",
+    ]
+    for other in others {
+      for revision in 0..3 {
+        Peers.radios = List.filled_by(2, radio => FakeRadio { number: radio + 1, revision })
+        for command in [plan, apply] {
+          run = run_at(other, command)
+          expect Peers.calls == calls and read_file("state/journal.json") == saved
+          expect run.exit_code == 3 and run.stdout == ""
+          expect run.stderr.contains(" {lab},") and run.stderr.ends_with(" {other}\n")
+        }
+      }
+    }
+  })
+}
