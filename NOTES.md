@@ -15,8 +15,6 @@
   block success for good. But `down` may hide someone else's change, or one from a lost journal.
 - **Should a request that's in doubt be sent again once it's no longer wanted?** It is, since only a
   later revision frees its numbers. That can cost two restarts. A way to cancel it would cost none.
-- **Should a state folder be tied to its controller?** It isn't, since an address may change. So
-  another controller's journal is acted on, and a run with a fresh folder knows of no reservation.
 - **May a spare be lent more freely?** That would finish some factories that now need another spare.
 
 ## Rules that must always hold
@@ -33,6 +31,7 @@
 7. No change, new or repeated, is sent to a radio near one that's restarting onto an unknown number:
    one that's `restarting`, with no `pending_number` and no change in the journal.
 8. A run that has lost its limit of radios sends no further change.
+9. A change recorded for one controller is never sent to another, or dropped on another's word.
 
 ## Other rules
 - A run stops if the controller's radios aren't exactly those of the neighbor map.
@@ -66,4 +65,6 @@
 - A radio that's on its new number, with no unconfirmed change, counts as done even if it's down.
 - A radio is lost even if its request never had a clear answer, since that change isn't confirmed in
   time either. A run that reaches its limit says so even if it had nothing more to send.
+- A controller is known by the whole of its address as it's spelled, apart from one final slash. So
+  another scheme, path or query, or another name for the same host, is another controller.
 - Ctrl-C reports what remains, and doesn't stop a restart that has begun.

@@ -37,9 +37,9 @@ You can stop `apply` at any point, and run it again to carry on.
 
 | Setting | Meaning |
 |-|-|
-| `CONTROLLER_URL` | The controller's address |
+| `CONTROLLER_URL` | The controller's address. It's saved in the journal and may be printed, so put no secret in it |
 | `CONTROLLER_TOKEN` | A bearer token, if it needs one. The address then has to be https, or on this machine |
-| `--state FOLDER` | An existing folder for the journal of unconfirmed changes. **Use the same one for every run against a controller,** and for no other controller. It also keeps a second `apply` out |
+| `--state FOLDER` | An existing folder for the journal of unconfirmed changes. **Use the same one for every run against a controller,** since a fresh one knows of no reservation. It also keeps a second `apply` out |
 | `--timeout 10m` | How long to wait for a radio to return, or for a controller that has stopped answering |
 | `--poll 2s` | How often to ask the controller meanwhile |
 | `--max-lost 3` | How many radios `apply` may lose before it stops, from 1 up |
@@ -66,6 +66,17 @@ both report:
 **A radio that's `down` holds only its known numbers,** so that a dead one can't freeze its
 neighborhood. So does one that has a change in the journal. If someone else is in fact moving such a
 radio, with no `pending_number`, a nearby one may be given the number that it comes back on.
+
+## When the controller's address changes
+journal.json, in the state folder, records the controller's address, and never its token. If it has
+unconfirmed changes and `CONTROLLER_URL` differs, apart from a final slash, `plan` and `apply` call no
+controller, leave the journal alone, name both addresses and exit with 3. A journal with no unconfirmed
+changes works with any address. So does an older one with no address, which gains one when next saved.
+
+- For another controller, such as a lab's, use another state folder.
+- If the same controller really has moved, and has kept its radios' revisions, make sure that no run
+  is at work. Then change `"controller"` in journal.json to the new address, and run again. Don't
+  delete the journal or start a fresh folder, which would free numbers that are still reserved.
 
 ## The site file
 [demo/site.json](demo/site.json) is a whole example.
@@ -117,6 +128,9 @@ Also proved:
   If it sees a radio on another number while its request is in doubt, the journal gets that one too.
 - `apply` only counts as finished if every radio was read on its new number, not `restarting`, and
   with no change pending or in the journal. It may be `down`. The exit code is only tested.
+- If the journal that's read has unconfirmed changes and an address, no controller at another address
+  is called. Nothing is saved before that check has passed, and each save is given the address that
+  was checked. That this address is `CONTROLLER_URL`, and reaches the file, is only tested.
 - `plan` sends no change and doesn't write the journal.
 - A plan takes each radio that borrows a spare on to its new number. The planner checks that of every
   loan and drops those that fail, so it isn't proved that it breaks any circle.

@@ -6,7 +6,9 @@ import settings
 import web
 import ./site { Number, Site }
 
-pub type Controller { api: web.Client }
+// `address` is all of CONTROLLER_URL, since a path or a query may be what tells two controllers
+// apart. The token is only in `api`.
+pub type Controller { pub readonly address: Text, api: web.Client }
 
 pub type State = live | restarting | down
 
@@ -24,7 +26,7 @@ pub fn from_settings() -> Controller {
   url = settings.url("CONTROLLER_URL") else fail error.other("CONTROLLER_URL isn't set")
   var api = web.Client { site: web.site(url), timeout: 10s }
   if settings.has("CONTROLLER_TOKEN") { api.auth = web.bearer_from_env("CONTROLLER_TOKEN", url) }
-  Controller { api }
+  Controller { address: Str(url), api }
 }
 
 // Returns a reading of each of the site's radios.

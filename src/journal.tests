@@ -4,8 +4,8 @@ with Fs, Disk, FileInfo, FileControl = FakeDisk.new()
 
 test "what's saved is loaded again after a power cut" (earlier: List<Entry>, entries: List<Entry>) {
   io.make_folders("state")
-  save("state", earlier)
-  save("state", entries)
+  save("state", "http://lab", earlier)
+  save("state", "http://lab", entries)
   Disk.restart(0)
-  expect load("state") == entries
+  expect load("state", "http://lab") == entries
 }

@@ -25,6 +25,16 @@ claim never uses network except [Controller.read, Controller.request_change]
 claim never uses journal.save except [Session.request, Session.refresh, Session.give_up_on]
 claim never uses files except [files.read, journal.save, journal.lock]
 
+// A controller is only called once the journal has been loaded for its address, and every save
+// records that address.
+spec fn is_loaded_for(address: Text) -> Bool {
+  last journal.load(_, loaded_for) returned _ and loaded_for == address
+}
+
+claim before Controller.read(controller, _) { is_loaded_for(controller.address) }
+claim before Controller.request_change(controller, _, _, _) { is_loaded_for(controller.address) }
+claim before journal.save(_, address, _) { is_loaded_for(address) }
+
 // Changes the identity numbers of a factory's radios, one at a time.
 type Command =
   | check(site: cli.File)                // check a site file, without calling the controller
@@ -78,7 +88,7 @@ fn preview(site: Site, controller: Controller, folder: Path) -> Exit {
   claim never uses Controller.request_change
   claim never uses journal.save
 
-  entries = journal.load(folder)
+  entries = journal.load(folder, controller.address)
   readings = controller.read(site)
   open = reservations.reconcile(entries, readings)
   earlier =
@@ -99,7 +109,7 @@ fn preview(site: Site, controller: Controller, folder: Path) -> Exit {
 }
 
 fn renumber(take site: Site, take controller: Controller, options: ApplyOptions) -> Exit {
-  claim before journal.load(_) { journal.lock returned _ }
+  claim before journal.load(_, _) { journal.lock returned _ }
   claim if succeeds { last print_remaining returned exit and result == exit }
 
   folder = options.state.path()

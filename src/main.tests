@@ -149,6 +149,8 @@ fn write_journal(entries: [Text]) {
   write_file("state/journal.json", "\{\"unconfirmed\": [{entries.join(", ")}]\}")
 }
 
+fn empty_journal(address: Str) -> Text { "\{\"controller\":\"{address}\",\"unconfirmed\":[]\}\n" }
+
 // Writes the journal of a run that asked for one change and then ended.
 fn leave_unconfirmed(radio: Str, from: Int, to: Int) { write_journal([entry(radio, from, to)]) }
 
@@ -583,7 +585,7 @@ test "a change that the controller is always too busy for reserves nothing" {
     set_changes_response(:status(429))
     run = run_command(apply)
     expect run.exit_code == 1 and run.stdout.contains("didn't take it: status 429")
-    expect read_file("state/journal.json") == "\{\"unconfirmed\":[]\}\n"
+    expect read_file("state/journal.json") == empty_journal(peer_address("controller"))
   })
 }
 
@@ -611,7 +613,7 @@ test "a change reserves nothing after an answer that rules it out" {
 
     run = run_command(apply)
     expect run.exit_code == 1 and run.stdout.contains("didn't take it: status {status}")
-    expect read_file("state/journal.json") == "\{\"unconfirmed\":[]\}\n"
+    expect read_file("state/journal.json") == empty_journal(peer_address("controller"))
   })
 }
 
@@ -1158,5 +1160,43 @@ test "however a change was left, no other address is called, and the journal is 
         }
       }
     }
+  })
+}
+
+test "a final slash makes no difference to an address" {
+  lab = peer_address("lab")
+  in_factory(row([1], [5]), () => {
+    Peers.radios[0].fate = :is_held_up
+    expect run_at(lab + each("", "/"), apply).exit_code == 1
+
+    Peers.radios[0].fate = :returns
+    expect run_at(lab + each("", "/"), apply).exit_code == 0 and changes_made() == "a5"
+  })
+}
+
+test "a journal with no changes, or no address, works with any, and gains it but not the token" {
+  real = peer_address("controller")
+  in_factory(row([1], [5]), () => {
+    saved = each(empty_journal(peer_address("lab")), "\{\"unconfirmed\": [{entry("a", 1, 5)}]\}")
+    write_file("state/journal.json", saved)
+    expect run_command(plan).stdout.contains("a: 1 -> 5")
+    expect read_file("state/journal.json") == saved
+
+    Peers.token = "placeholder"
+    expect run_command("CONTROLLER_TOKEN=placeholder {apply}").exit_code == 0
+    expect read_file("state/journal.json") == empty_journal(real)
+  })
+}
+
+test "a controller that has moved carries on once the journal's address is edited" {
+  (before, now) = (peer_address("lab"), peer_address("controller"))
+  in_factory(row([1], [5]), () => {
+    Peers.radios[0].fate = :is_held_up
+    expect run_at(before, apply).exit_code == 1
+
+    Peers.radios[0].fate = :returns
+    saved = read_file("state/journal.json") else panic("the change was saved")
+    write_file("state/journal.json", saved.replace(before, now))
+    expect run_at(now, apply).exit_code == 0 and changes_made() == "a5"
   })
 }

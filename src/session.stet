@@ -25,7 +25,7 @@ pub fn Session.new(take site: Site, take controller: Controller, take folder: Pa
       and every earlier in loaded { result.open.has(earlier) or is_back(earlier, readings) }
   }
 
-  open = journal.load(folder)
+  open = journal.load(folder, controller.address)
   var session = Session { site, open, readings: Readings(), controller, folder }
   session.refresh()
   session
@@ -96,11 +96,11 @@ spec fn keeps(saved: [Entry], entry: Entry, radio: Text) -> Bool {
 // Records that the radio has been waited for this long, so that later runs needn't wait again.
 pub fn Session.give_up_on(edit self, radio: Text, time: Duration) {
   // Its numbers stay reserved, and no other radio's entry is touched.
-  claim before journal.save(_, saved) {
+  claim before journal.save(_, _, saved) {
     every earlier in old @open { keeps(saved, earlier, radio) }
   }
 
-  claim if succeeds { last journal.save(_, saved) returned _ and saved == @open }
+  claim if succeeds { last journal.save(_, _, saved) returned _ and saved == @open }
 
   @store(@open.map(entry => {
     waited = Wait { ms: time.ms(), had_begun: @has_begun(entry) }
@@ -110,14 +110,14 @@ pub fn Session.give_up_on(edit self, radio: Text, time: Duration) {
 
 // Reads the actual state, and forgets the changes that are over.
 pub fn Session.refresh(edit self) {
-  claim before journal.save(_, saved) {
+  claim before journal.save(_, _, saved) {
     last Controller.read returned readings
       and every earlier in old @open { saved.has(earlier) or is_back(earlier, readings) }
   }
 
   claim if not fails journal.Unusable {
     (journal.save never called and @open == old @open)
-      or (last journal.save(_, saved) returned _ and saved == @open)
+      or (last journal.save(_, _, saved) returned _ and saved == @open)
   }
 
   claim if succeeds {
@@ -138,7 +138,7 @@ pub fn Session.refresh(edit self) {
 }
 
 fn Session.store(edit self, take open: List<Entry>) {
-  journal.save(@folder, open)
+  journal.save(@folder, @controller.address, open)
   @open = open
 }
 
@@ -197,7 +197,7 @@ pub fn Session.request(edit self, entry: Entry, timeout: Duration) -> Answer? {
   // with both numbers of every change in the journal reserved.
   claim before Controller.request_change(_, radio, number, revision) {
     last Controller.read returned readings
-      and last journal.save(_, saved) returned _
+      and last journal.save(_, _, saved) returned _
       and saved.has(Entry { ..entry, waited: none })
       and (radio == entry.radio and number == entry.to and revision == entry.revision)
       and is_safe(old @site, readings, saved, radio, number)
@@ -206,7 +206,7 @@ pub fn Session.request(edit self, entry: Entry, timeout: Duration) -> Answer? {
   // Any nearby radio that's restarting has its new number in the controller's list or the journal.
   claim before Controller.request_change(_, radio, _, _) {
     last Controller.read returned readings
-      and last journal.save(_, saved) returned _
+      and last journal.save(_, _, saved) returned _
       and every name, reading in readings {
         if are_near((old @site).neighbors.listing, radio, name) and reading.state is :restarting {
           reading.pending_number is not none or any other in saved { other.radio == name }
@@ -225,7 +225,7 @@ pub fn Session.request(edit self, entry: Entry, timeout: Duration) -> Answer? {
   // Every other radio that was asked to restart is back, or has run out of time.
   claim before Controller.request_change(_, radio, _, _) {
     last Controller.read returned readings
-      and last journal.save(_, saved) returned _
+      and last journal.save(_, _, saved) returned _
       and every other in saved {
         other.radio == radio or is_out_of_time(other, readings, timeout)
       }
@@ -234,7 +234,7 @@ pub fn Session.request(edit self, entry: Entry, timeout: Duration) -> Answer? {
   claim Controller.request_change.calls.size <= 1
 
   // No save drops an earlier change, unless its radio was just seen to be back.
-  claim before journal.save(_, saved) {
+  claim before journal.save(_, _, saved) {
     last Controller.read returned readings and every earlier in old @open {
       keeps(saved, earlier, entry.radio) or is_back(earlier, readings)
     }
@@ -248,7 +248,7 @@ pub fn Session.request(edit self, entry: Entry, timeout: Duration) -> Answer? {
   // The next call starts from what's on disk, even if this one couldn't read the controller.
   claim if not fails journal.Unusable {
     (journal.save never called and @open == old @open)
-      or (last journal.save(_, saved) returned _ and saved == @open)
+      or (last journal.save(_, _, saved) returned _ and saved == @open)
   }
 
   @refresh()
