@@ -4,18 +4,8 @@
 - **Should a change in the journal vouch for any later restart of its radio?** It does, since the
   revision may rise by any amount. So if someone else restarts a radio before a run has seen it back,
   only the journal's numbers are held, and a nearby radio could be given the one that it takes.
-- **What is the controller's API?** SPEC.md gives none, so README.md defines a small one. A real
-  controller needs an adapter, or a change to src/controller.stet.
-- **What is a "working" area?** It's taken to be one where production is running. The site file says
-  which areas are idle, and every other area is working for the whole run. The file is read once, so
-  if production starts in an idle area, the run has to be stopped or its last radio may restart.
-- **Which numbers exist?** They're taken to be 5G's physical cell identities, 0 to 1007, which
-  include LTE's.
-- **Is a radio that's `down` on its new number done?** It's taken to be, so that a dead radio can't
-  block success for good. But `down` may hide someone else's change, or one from a lost journal.
-- **Should a request that's in doubt be sent again once it's no longer wanted?** It is, since only a
-  later revision frees its numbers. That can cost two restarts. A way to cancel it would cost none.
-- **May a spare be lent more freely?** That would finish some factories that now need another spare.
+- **May `CONTROLLER_URL` hold a secret in its path or query?** It's taken not to. All of it is saved in
+  the journal and printed on a mismatch, since that part may be what tells two controllers apart.
 
 ## Rules that must always hold
 1. No change gives a radio the same number as a neighbor or a neighbor's neighbor.
@@ -34,6 +24,10 @@
 9. A change recorded for one controller is never sent to another, or dropped on another's word.
 
 ## Other rules
+- The controller's API is the one in README.md. Any other controller needs an adapter.
+- The numbers are 5G's physical cell identities, 0 to 1007, which include LTE's.
+- An area is working unless the site file says that it isn't. The file is read once, so if production
+  starts in an idle area, the run has to be stopped or its last radio may restart.
 - A run stops if the controller's radios aren't exactly those of the neighbor map.
 - A clash that's already there doesn't stop a run, since the new numbering may be its cure.
 - A radio that's `restarting` counts as having an unconfirmed change, whoever began it.
@@ -44,7 +38,8 @@
 - A radio that isn't live is never restarted. It keeps its number, and still links its neighbors.
 - A radio with an unconfirmed change doesn't count as an area's live radio, even while it looks live.
 - The only radio of a working area can't be renumbered until the area is marked as not working.
-- A spare isn't lent to a radio if a nearby one is due to get that number.
+- A spare isn't lent to a radio if a nearby one is due to get that number. That and rule 5 hold even
+  where lending more freely would finish the job.
 - A loan is called off if its circle has gone, or can't be broken, by the time that it would be sent,
   unless an earlier request for it is in doubt.
 - A radio that's refused a number, comes back on another or loses it later isn't restarted again in
@@ -62,7 +57,8 @@
   was given up on, it's waited for again before the next request.
 - A reservation never expires. If its radio can't reach a later revision, as when the controller's
   revisions were reset, remove its entries from journal.json once no request can still be on its way.
-- A radio that's on its new number, with no unconfirmed change, counts as done even if it's down.
+- A radio that's on its new number, with no unconfirmed change, counts as done even if it's down,
+  though that may hide someone else's change.
 - A radio is lost even if its request never had a clear answer, since that change isn't confirmed in
   time either. A run that reaches its limit says so even if it had nothing more to send.
 - A controller is known by the whole of its address as it's spelled, apart from one final slash. So

@@ -44,6 +44,9 @@ You can stop `apply` at any point, and run it again to carry on.
 | `--poll 2s` | How often to ask the controller meanwhile |
 | `--max-lost 3` | How many radios `apply` may lose before it stops, from 1 up |
 
+The time is checked between calls, so a long `--poll`, or a Retry-After from the controller, may
+overrun `--timeout`. A controller that stops answering during a wait gets a `--timeout` of its own.
+
 It exits with 0 if every radio has its new number (for `plan`, would have), 1 if some remain, 2 for a
 bad option, setting or site file, and 3 if it couldn't use the controller or the state folder.
 
