@@ -146,6 +146,25 @@ def renumbers_a_large_factory():
     grid.check(controller.changes)
 
 
+def stops_before_it_takes_out_a_very_large_factory():
+    grid = Grid(45)
+    controller = Controller(0, grid.before, restart_seconds=0, broken=grid.before)
+    restarting = grid.random.sample(list(grid.before), 40)
+    for name in restarting:
+        controller.radios[name].update(state="restarting")
+
+    arguments = apply_arguments(grid.file, "20ms")
+    output = run(controller, 1, *arguments, "--timeout", "200ms")
+    assert "Stopped, because 3 radios didn't return." in output and len(controller.changes) == 3
+    held_up = {other for name in restarting for other in grid.near[name]} - set(restarting)
+    assert not held_up & dict(controller.changes).keys(), controller.changes
+    reported = {line.split(":")[0].strip() for line in output.splitlines() if "unknown number" in line}
+    assert reported == {name for name in held_up if grid.before[name] != grid.after[name]}
+
+    another = Controller(0, grid.before, restart_seconds=0)
+    assert run(another, 3, *arguments) == "" and not another.changes
+
+
 for look in ["restarting", "down", "live"]:
     for shows_early in [False, True]:
         waits_for_the_restart_that_a_killed_run_began(look, shows_early)
@@ -156,3 +175,4 @@ for seed in range(60):
     whole_numbers_trade_places_with_any_spares(seed)
 gives_up_soon_with_too_few_spares()
 renumbers_a_large_factory()
+stops_before_it_takes_out_a_very_large_factory()
