@@ -41,7 +41,7 @@ type Outcome =
   | overtaken  // It wasn't sent, because the radios had changed since it was planned.
 
 pub fn Rollout.run(edit self) {
-  proved require @may_go_on()
+  proved require @lost.size < @max_lost
 
   @resume()
 
@@ -51,7 +51,7 @@ pub fn Rollout.run(edit self) {
     plan = planner.plan(@session.site, @session.radios(), @failed())
     Console.print("{title}: {report.count_changes(plan.changes)}")
     went_as_planned = @follow(plan)
-    if not @may_go_on() {
+    if @lost.size >= @max_lost {
       Console.print("Stopped, because {@lost.size.with_noun("radio", "radios")} didn't return.")
       return
     }
@@ -60,8 +60,6 @@ pub fn Rollout.run(edit self) {
     title = "Replanned from the actual state"
   }
 }
-
-fn Rollout.may_go_on(self) -> Bool { @lost.size < @max_lost }
 
 pub fn Rollout.remaining(self) -> List<Text> {
   claim if result.is_empty() { @session.is_done() }
@@ -81,7 +79,7 @@ fn Rollout.failed(self) -> Set<Text> {
 
 // Sees an earlier run's changes through.
 fn Rollout.resume(edit self) {
-  proved require @may_go_on()
+  proved require @lost.size < @max_lost
 
   for earlier in @session.to_resume() {
     entry = @session.as_seen(earlier)
@@ -108,7 +106,7 @@ fn Rollout.next_to_resend(self) -> Entry? {
 }
 
 fn Rollout.resume_postponed(edit self) {
-  proved require @may_go_on()
+  proved require @lost.size < @max_lost
 
   while @next_to_resend() is some(entry) {
     _ = @postponed.swap_remove(entry.radio)
@@ -119,7 +117,7 @@ fn Rollout.resume_postponed(edit self) {
 
 // Returns false as soon as any radio isn't as the plan expects.
 fn Rollout.follow(edit self, plan: Plan) -> Bool {
-  proved require @may_go_on()
+  proved require @lost.size < @max_lost
 
   // Each planned change that runs out of time is counted, and a radio that's counted stays so.
   claim every Rollout.carry_out(_, entry) returned outcome {
@@ -147,7 +145,7 @@ fn Rollout.follow(edit self, plan: Plan) -> Bool {
 }
 
 fn Rollout.carry_out(edit self, entry: Entry) -> Outcome {
-  proved require @may_go_on()
+  proved require @lost.size < @max_lost
 
   Console.print(report.describe(@session.site, entry.change()))
   outcome = @deliver(entry) else @await_return(entry)
@@ -158,7 +156,7 @@ fn Rollout.carry_out(edit self, entry: Entry) -> Outcome {
 // Asks for the change until the controller answers or time runs out. Returns none if it may have
 // been accepted. Asking twice can't restart the radio twice, because the revision is the same.
 fn Rollout.deliver(edit self, entry: Entry) -> Outcome? {
-  proved require @may_go_on()
+  proved require @lost.size < @max_lost
 
   var is_in_doubt = @session.is_open(entry)
   @await_turn(entry.radio)
