@@ -1,17 +1,16 @@
 # Notes
 
 ## Open questions
-- **Should a change in the journal vouch for any later restart of its radio?** It does, since the
-  revision may rise by any amount. So if someone else restarts a radio before a run has seen it back,
-  only the journal's numbers are held, and a nearby radio could be given the one that it takes.
-- **May `CONTROLLER_URL` hold a secret in its path or query?** It's taken not to. All of it is saved in
-  the journal and printed on a mismatch, since that part may be what tells two controllers apart.
+- **Should a loan that's in doubt be sent again when its circle no longer fits the window?** It is, so
+  long as the timeout is left, since the earlier request may arrive anyway. It's taken to be the earlier
+  request that lent the spare. So a window can end with that radio on its spare.
 
 ## Rules that must always hold
 1. No change gives a radio the same number as a neighbor or a neighbor's neighbor.
 2. A change that isn't confirmed keeps both its old and its new number reserved, even if the command
    is killed and run again.
-3. A working area's last live radio is never restarted.
+3. A working area's last live radio is never restarted. `--idle` lets only the named areas lose
+   coverage, and only in that run.
 4. Radios are restarted one at a time. The next waits until the last is back, or has run out of time,
    even if the command is killed and run again.
 5. A spare number is only borrowed to break a circular wait, by a radio that the plan then takes on
@@ -22,32 +21,40 @@
    one that's `restarting`, with no `pending_number` and no change in the journal.
 8. A run that has lost its limit of radios sends no further change.
 9. A change recorded for one controller is never sent to another, or dropped on another's word.
+10. No request, new or repeated, is sent with less than the timeout left in the window.
+11. If every change is confirmed within `--restart-time`, and nobody else interferes, the window never
+    ends with a spare that this run lent.
 
 ## Other rules
 - The controller's API is the one in README.md. Any other controller needs an adapter.
 - The numbers are 5G's physical cell identities, 0 to 1007, which include LTE's.
-- An area is working unless the site file says that it isn't. The file is read once, so if production
-  starts in an idle area, the run has to be stopped or its last radio may restart.
+- An area is working unless the site file or `--idle` says that it isn't. The file is read once, so if
+  production starts in an idle area before any `--until`, the run has to be stopped or its last radio
+  may restart.
 - A run stops if the controller's radios aren't exactly those of the neighbor map.
 - A clash that's already there doesn't stop a run, since the new numbering may be its cure.
 - A radio that's `restarting` counts as having an unconfirmed change, whoever began it.
+- A change in the journal vouches for any later restart of its radio, since the revision may rise by
+  any amount. So if someone else restarts a radio before a run has seen it back, only the journal's
+  numbers are held, and a nearby radio could be given the one that it takes.
 - Someone else's restart holds up no radio beyond rule 7, the numbers that it holds and the areas
   that it covers. Rule 4 is only about this program's restarts.
 - A restart onto an unknown number is only waited for if its return could let a nearby radio change,
   even one that it leaves as an area's last. Of several near a radio, the report names the first by name.
 - A radio that isn't live is never restarted. It keeps its number, and still links its neighbors.
 - A radio with an unconfirmed change doesn't count as an area's live radio, even while it looks live.
-- The only radio of a working area can't be renumbered until the area is marked as not working.
+- The only radio of a working area can't be renumbered until the area is marked as not working, or is
+  named by `--idle`.
 - A spare isn't lent to a radio if a nearby one is due to get that number. That and rule 5 hold even
   where lending more freely would finish the job.
-- A loan is called off if its circle has gone, or can't be broken, by the time that it would be sent,
-  unless an earlier request for it is in doubt.
+- A loan is called off if its circle has gone, can't be broken or no longer fits the window by the time
+  that it would be sent, unless an earlier request for it is in doubt.
 - A radio that's refused a number, comes back on another or loses it later isn't restarted again in
   the run that sees it, even if an earlier run asked for the change. The next run tries it again.
 - If a radio is seen on another number while its request is in doubt, that number is reserved too,
   by a second entry in the journal.
 - A request with no clear answer, or one that the controller is too busy for, is sent again at each
-  poll until the timeout, if it's still safe.
+  poll until the timeout, if it's still safe and the window allows it.
 - A request in doubt that rule 7 holds up is sent again later in the run, if that becomes safe. Other
   changes only go ahead of it once it has had its timeout, as rule 4 requires.
 - A run begins by seeing earlier unconfirmed changes through, even one that the site file no longer
@@ -63,4 +70,15 @@
   time either. A run that reaches its limit says so even if it had nothing more to send.
 - A controller is known by the whole of its address as it's spelled, apart from one final slash. So
   another scheme, path or query, or another name for the same host, is another controller.
+- `CONTROLLER_URL` mustn't hold a secret, even in its path or query. All of it is saved in the journal
+  and printed on a mismatch.
+- With `--until`, radios that are on a spare go first, then those that only `--idle` lets restart, each
+  with the changes that they wait for. Those changes go first even if the radio itself then won't fit.
+  Within either group, the radio itself goes as soon as it can.
+- A circle's changes all have to fit before its spare is lent, and no other change comes between them.
+  They include taking another radio off a spare, if the circle can't be broken without that spare.
+- A circle is measured by the first way that's found to break it. A shorter way isn't looked for.
+- `apply` says that the window is closing if that kept it from repeating a request in doubt, or ended
+  its wait for someone else's restart, as well as when it left a new change unsent.
+- The count after `Plan:` in `apply` is what `plan` would list then. It may go on to make more or fewer.
 - Ctrl-C reports what remains, and doesn't stop a restart that has begun.
