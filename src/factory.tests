@@ -69,6 +69,8 @@ pub shared type Factory {
   pub reads: Int = 0,
   pub calls: Int = 0,
   pub timeout: Duration = default_timeout,  // The --timeout that the program is run with.
+  pub until: Moment? = none,                // Its --until.
+  pub restarts_take: Duration = restart_time,
 }
 
 pub fn Factory.install(edit self, world: World) {
@@ -143,6 +145,7 @@ fn Factory.change(edit self, request: PeerRequest) -> FakeResponse {
   at = worlds.position(request.text_at("radio"))
   number = request.int_at("number")
   @asked.push(at)
+  if @until is some(end) { expect end - request.at >= @timeout }
   for other in @world.near(at, @radios.size) {
     expect not @radios[other].hides_number(@display, request.at)
   }
@@ -175,7 +178,7 @@ fn FakeRadio.restart(edit self, number: Int, now: Moment, takes: Duration, is_ou
 }
 
 pub fn Factory.restart(edit self, at: Int, number: Int, now: Moment) {
-  @radios[at].restart(number, now, restart_time, is_outside: false)
+  @radios[at].restart(number, now, @restarts_take, is_outside: false)
   @changes.push("{worlds.name(at)}{number}")
 }
 

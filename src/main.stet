@@ -1,6 +1,6 @@
 // renumber check SITE
 // renumber plan SITE --state FOLDER
-// renumber apply SITE --state FOLDER [--timeout 10m] [--poll 2s] [--max-lost 3]
+// renumber apply SITE --state FOLDER [--timeout 10m] [--poll 2s] [--max-lost 3] [--until TIME]
 //
 // CONTROLLER_URL says where the controller is, and CONTROLLER_TOKEN is its token if it needs one.
 import cli
@@ -17,6 +17,7 @@ import ./reservations
 import ./rollout { Interrupted, LossLimit, Rollout, Timing }
 import ./session { Session }
 import ./site { Site }
+import ./window { Interval, Window }
 
 // Every change and every save goes through the functions whose claims cover it.
 claim never uses Controller.request_change except [Session.request]
@@ -50,13 +51,12 @@ data ApplyOptions {
   timeout: Interval = 10m,  // how long to wait for a radio to return, or for the controller
   poll: Interval = 2s,      // how often to ask the controller meanwhile
   max_lost: LossLimit = 3,  // stop once this many radios haven't returned in time
+  until: Moment?,           // when the maintenance window ends, such as 2099-01-01T05:30:00+01:00
 }
-
-type Interval = Duration where it > 0s, "must be more than zero"
 
 Command is cli.Cli
 PlanOptions is cli.Cli { state as "--state FOLDER" }
-ApplyOptions is cli.Cli { state as "--state FOLDER" }
+ApplyOptions is cli.Cli { state as "--state FOLDER", until as "--until TIME" }
 
 table Exit     | code: u8 {
   finished     | 0
@@ -72,6 +72,15 @@ fn load_site(path: Path) -> Site {
   site.parse(source) catch e {
     fail BadInput { message: "the site file is invalid: {e.reason}" }
   }
+}
+
+fn open_window(until: Moment?, timeout: Interval) -> Window? {
+  end = try until
+  if end <= Clock.now() {
+    fail BadInput { message: "--until has to be after the window's start" }
+  }
+
+  Window { until: end, timeout, restart_time: timeout }
 }
 
 fn connect() -> Controller {
@@ -108,13 +117,18 @@ fn preview(site: Site, controller: Controller, folder: Path) -> Exit {
   :work_remains
 }
 
-fn renumber(take site: Site, take controller: Controller, options: ApplyOptions) -> Exit {
+fn renumber(
+  take site: Site,
+  window: Window?,
+  take controller: Controller,
+  options: ApplyOptions,
+) -> Exit {
   claim before journal.load(_, _) { journal.lock returned _ }
   claim if succeeds { last print_remaining returned exit and result == exit }
 
   folder = options.state.path()
   _lock = journal.lock(folder)
-  timing = Timing { timeout: options.timeout, poll: options.poll }
+  timing = Timing { timeout: options.timeout, poll: options.poll, window }
   var rollout = Rollout(Session(site, controller, folder), timing, options.max_lost)
   rollout.run() catch e {
     _ = print_remaining(rollout, "Stopped early. Remaining, as last seen:")
@@ -141,7 +155,10 @@ fn run(command: Command) -> Exit {
   match command {
     :check(file) => check(load_site(file.path()))
     :plan(file, options) => preview(load_site(file.path()), connect(), options.state.path())
-    :apply(file, options) => renumber(load_site(file.path()), connect(), options)
+    :apply(file, options) => {
+      window = open_window(options.until, options.timeout)
+      renumber(load_site(file.path()), window, connect(), options)
+    }
   }
 }
 

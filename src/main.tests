@@ -1200,3 +1200,97 @@ test "a controller that has moved carries on once the journal's address is edite
     expect run_at(now, apply).exit_code == 0 and changes_made() == "a5"
   })
 }
+
+// ## A maintenance window
+
+const closing = "Stopped, because the window is closing.\n"
+
+// Returns an apply whose window has this much time left. The fake controller fails the test at any
+// request that comes with less than the timeout left.
+fn apply_within(left: Duration) -> Text {
+  until = Clock.now() + left
+  Peers.until = until
+  "{apply} --until {until}"
+}
+
+test "apply goes by the time that's really left" {
+  in_factory(five_apart(), () => {
+    Peers.restarts_take = 4m
+    run = run_command(apply_within(20m))
+    expect run.exit_code == 1 and changes_made() == "a9 b9 c9"
+    expect run.stdout.ends_with(
+      closing + lines([
+        "Remaining:",
+        "  d: is on 1 and needs 9, but its turn hasn't come",
+        "  e: is on 1 and needs 9, but its turn hasn't come",
+      ])
+    )
+  })
+}
+
+test "a run whose restarts are quick finishes, and doesn't say that the window is closing" {
+  in_factory(five_apart(), () => {
+    Peers.restarts_take = 2m
+    run = run_command(apply_within(20m))
+    expect run.exit_code == 0 and Peers.is_renumbered() and not run.stdout.contains("Stopped")
+  })
+}
+
+test "a request that the controller is too busy for is given up when the window closes" {
+  in_factory(row([1], [2]), () => {
+    set_changes_response(:status(429))
+    process = start_command(apply_within(12m))
+    wait(2m + 10s)
+    set_peer("controller", :ok)
+    expect process.wait_for_exit(1m) == 1 and Peers.asked.is_empty()
+    expect process.stdout().contains("a: 1 -> 2\n  not sent, because the window is closing\n")
+    expect process.stdout()
+      .ends_with("{closing}Remaining:\n  a: is on 1 and needs 2, but its turn hasn't come\n")
+    expect read_file("state/journal.json") == empty_journal(peer_address("controller"))
+  })
+}
+
+test "a request in doubt is repeated only while the timeout is left, and then gets all of it" {
+  in_factory(row([1], [2]), () => {
+    Peers.radios[0].fate = :is_held_up
+    began = Clock.now()
+    run = run_command(apply_within(11m + 10s))
+    expect run.exit_code == 1 and Peers.asked == [0, 0, 0] and Clock.now() - began >= 11m + 30s
+    expect run.stdout.contains(closing) and run.stdout.ends_with("which reserves 1 and 2\n")
+  })
+}
+
+test "a run that leaves nothing unsent doesn't blame the window" {
+  in_factory(row([1], [2]), () => {
+    Peers.radios[0].fate = each(Fate.never_returns, :rolls_back)
+    run = run_command(apply_within(11m))
+    expect run.exit_code == 1 and not run.stdout.contains("Stopped")
+  })
+}
+
+test "a run that has also lost its limit of radios only says that" {
+  in_factory(five_apart(), () => {
+    Peers.radios[0].fate = :never_returns
+    run = run_command("{apply_within(15m)} --max-lost 1")
+    expect run.exit_code == 1 and run.stdout.count("Stopped") == 1
+    expect run.stdout.contains("Stopped, because 1 radio didn't return.\n")
+  })
+}
+
+test "nothing is sent, or left reserved, if saving the journal uses up the time" {
+  in_factory(row([1], [2]), () => {
+    scenarios.set_disk_fault(:slow(2s))
+    run = run_command(apply_within(10m + Duration.from_seconds(each(1..30))))
+    expect run.exit_code == if Peers.asked.is_empty() { 1 } else { 0 }
+    expect not (read_file("state/journal.json") else "").contains("radio")
+  })
+}
+
+test "the window ends by the machine's clock, even if that's set forward" {
+  in_factory(five_apart(), () => {
+    process = start_command(apply_within(2h))
+    wait(45s)
+    scenarios.move_clock(2h)
+    expect process.wait_for_exit(5m) == 1 and changes_made() == "a9"
+  })
+}

@@ -7,8 +7,9 @@ import ./report
 import ./safety { Radio }
 import ./session { Session }
 import ./site { Number }
+import ./window { Window, has_room }
 
-pub data Timing { timeout: Duration, poll: Duration }
+pub data Timing { timeout: Duration, poll: Duration, window: Window? }
 
 pub type LossLimit = Int where it >= 1
 
@@ -16,8 +17,8 @@ pub data Interrupted {}
 
 // `attempts` has the number that each radio was last asked to take, by this run or by a change that
 // it found in the journal. `postponed` has the requests in doubt that are still to be sent again,
-// because a nearby radio was restarting onto an unknown number. `lost` has the radios with a change
-// that this run planned, and that wasn't confirmed in time.
+// because a nearby radio was restarting onto an unknown number or the window was closing. `lost`
+// has the radios with a change that this run planned, and that wasn't confirmed in time.
 pub type Rollout {
   pub readonly session: Session,
   timing: Timing,
@@ -39,16 +40,19 @@ type Outcome =
   | unconfirmed
   | not_taken(reason: Text)
   | overtaken  // It wasn't sent, because the radios had changed since it was planned.
+  | too_late   // It wasn't sent, because the window was closing.
 
 pub fn Rollout.run(edit self) {
   proved require @lost.size < @max_lost
 
   @resume()
 
-  var title = "Plan"
+  var title = "Plan", is_cut_short = false
   loop {
     @resume_postponed()
     plan = planner.plan(@session.site, @session.radios(), @failed())
+    is_cut_short = not plan.changes.is_empty() and not has_room(@timing.window, 1)
+    if is_cut_short { break }
     Console.print("{title}: {report.count_changes(plan.changes)}")
     went_as_planned = @follow(plan)
     if @lost.size >= @max_lost {
@@ -56,8 +60,12 @@ pub fn Rollout.run(edit self) {
       return
     }
 
-    if went_as_planned and @next_to_resend() is none and not @await_unknown_restarts() { return }
+    if went_as_planned and @next_to_resend() is none and not @await_unknown_restarts() { break }
     title = "Replanned from the actual state"
+  }
+
+  if is_cut_short or @postponed.any((_, entry) => @session.may_resend(entry)) {
+    Console.print("Stopped, because the window is closing.")
   }
 }
 
@@ -102,6 +110,7 @@ fn Rollout.postpone_if_held_up(edit self, entry: Entry) -> Bool {
 }
 
 fn Rollout.next_to_resend(self) -> Entry? {
+  if not has_room(@timing.window, 1) { return none }
   @postponed.values().first_where(entry => @session.may_resend(entry))
 }
 
@@ -128,10 +137,11 @@ fn Rollout.follow(edit self, plan: Plan) -> Bool {
 
   var expected = @session.radios()
   for change in plan.changes {
+    if not has_room(@timing.window, 1) { return false }
     revision = @session.reading(change.radio).revision
     entry = Entry { radio: change.radio, from: change.from, to: change.to, revision }
     outcome = @carry_out(entry)
-    if outcome is not :overtaken { @attempts[change.radio] = change.to }
+    if outcome is not :overtaken | :too_late { @attempts[change.radio] = change.to }
     if outcome is :unconfirmed {
       @lost.add(change.radio)
       return false
@@ -164,8 +174,16 @@ fn Rollout.deliver(edit self, entry: Entry) -> Outcome? {
   deadline = Clock.monotonic() + @timing.timeout
   var asked_at = Clock.monotonic()
   loop {
-    answer = patiently(@timing, () => @session.request(entry, @timing.timeout)) else {
-      if not is_in_doubt { return :overtaken }
+    answer = patiently(
+      @timing,
+      () => @session.request(entry, @timing.timeout, @timing.window),
+    ) else {
+      is_closing = not has_room(@timing.window, 1)
+      if not is_in_doubt {
+        return if is_closing { :too_late } else { :overtaken }
+      }
+
+      if is_closing { @postponed[entry.radio] = entry }
       if not @postpone_if_held_up(entry) { return none }
 
       // No other radio may restart until the last request has had its time, so keep trying.
@@ -274,5 +292,6 @@ fn describe(outcome: Outcome) -> Text {
     :unconfirmed => "not confirmed in time, so both numbers stay reserved"
     :not_taken(reason) => "failed: the controller didn't take it: {reason}"
     :overtaken => "not sent, because the radios have changed"
+    :too_late => "not sent, because the window is closing"
   }
 }

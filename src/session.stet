@@ -6,6 +6,7 @@ import ./planner
 import ./reservations { is_back }
 import ./safety { Radios }
 import ./site { Number, Site }
+import ./window { Window, has_room }
 
 // `open` is what the journal holds, oldest first, and `readings` is what the controller last said.
 pub type Session {
@@ -190,9 +191,15 @@ proof fn steady_is_dependable(radios: Radios, readings: Readings, open: [Entry])
   }
 }
 
-// Sends a change once, if a fresh reading shows it to be safe and useful. Otherwise returns none.
-// Nothing may print between that reading and the request, since a print can block for any time.
-pub fn Session.request(edit self, entry: Entry, timeout: Duration) -> Answer? {
+// Sends a change once, if a fresh reading shows it to be safe and useful, and the window has room.
+// Otherwise returns none. Nothing may print between that reading and the request, since a print can
+// block for any time.
+pub fn Session.request(edit self, entry: Entry, timeout: Duration, window: Window?) -> Answer? {
+  // The window had room at the latest look at the clock.
+  claim before Controller.request_change(_, _, _, _) {
+    last has_room(asked, changes) returned true and asked == window and changes >= 1
+  }
+
   // The change is on disk before it's sent. It's safe by a reading that was taken during this call,
   // with both numbers of every change in the journal reserved.
   claim before Controller.request_change(_, radio, number, revision) {
@@ -264,10 +271,17 @@ pub fn Session.request(edit self, entry: Entry, timeout: Duration) -> Answer? {
   sent = Entry { ..entry, waited: none }
   open = earlier.filter(other => not other.is_same_change(entry)) + [sent]
   radios = reservations.radios_from(@readings, open)
-  if not safety.allows(@site, radios, change) { return none }
+  if not safety.allows(@site, radios, change) or not has_room(window, 1) { return none }
   proof steady_is_dependable(radios, @readings, open)
 
   @store(open)
+
+  // A slow disk may have used up the time.
+  if not has_room(window, 1) {
+    @store(earlier)
+    return none
+  }
+
   answer = @controller.request_change(entry.radio, entry.to, entry.revision)
 
   // If an earlier request for the same change is still in doubt, its entry stays.

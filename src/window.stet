@@ -1,0 +1,36 @@
+// The maintenance window, and how many changes fit in what's left of it.
+
+pub type Interval = Duration where it > 0s, "must be more than zero"
+
+// `restart_time` is how long a change usually takes, from its request to the next one.
+pub data Window { until: Moment, timeout: Interval, restart_time: Interval }
+
+// Every change but the last gets its usual time, and the last gets the whole timeout.
+pub spec fn Window.fits(self, changes: Int, now: Moment) -> Bool {
+  (changes - 1) * @restart_time.micros() + @timeout.micros() <= @until.micros() - now.micros()
+}
+
+// Returns how many changes fit, if the first is requested at this time.
+pub fn Window.room_at(self, now: Moment) -> Int {
+  claim result >= 0
+  claim every changes: Int {
+    if changes >= 1 { (changes <= result) == @fits(changes, now) }
+  }
+
+  left = @until - now
+  if left < @timeout { 0 } else { (left - @timeout) / @restart_time + 1 }
+}
+
+// Whether this many changes fit from now on. With no window, any number do.
+pub fn has_room(window: Window?, changes: Int) -> Bool {
+  claim if window is some(limit) and changes >= 1 {
+    last Clock.now returned now and result == limit.fits(changes, now)
+  }
+
+  // Whatever the restart time is, nothing fits with less than the timeout left.
+  claim if window is some(limit) and changes >= 1 and result {
+    last Clock.now returned now and limit.until - now >= limit.timeout
+  }
+
+  if window is some(limit) { changes <= limit.room_at(Clock.now()) } else { true }
+}
