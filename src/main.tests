@@ -1294,3 +1294,27 @@ test "the window ends by the machine's clock, even if that's set forward" {
     expect process.wait_for_exit(5m) == 1 and changes_made() == "a9"
   })
 }
+
+test "the wait for someone else's restart ends once nothing more could be sent" {
+  (left, lasts, is_cut_short) = each((9m, 0s, true), (12m, 2m, true), (1h, 10m, false))
+  in_factory(row([1, 2], [1, 7]), () => {
+    Peers.outside_restart(0, 1, Clock.now(), 24h)
+    began = Clock.now()
+    run = run_command(apply_within(left))
+    expect lasts <= Clock.now() - began <= lasts + 31s
+    expect run.exit_code == 1 and Peers.asked.is_empty()
+    expect run.stdout.contains(closing) == is_cut_short
+    expect run.stdout.ends_with("but waits for a, which is restarting onto an unknown number\n")
+  })
+}
+
+test "a request that was held up is only sent again if the timeout is still left" {
+  (takes, exit_code, changes) = each((1m, 0, "b7"), (3m, 1, ""), (15m, 1, ""))
+  in_factory(row([1, 2], [1, 7]), () => {
+    leave_unconfirmed("b", 2, 7)
+    Peers.outside_restart(0, 1, Clock.now(), takes)
+    run = run_command(apply_within(12m))
+    expect run.exit_code == exit_code and changes_made() == changes
+    expect run.stdout.contains(closing) == (exit_code == 1)
+  })
+}

@@ -27,6 +27,7 @@ pub type Rollout {
   attempts: Map<Text, Number> = Map(),
   postponed: Map<Text, Entry> = Map(),
   time_held_up: Duration = 0s,  // How long this run has waited for restarts onto unknown numbers.
+  is_cut_short: Bool = false,  // The window's end kept it from a planned change, or from that wait.
 }
 
 pub fn Rollout.new(take session: Session, timing: Timing, max_lost: LossLimit) -> Rollout {
@@ -47,12 +48,12 @@ pub fn Rollout.run(edit self) {
 
   @resume()
 
-  var title = "Plan", is_cut_short = false
+  var title = "Plan"
   loop {
     @resume_postponed()
     plan = planner.plan(@session.site, @session.radios(), @failed())
-    is_cut_short = not plan.changes.is_empty() and not has_room(@timing.window, 1)
-    if is_cut_short { break }
+    @is_cut_short = not plan.changes.is_empty() and not has_room(@timing.window, 1)
+    if @is_cut_short { break }
     Console.print("{title}: {report.count_changes(plan.changes)}")
     went_as_planned = @follow(plan)
     if @lost.size >= @max_lost {
@@ -64,7 +65,7 @@ pub fn Rollout.run(edit self) {
     title = "Replanned from the actual state"
   }
 
-  if is_cut_short or @postponed.any((_, entry) => @session.may_resend(entry)) {
+  if @is_cut_short or @postponed.any((_, entry) => @session.may_resend(entry)) {
     Console.print("Stopped, because the window is closing.")
   }
 }
@@ -245,22 +246,28 @@ fn Rollout.give_up_on(edit self, entry: Entry) -> Outcome {
   :unconfirmed
 }
 
-// Waits while a restart onto an unknown number holds up a change, for one timeout in the whole run.
-// Returns true as soon as the radios have changed, and false if there's no more to wait for.
+// Waits while a restart onto an unknown number holds up a change, for one timeout in the whole run,
+// and only while a change could still be sent. Returns true as soon as the radios have changed, and
+// false if there's no more to wait for.
 fn Rollout.await_unknown_restarts(edit self) -> Bool {
   radios = @session.radios()
   var restarting = Set.of(planner.restarts_in_the_way(@session.site, radios, @failed()))
   for _, entry in @postponed { restarting.extend(@session.restarts_holding_up(entry)) }
   if restarting.is_empty() or @time_held_up >= @timing.timeout { return false }
 
-  Console.print("Waiting for {restarting.keys().sorted().join(" and ")} to return")
-  while @time_held_up < @timing.timeout {
+  if has_room(@timing.window, 1) {
+    Console.print("Waiting for {restarting.keys().sorted().join(" and ")} to return")
+  }
+
+  while has_room(@timing.window, 1) {
     since = Clock.monotonic()
     @poll()
     @time_held_up += Clock.monotonic() - since
     if @session.radios() != radios { return true }
+    if @time_held_up >= @timing.timeout { return false }
   }
 
+  @is_cut_short = true
   false
 }
 
