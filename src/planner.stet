@@ -1,4 +1,6 @@
 // Orders the changes that take the radios from where they are to the new numbering.
+part schedule
+
 import graph
 import ./safety { Change, Radio, Radios }
 import ./site { Number, Site }

@@ -1,13 +1,17 @@
 import ./site
 import ./worlds { Area, World, row }
 
-fn plan_for(world: World, down: [Int] = [], failed: [Text] = []) -> Plan {
+fn radios_of(world: World, down: [Int] = []) -> Radios {
   var radios = Radios()
   for radio, number in world.numbers {
     radios[worlds.name(radio)] = Radio { number, is_live: not down.has(radio) }
   }
 
-  plan(site.parse(world.site_file()), radios, Set.of(failed))
+  radios
+}
+
+fn plan_for(world: World, down: [Int] = [], failed: [Text] = []) -> Plan {
+  plan(site.parse(world.site_file()), radios_of(world, down), Set.of(failed))
 }
 
 // Writes a plan as "b3 a2", for b to 3 and then a to 2.
@@ -199,5 +203,94 @@ test "with enough spares, a radio is only left if it, or one that it waits for, 
       other => other == down or other == failed or world.is_last_live(other, is_live)
     )
     expect after[radio].number == if is_held_up { world.numbers[radio] } else { goal }
+  }
+}
+
+// ## Within a window
+
+const endless = Int.max_value()
+
+fn plan_within(world: World, room: Int, down: [Int] = []) -> Plan {
+  site = site.parse(world.site_file())
+  var schedule = Schedule(site, radios_of(world, down), Set())
+  schedule.fill(site, room)
+}
+
+test "a change that waits for a circle doesn't come between the circle's changes" {
+  // b and c swap numbers, and a waits for b.
+  world = World {
+    numbers: [5, 1, 2, 6],
+    numbering: [1, 2, 1, 6],
+    pairs: [(0, 3), (3, 1), (1, 2)],
+    spares: [9],
+  }
+
+  expect plan_for(world).steps() == "b9 a1 c1 b2"
+  expect plan_within(world, endless).steps() == "b9 c1 b2 a1"
+  expect plan_within(world, 3).steps() == "b9 c1 b2"
+  expect plan_within(world, 2).steps() == ""
+}
+
+test "a circle's later loans count toward its size" {
+  world = World {
+    numbers: [0, 2, 1, 3, 2, 0],
+    numbering: [1, 3, 0, 2, 1, 3],
+    pairs: [(1, 0), (2, 1), (3, 2), (4, 3), (5, 3)],
+    spares: [30],
+  }
+
+  expect plan_within(world, 8).steps() == "d30 b3 f3 a30 c0 a1 e1 d2"
+  expect plan_within(world, 7).steps() == ""
+}
+
+type Room = Int where 0 <= it <= 30
+
+// Fails at a change that breaks a rule, and returns the numbers that the plan leaves.
+fn check_within(world: World, plan: Plan) -> List<Number> {
+  var numbers = copy world.numbers, borrowers = List<Int>(), awaited = List<Int>()
+  for change in plan.changes {
+    radio = worlds.position(change.radio)
+    expect not world.is_last_live(radio, List.filled(numbers.size, true))
+    expect world.near(radio, numbers.size).all(other => numbers[other] != change.to)
+    expect change.from == numbers[radio] and change.from != world.numbering[radio]
+
+    // Only what the borrowers wait for comes between a circle's changes.
+    if borrowers.is_empty() { awaited = world.waited_for(radio, numbers) }
+    expect borrowers.is_empty() or awaited.has(radio)
+
+    if change.to == world.numbering[radio] {
+      borrowers.retain(other => other != radio)
+    } else {
+      expect world.may_lend(change.to, radio, numbers)
+      borrowers.push(radio)
+    }
+
+    numbers[radio] = change.to
+  }
+
+  expect borrowers.is_empty()
+  numbers
+}
+
+test "any window's plan keeps the rules, repays its loans and leaves nothing that would fit" (
+  seed: u64,
+  is_crowded: Bool,
+  room: Room,
+) {
+  world = if is_crowded { worlds.crowded(seed) } else { worlds.generated(seed) }
+  plan = plan_within(world, room)
+  numbers = check_within(world, plan)
+  expect plan.changes.size <= room and plan.after.values().map(radio => radio.number) == numbers
+  expect plan_within(World { ..world, numbers }, room - plan.changes.size).changes.is_empty()
+}
+
+test "an endless window finishes the same radios as no window, and its length is enough for that" {
+  set_time_limit(120s)
+  for seed in 0..1000 {
+    for world in [worlds.generated(u64(seed)), worlds.crowded(u64(seed))] {
+      whole = plan_within(world, endless)
+      expect whole.after == plan_for(world).after
+      expect plan_within(world, whole.changes.size) == whole
+    }
   }
 }

@@ -1,0 +1,111 @@
+// Orders the changes for a maintenance window, in batches that are made whole or not at all. A
+// batch is one radio's change to its new number, or all of a circle's changes from its first loan
+// on.
+part of planner
+
+// For each radio in a circle that didn't fit the window, how many changes that circle has.
+pub type Skipped = Map<Text, Int>
+
+pub type Schedule {
+  draft: Draft,
+  ruled_out: Map<Preference, Set<Text>> = Map(),
+  pub readonly skipped: Skipped = Map(),
+  pub readonly is_cut_short: Bool = false,  // A batch was left out for lack of room.
+}
+
+pub fn Schedule.new(site: Site, radios: Radios, failed: Set<Text>) -> Schedule {
+  Schedule { draft: Draft { radios, waits: find_waits(site, radios, failed) } }
+}
+
+// Each radio that these changes move ends on its new number.
+pub spec fn repays_every_loan(site: Site, changes: [Change]) -> Bool {
+  every at, change in changes {
+    site.numbering.get(change.radio) is some(number) and is_taken_to(changes, at, number)
+  }
+}
+
+// Returns the next batch of at most `room` changes, and takes it as made. Once there's none, the
+// schedule is used up.
+pub fn Schedule.next(edit self, site: Site, room: Int) -> List<Change>? {
+  claim if result is some(batch) { batch.size <= room and repays_every_loan(site, batch) }
+
+  loop {
+    batch = try @propose(site)
+    if batch.size <= room {
+      @make(site, batch)
+      return batch
+    }
+
+    @is_cut_short = true
+    if batch.size == 1 {
+      // Nothing more will fit, so this only serves to measure the circles that come after it.
+      @make(site, batch)
+    } else {
+      @skip(site, batch)
+    }
+  }
+}
+
+// Returns what fits if every change takes its usual time, so that there's room for this many.
+pub fn Schedule.fill(edit self, site: Site, room: Int) -> Plan {
+  require room >= 0
+  claim result.changes.size <= room and repays_every_loan(site, result.changes)
+
+  var plan = Plan { changes: [], after: @draft.radios }
+  while @next(site, room - plan.changes.size) is some(batch) {
+    plan.changes.extend(batch)
+    for change in batch { plan.after[change.radio] = Radio { number: change.to } }
+  }
+
+  plan
+}
+
+fn Schedule.propose(edit self, site: Site) -> List<Change>? {
+  if @draft.next_ready() is some(name) {
+    from = radio_named(@draft.radios, name).number
+    return [Change { radio: name, from, to: new_number(site, name) }]
+  }
+
+  var trial = Draft { radios: copy @draft.radios, waits: copy @draft.waits }
+  if not trial.break_circle(site, edit @ruled_out) { return none }
+  needed_for_loans(site, trial.changes)
+}
+
+pub fn is_loan(site: Site, change: Change) -> Bool { change.to != new_number(site, change.radio) }
+
+// Keeps the borrowers' changes, and each change that frees the number of a later one that's kept.
+fn needed_for_loans(site: Site, changes: [Change]) -> List<Change> {
+  borrowers = Set.of(changes.filter(change => is_loan(site, change)).map(change => change.radio))
+  var kept = List<Change>()
+  for change in reverse changes {
+    is_needed = borrowers.has(change.radio)
+      or kept.any(
+        later => later.to == change.from and site.neighbors.is_near(later.radio, change.radio)
+      )
+    if is_needed { kept.push(change) }
+  }
+
+  kept.reversed()
+}
+
+fn Schedule.make(edit self, site: Site, batch: [Change]) {
+  claim repays_every_loan(site, batch)
+
+  for at, change in batch {
+    is_repaid = batch[at..].any(later => later.radio == change.radio and not is_loan(site, later))
+    if not is_repaid {
+      panic("a batch takes each of its borrowers on to its new number")
+    }
+
+    @draft.move(site, change.radio, change.to)
+    if not is_loan(site, change) { @draft.waits.retain((waiter, _) => waiter != change.radio) }
+  }
+}
+
+// The circle's radios lose their waits, like radios that can't restart, so none is tried again.
+fn Schedule.skip(edit self, site: Site, batch: [Change]) {
+  borrowers = batch.filter(change => is_loan(site, change)).map(change => change.radio)
+  circle = waits_behind(@draft.waits, borrowers)
+  for name, _ in circle { @skipped[name] = batch.size }
+  @draft.waits.retain((name, _) => not circle.has(name))
+}
