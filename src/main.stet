@@ -1,6 +1,8 @@
 // renumber check SITE
-// renumber plan SITE --state FOLDER
-// renumber apply SITE --state FOLDER [--timeout 10m] [--poll 2s] [--max-lost 3] [--until TIME]
+// renumber plan SITE --state FOLDER [--timeout 10m] [WINDOW [--from TIME]]
+// renumber apply SITE --state FOLDER [--timeout 10m] [--poll 2s] [--max-lost 3] [WINDOW]
+//
+// WINDOW is --until TIME [--restart-time 3m].
 //
 // CONTROLLER_URL says where the controller is, and CONTROLLER_TOKEN is its token if it needs one.
 import cli
@@ -11,7 +13,7 @@ import system
 import tasks
 import ./controller { Controller, Unreadable }
 import ./journal
-import ./planner
+import ./planner { Plan, Schedule, Skipped }
 import ./report
 import ./reservations
 import ./rollout { Interrupted, LossLimit, Rollout, Timing }
@@ -43,8 +45,14 @@ type Command =
   | apply(site: cli.File, ApplyOptions)  // make the changes
 
 data PlanOptions {
-  state: cli.File,  // the folder that keeps this factory's unconfirmed changes
+  state: cli.File,          // the folder that keeps this factory's unconfirmed changes
+  timeout: Interval = 10m,  // how long apply would wait for a radio to return
+  from: Moment?,            // when the maintenance window starts, if that isn't now
+  until: Moment?,           // when it ends, such as 2099-01-01T05:30:00+01:00
+  restart_time: Interval?,  // how long a change usually takes, if not the whole timeout
 }
+  where from is none or until is not none, "--from needs --until",
+    restart_time is none or until is not none, "--restart-time needs --until"
 
 data ApplyOptions {
   state: cli.File,          // the folder that keeps this factory's unconfirmed changes
@@ -52,10 +60,15 @@ data ApplyOptions {
   poll: Interval = 2s,      // how often to ask the controller meanwhile
   max_lost: LossLimit = 3,  // stop once this many radios haven't returned in time
   until: Moment?,           // when the maintenance window ends, such as 2099-01-01T05:30:00+01:00
-}
+  restart_time: Interval?,  // how long a change usually takes, if not the whole timeout
+} where restart_time is none or until is not none, "--restart-time needs --until"
 
 Command is cli.Cli
-PlanOptions is cli.Cli { state as "--state FOLDER" }
+
+PlanOptions is cli.Cli {
+  state as "--state FOLDER", from as "--from TIME", until as "--until TIME"
+}
+
 ApplyOptions is cli.Cli { state as "--state FOLDER", until as "--until TIME" }
 
 table Exit     | code: u8 {
@@ -74,13 +87,19 @@ fn load_site(path: Path) -> Site {
   }
 }
 
-fn open_window(until: Moment?, timeout: Interval) -> Window? {
+// Returns the window that a command line asks for, if it does.
+fn window_from(
+  start: Moment,
+  until: Moment?,
+  timeout: Interval,
+  restart_time: Interval?,
+) -> Window? {
   end = try until
-  if end <= Clock.now() {
+  if end <= start {
     fail BadInput { message: "--until has to be after the window's start" }
   }
 
-  Window { until: end, timeout, restart_time: timeout }
+  Window { until: end, timeout, restart_time: restart_time else timeout }
 }
 
 fn connect() -> Controller {
@@ -93,7 +112,13 @@ fn check(site: Site) -> Exit {
   :finished
 }
 
-fn preview(site: Site, controller: Controller, folder: Path) -> Exit {
+fn preview(
+  site: Site,
+  start: Moment,
+  window: Window?,
+  controller: Controller,
+  folder: Path,
+) -> Exit {
   claim never uses Controller.request_change
   claim never uses journal.save
 
@@ -107,11 +132,24 @@ fn preview(site: Site, controller: Controller, folder: Path) -> Exit {
     Console.print(report.section(title, earlier))
   }
 
-  plan = planner.plan(site, reservations.radios_from(readings, open), Set())
+  radios = reservations.radios_from(readings, open)
+  limit = window else return print_plan(site, planner.plan(site, radios, Set()), Map())
+
+  var schedule = Schedule(site, radios, Set()), endless = copy schedule
+  plan = schedule.fill(site, limit.room_at(start))
+  exit = print_plan(site, plan, schedule.skipped)
+  if schedule.is_cut_short {
+    Console.print(report.time_needed(limit, endless.fill(site, Int.max_value()).changes))
+  }
+
+  exit
+}
+
+fn print_plan(site: Site, plan: Plan, skipped: Skipped) -> Exit {
   steps = plan.changes.map(change => report.describe(site, change))
   Console.print(report.section("Plan: {report.count_changes(plan.changes)}", steps))
 
-  remaining = report.remaining(site, plan.after, Set())
+  remaining = report.remaining(site, plan.after, Set(), skipped)
   if remaining.is_empty() { return :finished }
   Console.print(report.section("Would remain:", remaining))
   :work_remains
@@ -154,9 +192,13 @@ fn print_remaining(rollout: Rollout, title: Str) -> Exit {
 fn run(command: Command) -> Exit {
   match command {
     :check(file) => check(load_site(file.path()))
-    :plan(file, options) => preview(load_site(file.path()), connect(), options.state.path())
+    :plan(file, options) => {
+      start = options.from else Clock.now()
+      window = window_from(start, options.until, options.timeout, options.restart_time)
+      preview(load_site(file.path()), start, window, connect(), options.state.path())
+    }
     :apply(file, options) => {
-      window = open_window(options.until, options.timeout)
+      window = window_from(Clock.now(), options.until, options.timeout, options.restart_time)
       renumber(load_site(file.path()), window, connect(), options)
     }
   }

@@ -1210,7 +1210,12 @@ const closing = "Stopped, because the window is closing.\n"
 fn apply_within(left: Duration) -> Text {
   until = Clock.now() + left
   Peers.until = until
-  "{apply} --until {until}"
+  "{apply} --restart-time 3m --until {until}"
+}
+
+fn plan_within(length: Duration) -> Text {
+  start = Moment.epoch() + 24h
+  "{plan} --restart-time 3m --from {start} --until {start + length}"
 }
 
 test "apply goes by the time that's really left" {
@@ -1316,5 +1321,126 @@ test "a request that was held up is only sent again if the timeout is still left
     run = run_command(apply_within(12m))
     expect run.exit_code == exit_code and changes_made() == changes
     expect run.stdout.contains(closing) == (exit_code == 1)
+  })
+}
+
+// a and b swap numbers, and c and d are free to move.
+fn swap_and_two_more() -> World {
+  World { numbers: [1, 2, 3, 4], numbering: [2, 1, 7, 8], pairs: [(0, 1)], spares: [900] }
+}
+
+fn skipped_swap() -> Text {
+  lines([
+    "  a: is on 1 and needs 2, but waits for b, in a circle whose 3 changes don't fit the window",
+    "  b: is on 2 and needs 1, but waits for a, in a circle whose 3 changes don't fit the window",
+  ])
+}
+
+test "plan lists only what fits, and says how long everything would need" {
+  in_factory(swap_and_two_more(), () => {
+    command = "{plan} --timeout 10m --restart-time 3m --from 2099-01-01T02:00:00Z --until"
+    expect run_command("{command} 2099-01-01T03:22:00+01:00") == run_command(plan)
+    expect run_command(plan).stdout.starts_with("Plan: 5 changes\n")
+
+    stdout = lines(["Plan: 2 changes", "  c: 3 -> 7", "  d: 4 -> 8", "Would remain:"])
+      + skipped_swap()
+      + "All 5 changes would need 22 minutes.\n"
+    expect run_command("{command} 2099-01-01T03:21:59+01:00")
+      == CommandResult { exit_code: 1, stdout }
+  })
+}
+
+test "one change fits in exactly the timeout, and none in less" {
+  in_factory(swap_and_two_more(), () => {
+    ending = lines([
+      "  d: is on 4 and needs 8, but its turn hasn't come",
+      "All 5 changes would need 22 minutes.",
+    ])
+    expect run_command(plan_within(10m)) == CommandResult {
+      exit_code: 1,
+      stdout: "Plan: 1 change\n  c: 3 -> 7\nWould remain:\n{skipped_swap()}{ending}",
+    }
+
+    c = "  c: is on 3 and needs 7, but its turn hasn't come\n"
+    expect run_command(plan_within(10m - 1s)) == CommandResult {
+      exit_code: 1,
+      stdout: "Plan: 0 changes\nWould remain:\n{skipped_swap()}{c}{ending}",
+    }
+  })
+}
+
+// a, b and c take each other's numbers, and d and e swap theirs.
+fn two_circles() -> World {
+  World {
+    numbers: [1, 2, 3, 4, 5],
+    numbering: [2, 3, 1, 5, 4],
+    pairs: [(0, 1), (1, 2), (0, 2), (3, 4)],
+    spares: [900],
+  }
+}
+
+test "plan skips a circle that doesn't fit, and goes on to one that does" {
+  in_factory(two_circles(), () => {
+    circle = "in a circle whose 4 changes don't fit the window"
+    stdout = lines([
+      "Plan: 3 changes",
+      "  d: 4 -> 900 (spare)",
+      "  e: 5 -> 4",
+      "  d: 900 -> 5",
+      "Would remain:",
+      "  a: is on 1 and needs 2, but waits for b, {circle}",
+      "  b: is on 2 and needs 3, but waits for c, {circle}",
+      "  c: is on 3 and needs 1, but waits for a, {circle}",
+      "All 7 changes would need 28 minutes.",
+    ])
+    expect run_command(plan_within(16m)) == CommandResult { exit_code: 1, stdout }
+  })
+}
+
+test "a circle with no spare isn't blamed on the window" {
+  in_factory(row([1, 2], [2, 1]), () => {
+    expect run_command(plan_within(each(1m, 1h))) == run_command(plan)
+  })
+}
+
+test "the window starts now, a change takes the timeout, and the minutes are rounded up" {
+  (radios, timeout, ending) = each(
+    (1, "10m", "The 1 change would need 10 minutes."),
+    (1, "45s", "The 1 change would need 1 minute."),
+    (2, "31s", "All 2 changes would need 2 minutes."),
+  )
+  in_factory(row([1, 2], [3, if radios == 2 { 4 } else { 2 }]), () => {
+    run = run_command("{plan} --timeout {timeout} --until {Clock.now() + 40s}")
+    expect run.exit_code == 1 and run.stdout.ends_with("hasn't come\n{ending}\n")
+  })
+}
+
+test "a change that apply would resume takes none of plan's window" {
+  in_factory(row([1, 2], [3, 4]), () => {
+    leave_unconfirmed("a", 1, 3)
+    expect run_command(plan_within(10m)) == run_command(plan)
+  })
+}
+
+test "a mistake in the window is named before the controller's settings are looked at" {
+  until = "--until 2099-01-01T05:30:00+01:00"
+  (command, named) = each(
+    ("{apply} --until 2099-01-01T05:30:00", "--until"),
+    ("{apply} --until 2099-01-01", "--until"),
+    ("{apply} --until 2020-01-01T05:30:00Z", "--until"),
+    ("{plan} --until 2020-01-01T05:30:00Z", "--until"),
+    ("{plan} --from 2099-01-01T04:30:00Z {until}", "--until"),
+    ("{plan} --from 2099-01-01T04:00:00 {until}", "--from"),
+    ("{plan} --from 2099-01-01T02:00:00Z", "--from needs --until"),
+    ("{plan} --restart-time 3m", "--restart-time needs --until"),
+    ("{apply} --restart-time 3m", "--restart-time needs --until"),
+    ("{plan} {until} --restart-time 0s", "--restart-time"),
+    ("{apply} {until} --restart-time 0s", "--restart-time"),
+    ("{plan} {until} --timeout 0s", "--timeout"),
+    ("{apply} {until} --from 2099-01-01T02:00:00Z", "--from"),
+  )
+  in_factory(swap_world(), () => {
+    run = run_command("CONTROLLER_URL= {command}")
+    expect run.exit_code == 2 and run.stdout == "" and run.stderr.lines()[0].contains(named)
   })
 }

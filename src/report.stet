@@ -1,7 +1,8 @@
 // Words the plan, and what remains to be done.
-import ./planner { radio_named }
+import ./planner { Skipped, radio_named }
 import ./safety { Change, Radios }
 import ./site { Number, Site }
+import ./window { Window }
 
 pub fn describe(site: Site, change: Change) -> Text {
   is_borrowed = site.spares.has(change.to) and site.numbering.get(change.radio) != change.to
@@ -11,8 +12,14 @@ pub fn describe(site: Site, change: Change) -> Text {
 
 pub fn count_changes(changes: [Change]) -> Text { changes.size.with_noun("change", "changes") }
 
+pub fn time_needed(window: Window, changes: [Change]) -> Text {
+  subject = if changes.size == 1 { "The" } else { "All" }
+  minutes = window.minutes_for(changes.size).with_noun("minute", "minutes")
+  "{subject} {count_changes(changes)} would need {minutes}."
+}
+
 // Returns a line for each radio that isn't confirmed on its new number.
-pub fn remaining(site: Site, radios: Radios, failed: Set<Text>) -> List<Text> {
+pub fn remaining(site: Site, radios: Radios, failed: Set<Text>, skipped: Skipped) -> List<Text> {
   claim result.is_empty() == every name, number in site.numbering {
     radios.get(name) is some(radio) and radio.number == number and radio.reserved.size == 0
   }
@@ -25,7 +32,8 @@ pub fn remaining(site: Site, radios: Radios, failed: Set<Text>) -> List<Text> {
     reason = if planner.obstacle(site, radios, failed, name) is some(obstacle) {
       describe_obstacle(obstacle, radio.reserved)
     } else {
-      describe_wait(safety.nearby_holders(site, radios, name, number), deadlocked.has(name))
+      circle = if deadlocked.has(name) { describe_circle(skipped.get(name)) } else { "" }
+      describe_wait(safety.nearby_holders(site, radios, name, number), circle)
     }
 
     lines.push("{name}: is on {radio.number} and needs {number}, but {reason}")
@@ -47,10 +55,15 @@ fn describe_obstacle(obstacle: planner.Obstacle, reserved: [Number]) -> Text {
   }
 }
 
-fn describe_wait(holders: [Text], is_deadlocked: Bool) -> Text {
+fn describe_wait(holders: [Text], circle: Str) -> Text {
   if holders.is_empty() { return "its turn hasn't come" }
-  note = if is_deadlocked { ", in a circle that needs a spare" } else { "" }
-  "waits for {holders.join(" and ")}{note}"
+  "waits for {holders.join(" and ")}{circle}"
+}
+
+// A circle only has a size if a spare could break it, and it was skipped for lack of time.
+fn describe_circle(size: Int?) -> Text {
+  changes = size else return ", in a circle that needs a spare"
+  ", in a circle whose {changes.with_noun("change", "changes")} don't fit the window"
 }
 
 pub fn section(title: Str, lines: [Text]) -> Text {

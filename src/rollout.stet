@@ -73,7 +73,7 @@ pub fn Rollout.run(edit self) {
 pub fn Rollout.remaining(self) -> List<Text> {
   claim if result.is_empty() { @session.is_done() }
 
-  report.remaining(@session.site, @session.radios(), @failed())
+  report.remaining(@session.site, @session.radios(), @failed(), Map())
 }
 
 // A radio that didn't take its number, or didn't keep it, isn't restarted again in this run.

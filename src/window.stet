@@ -21,6 +21,15 @@ pub fn Window.room_at(self, now: Moment) -> Int {
   if left < @timeout { 0 } else { (left - @timeout) / @restart_time + 1 }
 }
 
+// Returns the length of the shortest window that these changes fit, rounded up.
+pub fn Window.minutes_for(self, changes: Int) -> Int {
+  require changes >= 1
+
+  needed = i128(changes - 1) * i128(@restart_time.micros()) + i128(@timeout.micros())
+  minute = i128(1m.micros())
+  Int((needed + minute - 1) / minute)
+}
+
 // Whether this many changes fit from now on. With no window, any number do.
 pub fn has_room(window: Window?, changes: Int) -> Bool {
   claim if window is some(limit) and changes >= 1 {
