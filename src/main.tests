@@ -1444,3 +1444,83 @@ test "a mistake in the window is named before the controller's settings are look
     expect run.exit_code == 2 and run.stdout == "" and run.stderr.lines()[0].contains(named)
   })
 }
+
+fn only_the_swap() -> World { row([1, 2], [2, 1], [900]) }
+
+test "a circle is finished if its restarts are quick enough, and else leaves its borrower" {
+  in_factory(only_the_swap(), () => {
+    Peers.restarts_take = each(2m, 4m)
+    run = run_command(apply_within(17m))
+    if Peers.restarts_take == 2m {
+      expect run.exit_code == 0 and changes_made() == "a900 b1 a2"
+    } else {
+      expect run.exit_code == 1 and changes_made() == "a900 b1"
+      expect run.stdout.ends_with(
+        "{closing}Remaining:\n  a: is on 900 and needs 2, but its turn hasn't come\n"
+      )
+    }
+  })
+}
+
+test "apply measures a circle against the time that's left when its turn comes" {
+  // plan would skip the circle in the first window, and list it in the second.
+  (left, takes, changes) = each((21m, 2m, "c7 d8 a900 b1 a2"), (23m, 4m, "c7 d8"))
+  in_factory(swap_and_two_more(), () => {
+    Peers.restarts_take = takes
+    run = run_command(apply_within(left))
+    expect changes_made() == changes and run.exit_code == if takes == 2m { 0 } else { 1 }
+    expect run.stdout.ends_with("{closing}Remaining:\n{skipped_swap()}") == (takes == 4m)
+  })
+}
+
+test "apply skips a circle that doesn't fit, and goes on to one that does" {
+  in_factory(two_circles(), () => {
+    run = run_command(apply_within(17m))
+    expect run.exit_code == 1 and changes_made() == "d900 e4 d5" and run.stdout.contains(closing)
+    expect run.stdout.count("in a circle whose 4 changes don't fit the window") == 3
+  })
+}
+
+test "a delayed loan is called off once its circle no longer fits, unless it's in doubt" {
+  (status, changes) = each((429, ""), (500, "a900 b1 a2"))
+  in_factory(only_the_swap(), () => {
+    set_changes_response(:status(status))
+    process = start_command(apply_within(17m))
+    wait(70s)
+    set_peer("controller", :ok)
+    expect process.wait_for_exit(1h) == if status == 429 { 1 } else { 0 }
+    expect changes_made() == changes
+    expect process.stdout().ends_with("{closing}Remaining:\n{skipped_swap()}") == (status == 429)
+  })
+}
+
+test "work that becomes possible during a circle waits until the circle is finished" {
+  world = World { ..swap_and_two_more(), numbering: [2, 1, 7, 4], pairs: [(0, 1), (2, 3)] }
+  in_factory(world, () => {
+    // c is held up by d's restart, either as a new change or as a request that has had its time.
+    if each(false, true) {
+      waited = `, "waited": {"ms": 600000, "had_begun": false}}`
+      write_journal([entry("c", 3, 7).replace("\}", waited)])
+    }
+
+    Peers.outside_restart(3, 4, Clock.now(), 1m)
+    expect run_command(apply_within(1h)).exit_code == 0 and changes_made() == "a900 b1 a2 c7"
+  })
+}
+
+test "a circle that can't go on doesn't keep other work from the window" {
+  in_factory(World { ..two_circles(), spares: [900, 901] }, () => {
+    Peers.radios[2].fate = each(Fate.is_refused, :rolls_back)
+    run = run_command(apply_within(1h))
+    expect run.exit_code == 1 and changes_made().ends_with("d900 e4 d5")
+    expect not run.stdout.contains("Stopped")
+  })
+}
+
+test "a run that stops for its lost radios still says which circles don't fit" {
+  in_factory(swap_and_two_more(), () => {
+    Peers.radios[2].fate = :never_returns
+    run = run_command("{apply_within(23m)} --max-lost 1")
+    expect run.stdout.contains("didn't return.\nRemaining:\n{skipped_swap()}")
+  })
+}

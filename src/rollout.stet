@@ -2,12 +2,12 @@
 import tasks
 import ./controller { Unreadable }
 import ./journal { Entry }
-import ./planner { Plan }
+import ./planner { Schedule, Skipped }
 import ./report
-import ./safety { Radio }
+import ./safety { Change, Radio }
 import ./session { Session }
 import ./site { Number }
-import ./window { Window, has_room }
+import ./window { Count, Window, has_room }
 
 pub data Timing { timeout: Duration, poll: Duration, window: Window? }
 
@@ -28,6 +28,7 @@ pub type Rollout {
   postponed: Map<Text, Entry> = Map(),
   time_held_up: Duration = 0s,  // How long this run has waited for restarts onto unknown numbers.
   is_cut_short: Bool = false,  // The window's end kept it from a planned change, or from that wait.
+  skipped: Skipped = Map(),
 }
 
 pub fn Rollout.new(take session: Session, timing: Timing, max_lost: LossLimit) -> Rollout {
@@ -51,13 +52,10 @@ pub fn Rollout.run(edit self) {
   var title = "Plan"
   loop {
     @resume_postponed()
-    plan = planner.plan(@session.site, @session.radios(), @failed())
-    @is_cut_short = not plan.changes.is_empty() and not has_room(@timing.window, 1)
-    if @is_cut_short { break }
-    Console.print("{title}: {report.count_changes(plan.changes)}")
-    went_as_planned = @follow(plan)
+    went_as_planned = @plan_and_follow(title)
     if @lost.size >= @max_lost {
       Console.print("Stopped, because {@lost.size.with_noun("radio", "radios")} didn't return.")
+      if @timing.window is some(window) { _ = @estimate(window) }
       return
     }
 
@@ -73,7 +71,7 @@ pub fn Rollout.run(edit self) {
 pub fn Rollout.remaining(self) -> List<Text> {
   claim if result.is_empty() { @session.is_done() }
 
-  report.remaining(@session.site, @session.radios(), @failed(), Map())
+  report.remaining(@session.site, @session.radios(), @failed(), @skipped)
 }
 
 // A radio that didn't take its number, or didn't keep it, isn't restarted again in this run.
@@ -125,23 +123,57 @@ fn Rollout.resume_postponed(edit self) {
   }
 }
 
-// Returns false as soon as any radio isn't as the plan expects.
-fn Rollout.follow(edit self, plan: Plan) -> Bool {
+// Returns false if it's time to plan again.
+fn Rollout.plan_and_follow(edit self, title: Str) -> Bool {
+  proved require @lost.size < @max_lost
+
+  window = @timing.window else {
+    plan = planner.plan(@session.site, @session.radios(), @failed())
+    Console.print("{title}: {report.count_changes(plan.changes)}")
+    return @follow(plan.changes)
+  }
+
+  Console.print("{title}: {report.count_changes(@estimate(window))}")
+  var schedule = @schedule()
+  while schedule.next(@session.site, window.room_at(Clock.now())) is some(batch) {
+    if not @follow(batch) { return false }
+  }
+
+  (@skipped, @is_cut_short) = (schedule.skipped, schedule.is_cut_short)
+  true
+}
+
+fn Rollout.schedule(self) -> Schedule { Schedule(@session.site, @session.radios(), @failed()) }
+
+// Returns the changes that plan would list now, and keeps its reasons in case the run stops early.
+fn Rollout.estimate(edit self, window: Window) -> List<Change> {
+  var schedule = @schedule()
+  plan = schedule.fill(@session.site, window.room_at(Clock.now()))
+  @skipped = schedule.skipped
+  plan.changes
+}
+
+// Returns false if a change doesn't fit the window, or any radio isn't as expected. In a window the
+// changes are one batch, which is first seen through if it can be, so that nothing comes between.
+fn Rollout.follow(edit self, changes: [Change]) -> Bool {
   proved require @lost.size < @max_lost
 
   // Each planned change that runs out of time is counted, and a radio that's counted stays so.
-  claim every Rollout.carry_out(_, entry) returned outcome {
+  claim every Rollout.carry_out(_, entry, _) returned outcome {
     if outcome is :unconfirmed { @lost.has(entry.radio) }
   }
 
   claim every radio in old @lost { @lost.has(radio) }
 
-  var expected = @session.radios()
-  for change in plan.changes {
-    if not has_room(@timing.window, 1) { return false }
+  var expected = @session.radios(), is_as_expected = true
+  for at, change in changes {
+    // A loan needs room for the rest of its circle too.
+    needed: Count = if planner.is_loan(@session.site, change) { changes.size - at } else { 1 }
+    if not has_room(@timing.window, needed) { return false }
+
     revision = @session.reading(change.radio).revision
     entry = Entry { radio: change.radio, from: change.from, to: change.to, revision }
-    outcome = @carry_out(entry)
+    outcome = @carry_out(entry, needed)
     if outcome is not :overtaken | :too_late { @attempts[change.radio] = change.to }
     if outcome is :unconfirmed {
       @lost.add(change.radio)
@@ -149,24 +181,30 @@ fn Rollout.follow(edit self, plan: Plan) -> Bool {
     }
 
     expected[change.radio] = Radio { number: change.to }
-    if @session.radios() != expected { return false }
+    radios = @session.radios()
+    if radios != expected {
+      if @timing.window is none or outcome is not :confirmed { return false }
+      if not planner.can_make(@session.site, radios, changes[at + 1..]) { return false }
+      (expected, is_as_expected) = (radios, false)
+    }
   }
 
-  true
+  is_as_expected
 }
 
-fn Rollout.carry_out(edit self, entry: Entry) -> Outcome {
+// `needed` is how many changes have to fit the window for this one to be made.
+fn Rollout.carry_out(edit self, entry: Entry, needed: Count = 1) -> Outcome {
   proved require @lost.size < @max_lost
 
   Console.print(report.describe(@session.site, entry.change()))
-  outcome = @deliver(entry) else @await_return(entry)
+  outcome = @deliver(entry, needed) else @await_return(entry)
   Console.print("  {describe(outcome)}")
   outcome
 }
 
 // Asks for the change until the controller answers or time runs out. Returns none if it may have
 // been accepted. Asking twice can't restart the radio twice, because the revision is the same.
-fn Rollout.deliver(edit self, entry: Entry) -> Outcome? {
+fn Rollout.deliver(edit self, entry: Entry, needed: Count) -> Outcome? {
   proved require @lost.size < @max_lost
 
   var is_in_doubt = @session.is_open(entry)
@@ -175,11 +213,13 @@ fn Rollout.deliver(edit self, entry: Entry) -> Outcome? {
   deadline = Clock.monotonic() + @timing.timeout
   var asked_at = Clock.monotonic()
   loop {
+    // A loan that's in doubt may arrive anyway, so it's repeated even if its circle no longer fits.
+    room: Count = if is_in_doubt { 1 } else { needed }
     answer = patiently(
       @timing,
-      () => @session.request(entry, @timing.timeout, @timing.window),
+      () => @session.request(entry, @timing.timeout, @timing.window, room),
     ) else {
-      is_closing = not has_room(@timing.window, 1)
+      is_closing = not has_room(@timing.window, room)
       if not is_in_doubt {
         return if is_closing { :too_late } else { :overtaken }
       }

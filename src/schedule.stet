@@ -73,6 +73,18 @@ fn Schedule.propose(edit self, site: Site) -> List<Change>? {
 
 pub fn is_loan(site: Site, change: Change) -> Bool { change.to != new_number(site, change.radio) }
 
+// Whether these changes could still be made, in this order.
+pub fn can_make(site: Site, radios: Radios, changes: [Change]) -> Bool {
+  var after = copy radios
+  for change in changes {
+    if radio_named(after, change.radio) != Radio { number: change.from } { return false }
+    if not safety.allows(site, after, change) { return false }
+    after[change.radio] = Radio { number: change.to }
+  }
+
+  true
+}
+
 // Keeps the borrowers' changes, and each change that frees the number of a later one that's kept.
 fn needed_for_loans(site: Site, changes: [Change]) -> List<Change> {
   borrowers = Set.of(changes.filter(change => is_loan(site, change)).map(change => change.radio))

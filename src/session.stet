@@ -6,7 +6,7 @@ import ./planner
 import ./reservations { is_back }
 import ./safety { Radios }
 import ./site { Number, Site }
-import ./window { Window, has_room }
+import ./window { Count, Window, has_room }
 
 // `open` is what the journal holds, oldest first, and `readings` is what the controller last said.
 pub type Session {
@@ -191,13 +191,19 @@ proof fn steady_is_dependable(radios: Radios, readings: Readings, open: [Entry])
   }
 }
 
-// Sends a change once, if a fresh reading shows it to be safe and useful, and the window has room.
-// Otherwise returns none. Nothing may print between that reading and the request, since a print can
-// block for any time.
-pub fn Session.request(edit self, entry: Entry, timeout: Duration, window: Window?) -> Answer? {
+// Sends a change once, if a fresh reading shows it to be safe and useful, and the window has room
+// for `needed` changes. Otherwise returns none. Nothing may print between that reading and the
+// request, since a print can block for any time.
+pub fn Session.request(
+  edit self,
+  entry: Entry,
+  timeout: Duration,
+  window: Window?,
+  needed: Count,
+) -> Answer? {
   // The window had room at the latest look at the clock.
   claim before Controller.request_change(_, _, _, _) {
-    last has_room(asked, changes) returned true and asked == window and changes >= 1
+    last has_room(asked, changes) returned true and asked == window and changes == needed
   }
 
   // The change is on disk before it's sent. It's safe by a reading that was taken during this call,
@@ -271,13 +277,13 @@ pub fn Session.request(edit self, entry: Entry, timeout: Duration, window: Windo
   sent = Entry { ..entry, waited: none }
   open = earlier.filter(other => not other.is_same_change(entry)) + [sent]
   radios = reservations.radios_from(@readings, open)
-  if not safety.allows(@site, radios, change) or not has_room(window, 1) { return none }
+  if not safety.allows(@site, radios, change) or not has_room(window, needed) { return none }
   proof steady_is_dependable(radios, @readings, open)
 
   @store(open)
 
   // A slow disk may have used up the time.
-  if not has_room(window, 1) {
+  if not has_room(window, needed) {
     @store(earlier)
     return none
   }

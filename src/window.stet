@@ -2,6 +2,8 @@
 
 pub type Interval = Duration where it > 0s, "must be more than zero"
 
+pub type Count = Int where it >= 1
+
 // `restart_time` is how long a change usually takes, from its request to the next one.
 pub data Window { until: Moment, timeout: Interval, restart_time: Interval }
 
@@ -22,24 +24,36 @@ pub fn Window.room_at(self, now: Moment) -> Int {
 }
 
 // Returns the length of the shortest window that these changes fit, rounded up.
-pub fn Window.minutes_for(self, changes: Int) -> Int {
-  require changes >= 1
-
+pub fn Window.minutes_for(self, changes: Count) -> Int {
   needed = i128(changes - 1) * i128(@restart_time.micros()) + i128(@timeout.micros())
   minute = i128(1m.micros())
   Int((needed + minute - 1) / minute)
 }
 
 // Whether this many changes fit from now on. With no window, any number do.
-pub fn has_room(window: Window?, changes: Int) -> Bool {
-  claim if window is some(limit) and changes >= 1 {
+pub fn has_room(window: Window?, changes: Count) -> Bool {
+  claim if window is some(limit) {
     last Clock.now returned now and result == limit.fits(changes, now)
   }
 
   // Whatever the restart time is, nothing fits with less than the timeout left.
-  claim if window is some(limit) and changes >= 1 and result {
+  claim if window is some(limit) and result {
     last Clock.now returned now and limit.until - now >= limit.timeout
   }
 
   if window is some(limit) { changes <= limit.room_at(Clock.now()) } else { true }
+}
+
+// If a circle fits at its loan, and no change takes longer than usual, the rest of it fits at each
+// later request.
+pub proof fn the_rest_still_fits(
+  window: Window,
+  changes: Int,
+  lent: Moment,
+  made: Int,
+  now: Moment,
+) {
+  require window.fits(changes, lent), 0 <= made < changes
+  require now.micros() - lent.micros() <= made * window.restart_time.micros()
+  claim window.fits(changes - made, now) and window.fits(1, now)
 }
