@@ -1524,3 +1524,9 @@ test "a run that stops for its lost radios still says which circles don't fit" {
     expect run.stdout.contains("didn't return.\nRemaining:\n{skipped_swap()}")
   })
 }
+
+test "a later run takes a borrower off its spare before any other work" {
+  in_factory(World { ..swap_and_two_more(), numbers: [900, 1, 3, 4] }, () => {
+    expect run_command(apply_within(11m)).exit_code == 1 and changes_made() == "a2"
+  })
+}

@@ -294,3 +294,61 @@ test "an endless window finishes the same radios as no window, and its length is
     }
   }
 }
+
+test "a radio that's on a spare goes first, with the changes that it waits for" {
+  // d is on the spare, and waits for c.
+  world = World { numbers: [1, 1, 2, 9], numbering: [5, 5, 3, 2], pairs: [(2, 3)], spares: [9] }
+  expect plan_for(world).steps() == "a5 b5 c3 d2"
+  expect plan_within(world, endless).steps() == "c3 d2 a5 b5"
+  expect plan_within(world, 1).steps() == "c3"
+}
+
+// a is on a spare, and waits for b, which swaps numbers with c. d is free to move.
+fn spare_behind_a_swap() -> World {
+  World {
+    numbers: [8, 1, 2, 6, 4],
+    numbering: [1, 2, 1, 7, 4],
+    pairs: [(0, 4), (4, 1), (1, 2)],
+    spares: [8, 9],
+  }
+}
+
+test "a circle that a radio on a spare waits for goes first, if it fits" {
+  (room, steps) = each((5, "b9 c1 b2 a1 d7"), (3, "b9 c1 b2"), (2, "d7"))
+  expect plan_within(spare_behind_a_swap(), room).steps() == steps
+}
+
+test "wherever a window's plan is cut short, the next one repays every spare" {
+  set_time_limit(120s)
+  for seed in 0..1500 {
+    var world = worlds.crowded(u64(seed))
+    for change in plan_within(world, endless).changes {
+      world.numbers[worlds.position(change.radio)] = change.to
+      if not world.numbers.has(30) { continue }
+      expect plan_within(world, endless).after.all((_, radio) => radio.number != 30)
+    }
+  }
+}
+
+test "a plan that was cut short among circles that can't be broken one at a time is carried on" {
+  world = World {
+    ..worlds.crowded(4663),
+    numbers: [0, 2, 1, 3, 1, 2, 30, 4, 2, 3, 1, 0, 1, 0, 1, 2, 3, 2, 0, 3, 1, 2, 0, 1, 0],
+  }
+
+  expect plan_within(world, endless).after.all((_, radio) => radio.number != 30)
+}
+
+test "a circle's changes include freeing a spare that it can't be broken without" {
+  // c, d, e and f are in two circles. c has to borrow the spare from a, which waits for b and so e.
+  world = World {
+    numbers: [30, 3, 2, 0, 1, 2],
+    numbering: [3, 1, 0, 2, 0, 1],
+    pairs: [(0, 1), (1, 2), (1, 3), (3, 4), (4, 5)],
+    spares: [30],
+  }
+
+  expect plan_within(world, 8).steps() == "e30 b1 a3 f1 c30 d2 c0 e0"
+  expect plan_within(world, 7).steps() == ""
+  expect plan_within(World { ..world, spares: [30, 31] }, 8).steps() == "d31 c0 e0 f1 d2 b1 a3"
+}

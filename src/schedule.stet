@@ -6,15 +6,28 @@ part of planner
 // For each radio in a circle that didn't fit the window, how many changes that circle has.
 pub type Skipped = Map<Text, Int>
 
+// `groups` has the radios by priority. A group is dropped once nothing more can be done for it.
 pub type Schedule {
   draft: Draft,
+  groups: List<List<Text>>,
   ruled_out: Map<Preference, Set<Text>> = Map(),
   pub readonly skipped: Skipped = Map(),
   pub readonly is_cut_short: Bool = false,  // A batch was left out for lack of room.
 }
 
 pub fn Schedule.new(site: Site, radios: Radios, failed: Set<Text>) -> Schedule {
-  Schedule { draft: Draft { radios, waits: find_waits(site, radios, failed) } }
+  waits = find_waits(site, radios, failed)
+  on_spares = waits.keys().filter(name => site.spares.has(radio_named(radios, name).number))
+  Schedule {
+    groups: [with_awaited(waits, on_spares), waits.keys()],
+    draft: Draft { radios, waits },
+  }
+}
+
+// Returns these radios, followed by all those that they wait for.
+fn with_awaited(waits: Waits, names: [Text]) -> List<Text> {
+  behind = waits_behind(waits, names)
+  Set.of(names + waits.keys().filter(name => behind.has(name))).keys()
 }
 
 // Each radio that these changes move ends on its new number.
@@ -61,14 +74,59 @@ pub fn Schedule.fill(edit self, site: Site, room: Int) -> Plan {
 }
 
 fn Schedule.propose(edit self, site: Site) -> List<Change>? {
-  if @draft.next_ready() is some(name) {
-    from = radio_named(@draft.radios, name).number
-    return [Change { radio: name, from, to: new_number(site, name) }]
+  while @groups.first() is some(group) {
+    ready =
+      group.first_where(name => @draft.waits.get(name) is some(holders) and holders.is_empty())
+    if ready is some(name) {
+      from = radio_named(@draft.radios, name).number
+      return [Change { radio: name, from, to: new_number(site, name) }]
+    }
+
+    part = @draft.only(group)
+    circle = part.next_circle(site, edit @ruled_out) else part.rest_of_circles(site)
+    if circle is not none { return circle }
+    _ = @groups.remove(0)
   }
 
-  var trial = Draft { radios: copy @draft.radios, waits: copy @draft.waits }
-  if not trial.break_circle(site, edit @ruled_out) { return none }
-  needed_for_loans(site, trial.changes)
+  none
+}
+
+// Returns a new draft in which no other radio can be moved.
+fn Draft.only(self, names: [Text]) -> Draft {
+  chosen = Set.of(names)
+  var waits = copy @waits
+  waits.retain((name, _) => chosen.has(name))
+  Draft { radios: @radios, waits }
+}
+
+// Returns the changes of the next circle that can be broken. They only include another radio's if
+// no way is found without the spare that it's on.
+fn Draft.next_circle(
+  self,
+  site: Site,
+  edit ruled_out: Map<Preference, Set<Text>>,
+) -> List<Change>? {
+  var trial = copy self
+  if not trial.break_circle(site, edit ruled_out) { return none }
+  changes = needed_for_loans(site, trial.changes)
+  circle = waits_behind(@waits, [changes[0].radio])
+  if changes.all(change => circle.has(change.radio)) { return changes }
+
+  var alone = @only(circle.keys()), ruled_out_alone = Map<Preference, Set<Text>>()
+  if alone.break_circle(site, edit ruled_out_alone) { alone.changes } else { changes }
+}
+
+// An earlier run may have been cut short among circles that can't be broken one at a time. This
+// carries on as it would have.
+fn Draft.rest_of_circles(self, site: Site) -> List<Change>? {
+  for preference in Preference.all {
+    var trial = copy self
+    if trial.repay(site, @on_spares(site), preference) and not trial.changes.is_empty() {
+      return needed_for_loans(site, trial.changes)
+    }
+  }
+
+  none
 }
 
 pub fn is_loan(site: Site, change: Change) -> Bool { change.to != new_number(site, change.radio) }
@@ -102,6 +160,11 @@ fn needed_for_loans(site: Site, changes: [Change]) -> List<Change> {
 
 fn Schedule.make(edit self, site: Site, batch: [Change]) {
   claim repays_every_loan(site, batch)
+
+  // A spare that comes free may break a circle that had been ruled out.
+  if batch.any(change => site.spares.has(radio_named(@draft.radios, change.radio).number)) {
+    @ruled_out = Map()
+  }
 
   for at, change in batch {
     is_repaid = batch[at..].any(later => later.radio == change.radio and not is_loan(site, later))
