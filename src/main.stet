@@ -2,7 +2,7 @@
 // renumber plan SITE --state FOLDER [--timeout 10m] [WINDOW [--from TIME]]
 // renumber apply SITE --state FOLDER [--timeout 10m] [--poll 2s] [--max-lost 3] [WINDOW]
 //
-// WINDOW is --until TIME [--restart-time 3m].
+// WINDOW is --until TIME [--restart-time 3m] [--idle AREA]...
 //
 // CONTROLLER_URL says where the controller is, and CONTROLLER_TOKEN is its token if it needs one.
 import cli
@@ -50,9 +50,11 @@ data PlanOptions {
   from: Moment?,            // when the maintenance window starts, if that isn't now
   until: Moment?,           // when it ends, such as 2099-01-01T05:30:00+01:00
   restart_time: Interval?,  // how long a change usually takes, if not the whole timeout
+  idle: List<Text>,         // an area that isn't working during the window
 }
   where from is none or until is not none, "--from needs --until",
-    restart_time is none or until is not none, "--restart-time needs --until"
+    restart_time is none or until is not none, "--restart-time needs --until",
+    idle.is_empty() or until is not none, "--idle needs --until"
 
 data ApplyOptions {
   state: cli.File,          // the folder that keeps this factory's unconfirmed changes
@@ -61,15 +63,20 @@ data ApplyOptions {
   max_lost: LossLimit = 3,  // stop once this many radios haven't returned in time
   until: Moment?,           // when the maintenance window ends, such as 2099-01-01T05:30:00+01:00
   restart_time: Interval?,  // how long a change usually takes, if not the whole timeout
-} where restart_time is none or until is not none, "--restart-time needs --until"
+  idle: List<Text>,         // an area that isn't working during the window
+}
+  where restart_time is none or until is not none, "--restart-time needs --until",
+    idle.is_empty() or until is not none, "--idle needs --until"
 
 Command is cli.Cli
 
 PlanOptions is cli.Cli {
-  state as "--state FOLDER", from as "--from TIME", until as "--until TIME"
+  state as "--state FOLDER", from as "--from TIME", until as "--until TIME", idle as "--idle AREA"
 }
 
-ApplyOptions is cli.Cli { state as "--state FOLDER", until as "--until TIME" }
+ApplyOptions is cli.Cli {
+  state as "--state FOLDER", until as "--until TIME", idle as "--idle AREA"
+}
 
 table Exit     | code: u8 {
   finished     | 0
@@ -80,11 +87,18 @@ table Exit     | code: u8 {
 
 data BadInput { message: Text }
 
-fn load_site(path: Path) -> Site {
+fn load_site(path: Path, idle: [Text]) -> Site {
   source = io.read(path) catch e { fail BadInput { message: "{e}" } }
-  site.parse(source) catch e {
+  var loaded = site.parse(source) catch e {
     fail BadInput { message: "the site file is invalid: {e.reason}" }
   }
+
+  if idle.first_where(name => not loaded.areas.has(name)) is some(name) {
+    fail BadInput { message: "--idle names \"{name}\", which isn't an area of the site file" }
+  }
+
+  loaded.set_idle(idle)
+  loaded
 }
 
 // Returns the window that a command line asks for, if it does.
@@ -191,15 +205,15 @@ fn print_remaining(rollout: Rollout, title: Str) -> Exit {
 
 fn run(command: Command) -> Exit {
   match command {
-    :check(file) => check(load_site(file.path()))
+    :check(file) => check(load_site(file.path(), []))
     :plan(file, options) => {
       start = options.from else Clock.now()
       window = window_from(start, options.until, options.timeout, options.restart_time)
-      preview(load_site(file.path()), start, window, connect(), options.state.path())
+      preview(load_site(file.path(), options.idle), start, window, connect(), options.state.path())
     }
     :apply(file, options) => {
       window = window_from(Clock.now(), options.until, options.timeout, options.restart_time)
-      renumber(load_site(file.path()), window, connect(), options)
+      renumber(load_site(file.path(), options.idle), window, connect(), options)
     }
   }
 }

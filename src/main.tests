@@ -1434,12 +1434,16 @@ test "a mistake in the window is named before the controller's settings are look
     ("{plan} --from 2099-01-01T02:00:00Z", "--from needs --until"),
     ("{plan} --restart-time 3m", "--restart-time needs --until"),
     ("{apply} --restart-time 3m", "--restart-time needs --until"),
+    ("{plan} --idle Store", "--idle needs --until"),
+    ("{apply} --idle Store", "--idle needs --until"),
+    ("{plan} {until} --idle Attic", "Attic"),
+    ("{apply} {until} --idle Store --idle Attic", "Attic"),
     ("{plan} {until} --restart-time 0s", "--restart-time"),
     ("{apply} {until} --restart-time 0s", "--restart-time"),
     ("{plan} {until} --timeout 0s", "--timeout"),
     ("{apply} {until} --from 2099-01-01T02:00:00Z", "--from"),
   )
-  in_factory(swap_world(), () => {
+  in_factory(store_world(), () => {
     run = run_command("CONTROLLER_URL= {command}")
     expect run.exit_code == 2 and run.stdout == "" and run.stderr.lines()[0].contains(named)
   })
@@ -1528,5 +1532,71 @@ test "a run that stops for its lost radios still says which circles don't fit" {
 test "a later run takes a borrower off its spare before any other work" {
   in_factory(World { ..swap_and_two_more(), numbers: [900, 1, 3, 4] }, () => {
     expect run_command(apply_within(11m)).exit_code == 1 and changes_made() == "a2"
+  })
+}
+
+// ## Idle areas
+
+// a is free to move. b is the only radio of Store, and waits for its neighbor c.
+fn store_world() -> World {
+  World {
+    numbers: [3, 5, 6],
+    numbering: [7, 6, 9],
+    pairs: [(1, 2)],
+    areas: [Area { radios: [1], name: "Store" }],
+    spares: [900],
+  }
+}
+
+// Returns options that name these areas as idle. The fake controller fails the test at any restart
+// that takes away another working area's coverage.
+fn idling(names: [Text]) -> Text {
+  for edit area in Peers.world.areas {
+    if area.name is some(name) { area.working = not names.has(name) }
+  }
+
+  names.map(name => "--idle {name}").join(" ")
+}
+
+const last_in_store =
+  "  b: is on 5 and needs 6, but is the last live radio in the working area Store\n"
+
+test "without --idle, a window leaves an area's only radio alone, and gives no minutes" {
+  in_factory(store_world(), () => {
+    stdout = "Plan: 2 changes\n  a: 3 -> 7\n  c: 6 -> 9\nWould remain:\n{last_in_store}"
+    expect run_command(plan_within(13m)) == CommandResult { exit_code: 1, stdout }
+  })
+}
+
+test "a radio is only restarted if each area that relies on it is idle, and only in that run" {
+  var world = store_world()
+  world.areas.push(Area { radios: [1], name: "Dock" })
+  in_factory(world, () => {
+    expect run_command("{plan_within(1h)} --idle Store --idle Dock").exit_code == 0
+    expect run_command("{apply_within(1h)} {idling(["Dock"])}").stdout.ends_with(last_in_store)
+    run = run_command("{apply_within(1h)} {idling(["Store"])}")
+    expect run.exit_code == 1 and run.stdout.ends_with("in the working area Dock\n")
+    expect Peers.changes.sorted() == ["a7", "c9"]
+
+    expect run_command("{apply_within(1h)} {idling(["Store", "Dock"])}").exit_code == 0
+    expect Peers.is_renumbered() and read_file("site.json") == world.site_file()
+  })
+}
+
+test "a request in doubt to an area's only radio is only sent again in an idle window that has room" {
+  world = World { ..store_world(), numbers: [7, 5, 9] }
+  in_factory(world, () => {
+    Peers.radios[1].fate = :is_held_up
+    expect run_command("{apply_within(1h)} {idling(["Store"])}").exit_code == 1
+
+    Peers.radios[1].fate = :returns
+    Peers.asked.clear()
+    for (left, idle) in [(9m, "--idle Store"), (1h, "")] {
+      run = run_command("{apply_within(left)} {idle}")
+      expect run.exit_code == 1 and run.stdout.ends_with("which reserves 5 and 6\n")
+      expect run.stdout.contains(closing) == (left == 9m) and Peers.asked.is_empty()
+    }
+
+    expect run_command("{apply_within(1h)} --idle Store").exit_code == 0 and changes_made() == "b6"
   })
 }

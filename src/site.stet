@@ -23,6 +23,19 @@ pub type Site {
   pub readonly spares: List<Number>,
 }
 
+// Counts the named areas as not working. The site file is left as it is.
+pub fn Site.set_idle(edit self, names: [Text]) {
+  claim every name, area in old @areas {
+    @areas.get(name) is some(now)
+      and now.radios == area.radios
+      and now.working == (area.working and not names.has(name))
+  }
+
+  for name in names {
+    if edit @areas.get(name) is some(area) { area.working = false }
+  }
+}
+
 pub data Invalid { reason: Text }
 
 spec fn is_clash_free(listing: Listing, numbering: Map<Text, Number>) -> Bool {

@@ -4,7 +4,8 @@ import json
 import random
 import ./site { Number }
 
-pub data Area { radios: List<Int>, working: Bool = true }
+// An area with no name is called Hall0, Hall1 and so on, by its position.
+pub data Area { radios: List<Int>, working: Bool = true, name: Text? = none }
 
 // Radios are known by position, and named a, b, c and so on.
 pub data World {
@@ -130,7 +131,8 @@ pub fn World.site_file(self) -> Text {
 
   for at, area in @areas {
     radios = json.encode(area.radios.map(name))
-    areas.push("\"Hall{at}\": \{\"radios\": {radios}, \"working\": {area.working}\}")
+    called = area.name else "Hall{at}"
+    areas.push("\"{called}\": \{\"radios\": {radios}, \"working\": {area.working}\}")
   }
 
   """
