@@ -1530,8 +1530,10 @@ test "a run that stops for its lost radios still says which circles don't fit" {
 }
 
 test "a later run takes a borrower off its spare before any other work" {
-  in_factory(World { ..swap_and_two_more(), numbers: [900, 1, 3, 4] }, () => {
-    expect run_command(apply_within(11m)).exit_code == 1 and changes_made() == "a2"
+  areas: List<Area> = [Area { radios: [3], name: "Store" }]
+  in_factory(World { ..swap_and_two_more(), numbers: [900, 1, 3, 4], areas }, () => {
+    run = run_command("{apply_within(11m)} {each("", "--idle Store")}")
+    expect run.exit_code == 1 and changes_made() == "a2"
   })
 }
 
@@ -1598,5 +1600,39 @@ test "a request in doubt to an area's only radio is only sent again in an idle w
     }
 
     expect run_command("{apply_within(1h)} --idle Store").exit_code == 0 and changes_made() == "b6"
+  })
+}
+
+test "a radio that only --idle lets restart goes first, with the changes that it waits for" {
+  in_factory(store_world(), () => {
+    stdout = lines([
+      "Plan: 2 changes",
+      "  c: 6 -> 9",
+      "  b: 5 -> 6",
+      "Would remain:",
+      "  a: is on 3 and needs 7, but its turn hasn't come",
+      "All 3 changes would need 16 minutes.",
+    ])
+    expect run_command("{plan_within(13m)} --idle Store") == CommandResult { exit_code: 1, stdout }
+    expect run_command("{apply_within(1h)} {idling(["Store"])}").exit_code == 0
+    expect changes_made() == "c9 b6 a7"
+  })
+}
+
+test "a radio that could restart without --idle keeps its place" {
+  store = each(
+    Area { radios: [1], name: "Store", working: false },
+    Area { radios: [1, 2], name: "Store" },
+  )
+  in_factory(World { ..store_world(), areas: [store] }, () => {
+    expect run_command("{plan_within(1h)} --idle Store") == run_command(plan)
+  })
+}
+
+test "a circle that only --idle lets finish goes first, and is skipped if it doesn't fit" {
+  (left, changes) = each((1h, "a900 b1 a2 c7 d8"), (14m, "c7 d8"))
+  in_factory(World { ..swap_and_two_more(), areas: [Area { radios: [1], name: "Store" }] }, () => {
+    _ = run_command("{apply_within(left)} {idling(["Store"])}")
+    expect changes_made() == changes
   })
 }

@@ -85,6 +85,11 @@ pub fn area_relying_on(site: Site, radios: Radios, radio: Text) -> Text? {
   none
 }
 
+// Whether an area would rely on this radio, if it weren't idle for this run.
+pub fn needs_idle(site: Site, radios: Radios, radio: Text) -> Bool {
+  site.idled.any(area => area.radios.has(radio) and not has_backup(area, radios, radio))
+}
+
 fn has_backup(area: Area, radios: Radios, radio: Text) -> Bool {
   area.radios.any(name => name != radio and radios.get(name) is some(other) and other.is_steady())
 }

@@ -18,8 +18,9 @@ pub type Schedule {
 pub fn Schedule.new(site: Site, radios: Radios, failed: Set<Text>) -> Schedule {
   waits = find_waits(site, radios, failed)
   on_spares = waits.keys().filter(name => site.spares.has(radio_named(radios, name).number))
+  only_now = waits.keys().filter(name => safety.needs_idle(site, radios, name))
   Schedule {
-    groups: [with_awaited(waits, on_spares), waits.keys()],
+    groups: [with_awaited(waits, on_spares), with_awaited(waits, only_now), waits.keys()],
     draft: Draft { radios, waits },
   }
 }

@@ -21,6 +21,7 @@ pub type Site {
   pub readonly areas: Map<Text, Area>,
   pub readonly numbering: Map<Text, Number>,
   pub readonly spares: List<Number>,
+  pub readonly idled: List<Area> = [],  // The areas that would be working but for `set_idle`.
 }
 
 // Counts the named areas as not working. The site file is left as it is.
@@ -32,7 +33,10 @@ pub fn Site.set_idle(edit self, names: [Text]) {
   }
 
   for name in names {
-    if edit @areas.get(name) is some(area) { area.working = false }
+    if edit @areas.get(name) is some(area) and area.working {
+      area.working = false
+      @idled.push(area)
+    }
   }
 }
 
