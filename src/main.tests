@@ -1552,9 +1552,10 @@ fn store_world() -> World {
 
 // Returns options that name these areas as idle. The fake controller fails the test at any restart
 // that takes away another working area's coverage.
-fn idling(names: [Text]) -> Text {
+fn idling(world: World, names: [Text]) -> Text {
+  Peers.world = world
   for edit area in Peers.world.areas {
-    if area.name is some(name) { area.working = not names.has(name) }
+    if area.name is some(name) and names.has(name) { area.working = false }
   }
 
   names.map(name => "--idle {name}").join(" ")
@@ -1575,12 +1576,13 @@ test "a radio is only restarted if each area that relies on it is idle, and only
   world.areas.push(Area { radios: [1], name: "Dock" })
   in_factory(world, () => {
     expect run_command("{plan_within(1h)} --idle Store --idle Dock").exit_code == 0
-    expect run_command("{apply_within(1h)} {idling(["Dock"])}").stdout.ends_with(last_in_store)
-    run = run_command("{apply_within(1h)} {idling(["Store"])}")
+    expect run_command("{apply_within(1h)} {idling(world, ["Dock"])}").stdout
+      .ends_with(last_in_store)
+    run = run_command("{apply_within(1h)} {idling(world, ["Store"])}")
     expect run.exit_code == 1 and run.stdout.ends_with("in the working area Dock\n")
     expect Peers.changes.sorted() == ["a7", "c9"]
 
-    expect run_command("{apply_within(1h)} {idling(["Store", "Dock"])}").exit_code == 0
+    expect run_command("{apply_within(1h)} {idling(world, ["Store", "Dock"])}").exit_code == 0
     expect Peers.is_renumbered() and read_file("site.json") == world.site_file()
   })
 }
@@ -1589,7 +1591,7 @@ test "a request in doubt to an area's only radio is only sent again in an idle w
   world = World { ..store_world(), numbers: [7, 5, 9] }
   in_factory(world, () => {
     Peers.radios[1].fate = :is_held_up
-    expect run_command("{apply_within(1h)} {idling(["Store"])}").exit_code == 1
+    expect run_command("{apply_within(1h)} {idling(world, ["Store"])}").exit_code == 1
 
     Peers.radios[1].fate = :returns
     Peers.asked.clear()
@@ -1604,7 +1606,8 @@ test "a request in doubt to an area's only radio is only sent again in an idle w
 }
 
 test "a radio that only --idle lets restart goes first, with the changes that it waits for" {
-  in_factory(store_world(), () => {
+  world = store_world()
+  in_factory(world, () => {
     stdout = lines([
       "Plan: 2 changes",
       "  c: 6 -> 9",
@@ -1614,7 +1617,7 @@ test "a radio that only --idle lets restart goes first, with the changes that it
       "All 3 changes would need 16 minutes.",
     ])
     expect run_command("{plan_within(13m)} --idle Store") == CommandResult { exit_code: 1, stdout }
-    expect run_command("{apply_within(1h)} {idling(["Store"])}").exit_code == 0
+    expect run_command("{apply_within(1h)} {idling(world, ["Store"])}").exit_code == 0
     expect changes_made() == "c9 b6 a7"
   })
 }
@@ -1631,8 +1634,114 @@ test "a radio that could restart without --idle keeps its place" {
 
 test "a circle that only --idle lets finish goes first, and is skipped if it doesn't fit" {
   (left, changes) = each((1h, "a900 b1 a2 c7 d8"), (14m, "c7 d8"))
-  in_factory(World { ..swap_and_two_more(), areas: [Area { radios: [1], name: "Store" }] }, () => {
-    _ = run_command("{apply_within(left)} {idling(["Store"])}")
+  world = World { ..swap_and_two_more(), areas: [Area { radios: [1], name: "Store" }] }
+  in_factory(world, () => {
+    _ = run_command("{apply_within(left)} {idling(world, ["Store"])}")
     expect changes_made() == changes
+  })
+}
+
+// ## Any window
+
+type Minutes = Int where 1 <= it <= 60
+
+// Returns a generated factory, and the names of the areas to count as idle.
+fn with_idle_areas(seed: u64, is_idle: (Bool, Bool)) -> (World, List<Text>) {
+  var world = worlds.generated(seed), idle = List<Text>()
+  for at, edit area in world.areas {
+    area.name = "Area{at}"
+    if (if at == 0 { is_idle.0 } else { is_idle.1 }) { idle.push("Area{at}") }
+  }
+
+  (world, idle)
+}
+
+test "if every change takes its usual time, no window ends with a spare on loan" (
+  seed: u64,
+  is_crowded: Bool,
+  left: Minutes,
+  is_quick: Bool,
+) {
+  world = if is_crowded { worlds.crowded(seed) } else { worlds.generated(seed) }
+  in_factory(world, () => {
+    // The slower restarts are confirmed at the last poll within the restart time.
+    Peers.restarts_take = if is_quick { 1m } else { 2m + 29s }
+    run = run_command(apply_within(1m * left))
+    expect run.exit_code == if Peers.is_renumbered() { 0 } else { 1 }
+    for at, radio in Peers.radios {
+      expect radio.pending is none
+      expect radio.number == world.numbers[at] or radio.number == world.numbering[at]
+    }
+  })
+}
+
+test "if every change takes just its usual time, apply makes the changes that plan lists" (
+  seed: u64,
+  is_idle: (Bool, Bool),
+  left: Minutes,
+) {
+  (world, idle) = with_idle_areas(seed, is_idle)
+  in_factory(world, () => {
+    Peers.restarts_take = 3m - 1s
+    options = idling(world, idle)
+    planned = run_command("{plan_within(1m * left + 30s)} {options}")
+    run = run_command("{apply_within(1m * left + 30s)} {options}")
+    steps = planned.stdout.lines().filter(line => line.contains("->")).map(line => line.trim())
+    expect run.stdout.lines().filter(line => line.contains("->")) == steps
+    expect run.exit_code == planned.exit_code
+    expect run.stdout.contains(closing) == planned.stdout.contains("would need")
+  })
+}
+
+// A faulty network can deliver a request late, so this checks when each was sent, where
+// `apply_within` has the controller check when it arrives. The story is given the window's options.
+fn in_faulty_window(left: Duration, story: fn(Text)) {
+  (start, began) = (scenarios.checkpoint(), scenarios.now())
+  story("--restart-time 3m --until {Clock.now() + left}")
+  for call in start.outgoing_calls("POST") {
+    expect 0 <= call.at - began <= (left - Peers.timeout).ms()
+  }
+}
+
+test "any window stays safe with bad radios, a flaky controller and a kill" (
+  seed: u64,
+  is_idle: (Bool, Bool),
+  left: Minutes,
+  fates: List<(Position, Fate)>,
+  display: Display,
+  kill_after: u8,
+) {
+  (world, idle) = with_idle_areas(seed, is_idle)
+  in_factory(world, () => {
+    for (radio, fate) in fates.first_items(3) {
+      if radio < Peers.radios.size and fate is not :forgets { Peers.radios[radio].fate = fate }
+    }
+
+    Peers.display = display
+    set_peer("controller", :flaky(20))
+    in_faulty_window(1m * left, window => {
+      process = start_command("{apply} {window} {idling(world, idle)}")
+      wait(5s * Int(kill_after))
+      process.signal(:kill)
+      _ = process.wait_for_exit(1m)
+    })
+
+    // Production has begun again, so the next run may not rely on the idle areas.
+    in_faulty_window(1m * left, window => {
+      run = run_command("{apply} {window} {idling(world, [])}")
+      expect run.exit_code is 0 | 1 | 3
+      if run.exit_code == 0 { expect Peers.is_renumbered() }
+      if run.exit_code == 1 { expect not Peers.is_renumbered() }
+    })
+  })
+}
+
+test "whatever fails in a window, no rule is broken, and a later window finishes the job" {
+  in_factory(only_the_swap(), () => {
+    in_faulty_window(17m, window => {
+      _ = simulate(() => run_command("apply site.json --state state --poll 100s {window}"))
+    })
+
+    expect run_command(apply_within(1h)).exit_code == 0 and changes_made() == "a900 b1 a2"
   })
 }
