@@ -106,10 +106,14 @@ class Grid:
         assert numbers == self.after
 
 
-def whole_plan(grid):
-    output = run(Controller(0, grid.before, 0), 0, "plan", grid.file, "--state", ".")
-    steps = [line.split() for line in output.splitlines()[1:]]
-    changes = [(words[0].rstrip(":"), int(words[3])) for words in steps]
+def plan(grid, exit_code, *options):
+    output = run(Controller(0, grid.before, 0), exit_code, "plan", grid.file, "--state", ".", *options)
+    steps = [line.split() for line in output.splitlines() if " -> " in line]
+    return [(words[0].rstrip(":"), int(words[3])) for words in steps], output
+
+
+def whole_plan(grid, *options):
+    changes, _ = plan(grid, 0, *options)
     grid.check(changes)
     return changes
 
@@ -131,10 +135,10 @@ def whole_numbers_trade_places_with_any_spares(seed):
     whole_plan(grid)
 
 
-def gives_up_soon_with_too_few_spares():
+def gives_up_soon_with_too_few_spares(*options):
     grid = Grid(45, spares=2)
     cpu_before = os.times().children_user
-    output = run(Controller(0, grid.before, 0), 1, "plan", grid.file, "--state", ".")
+    _, output = plan(grid, 1, *options)
     assert "in a circle that needs a spare" in output
     assert os.times().children_user - cpu_before < 60
 
@@ -165,14 +169,15 @@ def stops_before_it_takes_out_a_very_large_factory():
     assert run(another, 3, *arguments) == "" and not another.changes
 
 
-for look in ["restarting", "down", "live"]:
-    for shows_early in [False, True]:
-        waits_for_the_restart_that_a_killed_run_began(look, shows_early)
-survives_a_kill_and_a_dead_radio()
-plans_a_very_large_factory(Grid(45))
-plans_a_very_large_factory(Grid(45, spares=1, trade=lambda number: number % 3 * 3 + number // 3))
-for seed in range(60):
-    whole_numbers_trade_places_with_any_spares(seed)
-gives_up_soon_with_too_few_spares()
-renumbers_a_large_factory()
-stops_before_it_takes_out_a_very_large_factory()
+if __name__ == "__main__":
+    for look in ["restarting", "down", "live"]:
+        for shows_early in [False, True]:
+            waits_for_the_restart_that_a_killed_run_began(look, shows_early)
+    survives_a_kill_and_a_dead_radio()
+    plans_a_very_large_factory(Grid(45))
+    plans_a_very_large_factory(Grid(45, spares=1, trade=lambda number: number % 3 * 3 + number // 3))
+    for seed in range(60):
+        whole_numbers_trade_places_with_any_spares(seed)
+    gives_up_soon_with_too_few_spares()
+    renumbers_a_large_factory()
+    stops_before_it_takes_out_a_very_large_factory()
