@@ -43,12 +43,50 @@ You can stop `apply` at any point, and run it again to carry on.
 | `--timeout 10m` | How long to wait for a radio to return, or for a controller that has stopped answering |
 | `--poll 2s` | How often to ask the controller meanwhile |
 | `--max-lost 3` | How many radios `apply` may lose before it stops, from 1 up |
+| `--until TIME` | When the maintenance window ends by this machine's clock, in RFC 3339 with its offset. The next three need it |
+| `--from TIME` | When the window starts, for `plan`, if that isn't now. `apply` always starts now |
+| `--restart-time 3m` | How long a change usually takes, from its request to the next one. The default is `--timeout` |
+| `--idle AREA` | Counts an area as not working, for this run only. It may be repeated |
 
 The time is checked between calls, so a long `--poll`, or a Retry-After from the controller, may
 overrun `--timeout`. A controller that stops answering during a wait gets a `--timeout` of its own.
 
 It exits with 0 if every radio has its new number (for `plan`, would have), 1 if some remain, 2 for a
 bad option, setting or site file, and 3 if it couldn't use the controller or the state folder.
+
+## A maintenance window
+    out/renumber plan demo/site.json --state tmp/state --timeout 10m --restart-time 3m \
+      --from 2099-01-01T05:10:00+01:00 --until 2099-01-01T05:30:00+01:00
+
+Before the demo's `apply`, that prints:
+
+    Plan: 3 changes
+      store: 5 -> 6
+      paint-2: 4 -> 5
+      paint-1: 3 -> 4
+    Would remain:
+      press-1: is on 1 and needs 2, but waits for press-2, in a circle whose 3 changes don't fit the window
+      press-2: is on 2 and needs 1, but waits for press-1, in a circle whose 3 changes don't fit the window
+    All 6 changes would need 25 minutes.
+
+**No request, new or repeated, is sent with less than `--timeout` left.** So the next n changes fit if
+(n − 1) × `--restart-time` + `--timeout` is at most the time left. `plan` counts that way from the
+start, leaving out resumed changes. If time cuts it short, it ends with the length of window to book
+for all that can be done with the same idle areas. `apply` goes by the time that's really left before
+each change. If lack of time leaves one unsent, it prints `Stopped, because the window is closing.`,
+then what remains, and exits with 1. A run that also reached `--max-lost` gives that reason alone.
+
+A spare is only lent if all of its circle's changes fit, and no other change comes between them. A
+circle that doesn't fit is skipped. If restarts prove slower than `--restart-time`, the borrower may
+stay on its spare. After any resumed changes, the order is:
+1. Radios that are on a spare, with the changes that they wait for.
+2. Radios that only `--idle` lets restart, with the changes that they wait for.
+3. The rest.
+
+**The run itself can outlast the window.** The wait for someone else's restart ends once nothing more
+could be sent, but other waits keep their whole timeout, even past the end. A request in doubt that
+can't be sent again stays reserved, and **may still arrive late,** even after an idle area is back at
+work. So if the report has an unconfirmed change, look at that radio before production starts.
 
 ## When radios don't return
 A radio is lost when a change that this run planned isn't confirmed in time. It counts once, even if
@@ -115,6 +153,8 @@ Proved, of every request that's sent, by the controller's list as read just befo
 - No neighbor or neighbor's neighbor is `restarting` with neither a `pending_number` nor a change in
   the journal.
 - Each of the radio's working areas has another radio that's live and has no unconfirmed change.
+  Marking areas as idle leaves every other area as it was. That those are the ones named by `--idle`,
+  and that a later run doesn't inherit them, is only tested.
 - The change is saved in the journal first, with the number that the radio was just read on as its old
   number. It's only dropped from there once its radio is seen live at a later revision, or when the
   controller's answer is taken to mean that it did nothing.
@@ -124,6 +164,9 @@ Proved, of every request that's sent, by the controller's list as read just befo
 - The run has counted fewer lost radios than its limit, and it counts each planned change that it
   reports as not confirmed in time. Taking the limit from `--max-lost`, and keeping the count from one
   plan to the next, are only tested.
+- If the code that sends it is given a window, that had at least its timeout left when the clock was
+  last asked about it. Giving it the window of `--until` and `--timeout`, and asking after the journal
+  has been saved, are only tested.
 
 Also proved:
 - A numbering that would leave a clash is refused.
@@ -137,6 +180,12 @@ Also proved:
 - `plan` sends no change and doesn't write the journal.
 - A plan takes each radio that borrows a spare on to its new number. The planner checks that of every
   loan and drops those that fail, so it isn't proved that it breaks any circle.
+- The number of changes that a window has room for is just what the formula above gives, and a plan for
+  that room has no more. That it takes each borrower on to its new number is checked on every call.
+  Giving the plan its window's room is only tested.
+- If a circle fits when its spare is lent, and no change takes longer than `--restart-time`, the
+  formula still holds for the rest of it at each later request. That `apply` then makes those changes,
+  so that the window doesn't end with a spare on loan, is only tested.
 
 The proofs stop at the files and the HTTP messages, and a program that sent nothing would meet them.
 The rest is only tested, against a simulated controller with lost and late requests, kills and disk
@@ -147,6 +196,8 @@ and on the old number or the new. Tested:
 - That each wait lasts the whole timeout, and that the lock keeps a second `apply` out.
 - The wait for someone else's restart, and that the changes which it held up are made afterward.
 - That changes are made, the replanning, the report's words and the exit codes.
+- What goes first in a window, that nothing comes between a circle's changes, that a plan leaves out
+  nothing that would fit, and the minutes that everything would need.
 - That a spare is only lent to a radio in a circular wait, and never if a nearby one is due to get it.
 - That wherever a plan is cut short, the next takes every borrower off its spare. That's tried with
   spares that no radio began on.
