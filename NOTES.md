@@ -1,9 +1,12 @@
 # Notes
 
 ## Open questions
-- **Should a loan that's in doubt be sent again when its circle no longer fits the window?** It is, so
-  long as the timeout is left, since the earlier request may arrive anyway. It's taken to be the earlier
-  request that lent the spare. So a window can end with that radio on its spare.
+- **Does `--restart-time` include `--settle`?** It's taken not to, so a window allows both for each
+  change but the last. Otherwise a circle whose changes were all confirmed within `--restart-time` could
+  be left on its spare, against rule 11. Someone who has already added the settling to `--restart-time`
+  gets fewer changes in a window than would fit.
+- **Should a radio settle if it returns after the run has given up on it?** It starts no wait, since the
+  run is no longer waiting for it. So the next request may follow such a return at once.
 
 ## Rules that must always hold
 1. No change gives a radio the same number as a neighbor or a neighbor's neighbor.
@@ -23,7 +26,9 @@
 9. A change recorded for one controller is never sent to another, or dropped on another's word.
 10. No request, new or repeated, is sent with less than the timeout left in the window.
 11. If every change is confirmed within `--restart-time`, and nobody else interferes, the window never
-    ends with a spare that this run lent.
+    ends with a spare that this run lent. That holds with any `--settle`.
+12. Once `apply` has seen a radio that it was waiting for come back from its change, it sends no
+    request, new or repeated, for `--settle`.
 
 ## Other rules
 - The controller's API is the one in README.md. Any other controller needs an adapter.
@@ -49,6 +54,9 @@
   where lending more freely would finish the job.
 - A loan is called off if its circle has gone, can't be broken or no longer fits the window by the time
   that it would be sent, unless an earlier request for it is in doubt.
+- A loan that's in doubt is sent again so long as the timeout is left, even if its circle no longer fits
+  the window, since the earlier request may arrive anyway. It's taken to be the earlier request that
+  lent the spare. So a window can end with that radio on its spare.
 - A radio that's refused a number, comes back on another or loses it later isn't restarted again in
   the run that sees it, even if an earlier run asked for the change. The next run tries it again.
 - If a radio is seen on another number while its request is in doubt, that number is reserved too,
@@ -81,4 +89,10 @@
 - `apply` says that the window is closing if that kept it from repeating a request in doubt, or ended
   its wait for someone else's restart, as well as when it left a new change unsent.
 - The count after `Plan:` in `apply` is what `plan` would list then. It may go on to make more or fewer.
+- A run that's waiting for a radio is also waiting for any other that rule 4 holds the next request for.
+  A radio that's already back at a run's first reading wasn't waited for, and starts no wait to settle.
+- Time spent on other waits counts toward `--settle`. Only what's left of it is waited for, and
+  `Waiting for a to settle` is only printed if some is. It names the last radio to be confirmed or seen back.
+- A run only waits to settle for a request that it could then send, by its latest reading and the window.
+  If the radios change during the wait, it may still end with nothing more sent.
 - Ctrl-C reports what remains, and doesn't stop a restart that has begun.
