@@ -1,7 +1,8 @@
 // renumber check SITE
-// renumber plan SITE --state FOLDER [--timeout 10m] [WINDOW [--from TIME]]
-// renumber apply SITE --state FOLDER [--timeout 10m] [--poll 2s] [--max-lost 3] [WINDOW]
+// renumber plan SITE --state FOLDER [TIMES] [WINDOW [--from TIME]]
+// renumber apply SITE --state FOLDER [TIMES] [--poll 2s] [--max-lost 3] [WINDOW]
 //
+// TIMES is [--timeout 10m] [--settle 0s]
 // WINDOW is --until TIME [--restart-time 3m] [--idle AREA]...
 //
 // CONTROLLER_URL says where the controller is, and CONTROLLER_TOKEN is its token if it needs one.
@@ -19,7 +20,7 @@ import ./reservations
 import ./rollout { Interrupted, LossLimit, Rollout, Timing }
 import ./session { Session }
 import ./site { Site }
-import ./window { Interval, Window }
+import ./window { Delay, Interval, Window }
 
 // Every change and every save goes through the functions whose claims cover it.
 claim never uses Controller.request_change except [Session.request]
@@ -47,6 +48,7 @@ type Command =
 data PlanOptions {
   state: cli.File,          // the folder that keeps this factory's unconfirmed changes
   timeout: Interval = 10m,  // how long apply would wait for a radio to return
+  settle: Delay = 0s,       // how long apply would send nothing after a radio has returned
   from: Moment?,            // when the maintenance window starts, if that isn't now
   until: Moment?,           // when it ends, such as 2099-01-01T05:30:00+01:00
   restart_time: Interval?,  // how long a change usually takes, if not the whole timeout
@@ -60,6 +62,7 @@ data ApplyOptions {
   state: cli.File,          // the folder that keeps this factory's unconfirmed changes
   timeout: Interval = 10m,  // how long to wait for a radio to return, or for the controller
   poll: Interval = 2s,      // how often to ask the controller meanwhile
+  settle: Delay = 0s,       // how long to send nothing after a radio has returned
   max_lost: LossLimit = 3,  // stop once this many radios haven't returned in time
   until: Moment?,           // when the maintenance window ends, such as 2099-01-01T05:30:00+01:00
   restart_time: Interval?,  // how long a change usually takes, if not the whole timeout
@@ -107,13 +110,14 @@ fn window_from(
   until: Moment?,
   timeout: Interval,
   restart_time: Interval?,
+  settle: Delay,
 ) -> Window? {
   end = try until
   if end <= start {
     fail BadInput { message: "--until has to be after the window's start" }
   }
 
-  Window { until: end, timeout, restart_time: restart_time else timeout }
+  Window { until: end, timeout, restart_time: restart_time else timeout, settle }
 }
 
 fn connect() -> Controller {
@@ -208,11 +212,18 @@ fn run(command: Command) -> Exit {
     :check(file) => check(load_site(file.path(), []))
     :plan(file, options) => {
       start = options.from else Clock.now()
-      window = window_from(start, options.until, options.timeout, options.restart_time)
+      window =
+        window_from(start, options.until, options.timeout, options.restart_time, options.settle)
       preview(load_site(file.path(), options.idle), start, window, connect(), options.state.path())
     }
     :apply(file, options) => {
-      window = window_from(Clock.now(), options.until, options.timeout, options.restart_time)
+      window = window_from(
+        Clock.now(),
+        options.until,
+        options.timeout,
+        options.restart_time,
+        options.settle,
+      )
       renumber(load_site(file.path(), options.idle), window, connect(), options)
     }
   }

@@ -1745,3 +1745,58 @@ test "whatever fails in a window, no rule is broken, and a later window finishes
     expect run_command(apply_within(1h)).exit_code == 0 and changes_made() == "a900 b1 a2"
   })
 }
+
+// ## Settling
+
+fn three_apart() -> World {
+  World { numbers: [1, 2, 3], numbering: [7, 8, 9], pairs: [] }
+}
+
+test "--settle is a length of time from 0s up, and is checked before the controller's settings" {
+  (value, named) = each(
+    ("30s", "CONTROLLER_URL"),
+    ("0s", "CONTROLLER_URL"),
+    ("1m30s", "CONTROLLER_URL"),
+    ("30", "--settle"),
+    ("-1s", "--settle"),
+    ("soon", "--settle"),
+  )
+  in_factory(World { ..row([1, 2], [7, 8], [900]), areas: [Area { radios: [0, 1] }] }, () => {
+    run = run_command("CONTROLLER_URL= {each(plan, apply)} --settle {value}")
+    expect run.exit_code == 2 and run.stdout == "" and run.stderr.lines()[0].contains(named)
+  })
+}
+
+test "plan lists the same changes with --settle, and doesn't wait" {
+  in_factory(three_apart(), () => {
+    process = start_command("{plan} --timeout 10m --settle 30s")
+    expect process.wait_for_exit(1s) == 0
+    expect process.stdout() == "Plan: 3 changes\n  a: 1 -> 7\n  b: 2 -> 8\n  c: 3 -> 9\n"
+  })
+}
+
+test "plan counts the time to settle in what fits a window, and in the minutes" {
+  in_factory(swap_and_two_more(), () => {
+    expect run_command("{plan_within(24m)} --settle 30s") == run_command(plan)
+
+    stdout = lines(["Plan: 2 changes", "  c: 3 -> 7", "  d: 4 -> 8", "Would remain:"])
+      + skipped_swap()
+      + "All 5 changes would need 24 minutes.\n"
+    expect run_command("{plan_within(24m - 1s)} --settle 30s")
+      == CommandResult { exit_code: 1, stdout }
+
+    // The time to settle is also added to a restart time that's left out.
+    expect run_command("{plan} --settle 30s --until {Clock.now() + 1m}").stdout
+      .ends_with("All 5 changes would need 52 minutes.\n")
+  })
+}
+
+test "apply only lends a spare if its circle has time to settle too" {
+  (left, changes) = each((19m, ""), (21m, "a900 b1 a2"))
+  in_factory(only_the_swap(), () => {
+    Peers.restarts_take = 2m + 29s
+    run = run_command("{apply_within(left)} --settle 2m")
+    expect changes_made() == changes
+    expect run.stdout.ends_with("{closing}Remaining:\n{skipped_swap()}") == (left == 19m)
+  })
+}
