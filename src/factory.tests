@@ -61,6 +61,7 @@ pub shared type Factory {
   pub radios: List<FakeRadio> = [],
   pub changes: List<Text> = [],
   pub asked: List<Int> = [],  // The radio of each request for a change, whatever came of it.
+  pub asked_at: List<Moment> = [],
   pub token: Text? = none,
   pub display: Display = Display {},
   // Its answer when it makes a change.
@@ -145,6 +146,7 @@ fn Factory.change(edit self, request: PeerRequest) -> FakeResponse {
   at = worlds.position(request.text_at("radio"))
   number = request.int_at("number")
   @asked.push(at)
+  @asked_at.push(request.at)
   if @until is some(end) { expect end - request.at >= @timeout }
   for other in @world.near(at, @radios.size) {
     expect not @radios[other].hides_number(@display, request.at)

@@ -24,7 +24,7 @@ import ./window { Delay, Interval, Window }
 
 // Every change and every save goes through the functions whose claims cover it.
 claim never uses Controller.request_change except [Session.request]
-claim never uses Session.request except [Rollout.deliver]
+claim never uses Session.request except [Rollout.send]
 claim never uses network except [Controller.read, Controller.request_change]
 claim never uses journal.save except [Session.request, Session.refresh, Session.give_up_on]
 claim never uses files except [files.read, journal.save, journal.lock]
@@ -184,7 +184,7 @@ fn renumber(
 
   folder = options.state.path()
   _lock = journal.lock(folder)
-  timing = Timing { timeout: options.timeout, poll: options.poll, window }
+  timing = Timing { timeout: options.timeout, poll: options.poll, settle: options.settle, window }
   var rollout = Rollout(Session(site, controller, folder), timing, options.max_lost)
   rollout.run() catch e {
     _ = print_remaining(rollout, "Stopped early. Remaining, as last seen:")

@@ -1752,6 +1752,20 @@ fn three_apart() -> World {
   World { numbers: [1, 2, 3], numbering: [7, 8, 9], pairs: [] }
 }
 
+// Runs apply with restarts of two minutes. Returns its result, and the seconds into the run at
+// which each request came and at which it ended.
+fn timed_apply(options: Str) -> (CommandResult, List<Int>) {
+  Peers.restarts_take = 2m
+  Peers.asked_at.clear()
+  began = Clock.now()
+  run = run_command("apply site.json --state state --timeout 10m {options}")
+  (run, (Peers.asked_at + [Clock.now()]).map(time => (time - began).seconds()))
+}
+
+fn lines_on_settling(run: CommandResult) -> List<Text> {
+  run.stdout.lines().filter(line => line.contains("settle")).map(line => "{line}")
+}
+
 test "--settle is a length of time from 0s up, and is checked before the controller's settings" {
   (value, named) = each(
     ("30s", "CONTROLLER_URL"),
@@ -1798,5 +1812,100 @@ test "apply only lends a spare if its circle has time to settle too" {
     run = run_command("{apply_within(left)} --settle 2m")
     expect changes_made() == changes
     expect run.stdout.ends_with("{closing}Remaining:\n{skipped_swap()}") == (left == 19m)
+  })
+}
+
+test "apply lets each radio settle before the next request, and ends at once after the last" {
+  in_factory(three_apart(), () => {
+    Peers.display = each_display()
+    stdout = lines([
+      "Plan: 3 changes",
+      "a: 1 -> 7",
+      "  confirmed",
+      "Waiting for a to settle",
+      "b: 2 -> 8",
+      "  confirmed",
+      "Waiting for b to settle",
+      "c: 3 -> 9",
+      "  confirmed",
+      "Every radio has its new number.",
+    ])
+    expect timed_apply("--settle 30s") == (CommandResult { stdout }, [0, 150, 300, 420])
+  })
+}
+
+test "without --settle, or with 0s, nothing settles" {
+  in_factory(three_apart(), () => {
+    (run, times) = timed_apply(each("", "--settle 0s"))
+    expect run.exit_code == 0 and times == [0, 120, 240, 360] and lines_on_settling(run) == []
+  })
+}
+
+test "a radio that comes back on its old number settles, and a refusal starts no wait" {
+  in_factory(three_apart(), () => {
+    Peers.radios[0].fate = :rolls_back
+    Peers.radios[1].fate = :is_refused
+    (run, times) = timed_apply("--settle 30s")
+    expect run.exit_code == 1 and times == [0, 150, 150, 270]
+    expect lines_on_settling(run) == ["Waiting for a to settle"]
+  })
+}
+
+test "a radio that doesn't return starts no wait to settle" {
+  in_factory(three_apart(), () => {
+    Peers.radios[0].fate = :never_returns
+    (run, times) = timed_apply("--settle 30s")
+
+    // a's timeout counts from the first poll, which shows that its restart has begun.
+    expect run.exit_code == 1 and times == [0, 602, 752, 872]
+    expect lines_on_settling(run) == ["Waiting for b to settle"]
+  })
+}
+
+test "a resumed change settles, unless its radio was back before the run began" {
+  (after, expected, waits) = each((59s, [90, 240, 360], 2), (2m, [0, 150, 270], 1))
+  in_factory(three_apart(), () => {
+    Peers.restarts_take = 2m
+    kill_during_first_restart()
+    wait(after)
+    (run, times) = timed_apply("--settle 30s")
+    expect run.exit_code == 0 and times == expected and lines_on_settling(run).size == waits
+  })
+}
+
+test "Ctrl-C while a radio settles reports what remains, and the next run doesn't wait" {
+  in_factory(three_apart(), () => {
+    process = start_command("{apply} --settle 1h")
+    wait(5m)
+    process.signal(:int)
+    expect process.wait_for_exit(1s) == 130 and process.stderr() == "renumber: interrupted\n"
+    expect process.stdout().ends_with(lines([
+      "Waiting for a to settle",
+      "Stopped early. Remaining, as last seen:",
+      "  b: is on 2 and needs 8, but its turn hasn't come",
+      "  c: is on 3 and needs 9, but its turn hasn't come",
+    ]))
+
+    expect timed_apply("--settle 1h").1 == [0, 3720, 3840]
+  })
+}
+
+test "a change that stops being safe while the floor settles isn't sent" {
+  in_factory(World { ..row([1, 2, 3], [7, 8, 3]), areas: [Area { radios: [1, 2] }] }, () => {
+    process = start_command("{apply} --settle 5m")
+    wait(3m)
+    Peers.radios[2].state = "down"
+    expect process.wait_for_exit(1h) == 1 and Peers.asked == [0]
+  })
+}
+
+test "a long wait to settle takes none of the next request's timeout" {
+  in_factory(row([1, 2], [7, 8]), () => {
+    process = start_command("{apply} --settle 20m")
+    wait(3m)
+    set_changes_response(:status(429))
+    wait(25m)
+    set_peer("controller", :ok)
+    expect process.wait_for_exit(1h) == 0 and changes_made() == "a7 b8"
   })
 }

@@ -1,6 +1,6 @@
 // Makes the planned changes one by one, and plans again whenever things turn out differently.
 import tasks
-import ./controller { Unreadable }
+import ./controller { Answer, Unreadable }
 import ./journal { Entry }
 import ./planner { Schedule, Skipped }
 import ./report
@@ -9,11 +9,14 @@ import ./session { Session }
 import ./site { Number }
 import ./window { Count, Window, has_room }
 
-pub data Timing { timeout: Duration, poll: Duration, window: Window? }
+pub data Timing { timeout: Duration, poll: Duration, settle: Duration, window: Window? }
 
 pub type LossLimit = Int where it >= 1
 
 pub data Interrupted {}
+
+// A radio that the run was waiting for, and saw back from its change.
+data Return { radio: Text, seen_at: MonotonicTime }
 
 // `attempts` has the number that each radio was last asked to take, by this run or by a change that
 // it found in the journal. `postponed` has the requests in doubt that are still to be sent again,
@@ -29,6 +32,7 @@ pub type Rollout {
   time_held_up: Duration = 0s,  // How long this run has waited for restarts onto unknown numbers.
   is_cut_short: Bool = false,  // The window's end kept it from a planned change, or from that wait.
   skipped: Skipped = Map(),
+  last_return: Return? = none,
 }
 
 pub fn Rollout.new(take session: Session, timing: Timing, max_lost: LossLimit) -> Rollout {
@@ -63,7 +67,7 @@ pub fn Rollout.run(edit self) {
     title = "Replanned from the actual state"
   }
 
-  if @is_cut_short or @postponed.any((_, entry) => @session.may_resend(entry)) {
+  if @is_cut_short or @postponed.any((_, entry) => @session.may_send(entry)) {
     Console.print("Stopped, because the window is closing.")
   }
 }
@@ -110,7 +114,7 @@ fn Rollout.postpone_if_held_up(edit self, entry: Entry) -> Bool {
 
 fn Rollout.next_to_resend(self) -> Entry? {
   if not has_room(@timing.window, 1) { return none }
-  @postponed.values().first_where(entry => @session.may_resend(entry))
+  @postponed.values().first_where(entry => @session.may_send(entry))
 }
 
 fn Rollout.resume_postponed(edit self) {
@@ -196,6 +200,7 @@ fn Rollout.follow(edit self, changes: [Change]) -> Bool {
 fn Rollout.carry_out(edit self, entry: Entry, needed: Count = 1) -> Outcome {
   proved require @lost.size < @max_lost
 
+  @let_settle(entry, needed)
   Console.print(report.describe(@session.site, entry.change()))
   outcome = @deliver(entry, needed) else @await_return(entry)
   Console.print("  {describe(outcome)}")
@@ -209,16 +214,14 @@ fn Rollout.deliver(edit self, entry: Entry, needed: Count) -> Outcome? {
 
   var is_in_doubt = @session.is_open(entry)
   @await_turn(entry.radio)
+  @let_settle(entry, needed)
 
   deadline = Clock.monotonic() + @timing.timeout
   var asked_at = Clock.monotonic()
   loop {
     // A loan that's in doubt may arrive anyway, so it's repeated even if its circle no longer fits.
     room: Count = if is_in_doubt { 1 } else { needed }
-    answer = patiently(
-      @timing,
-      () => @session.request(entry, @timing.timeout, @timing.window, room),
-    ) else {
+    answer = @send(entry, room) else {
       is_closing = not has_room(@timing.window, room)
       if not is_in_doubt {
         return if is_closing { :too_late } else { :overtaken }
@@ -229,7 +232,14 @@ fn Rollout.deliver(edit self, entry: Entry, needed: Count) -> Outcome? {
 
       // No other radio may restart until the last request has had its time, so keep trying.
       if Clock.monotonic() - asked_at >= @timing.timeout { return @give_up_on(entry) }
-      pause(@timing)
+      if @time_to_settle() == 0s {
+        pause(@timing)
+      } else {
+        // `send` takes no reading until the floor has settled.
+        @poll()
+        @let_settle(entry, room)
+      }
+
       continue
     }
 
@@ -258,6 +268,35 @@ fn Rollout.deliver(edit self, entry: Entry, needed: Count) -> Outcome? {
   }
 }
 
+// Returns none if the change wasn't sent.
+fn Rollout.send(edit self, entry: Entry, needed: Count) -> Answer? {
+  proved require @lost.size < @max_lost
+
+  if @time_to_settle() > 0s { return none }
+  patiently(@timing, () => @session.request(entry, @timing.timeout, @timing.window, needed))
+}
+
+// Returns how much longer no request may be sent.
+fn Rollout.time_to_settle(self) -> Duration {
+  back = @last_return else return 0s
+  max(@timing.settle - (Clock.monotonic() - back.seen_at), 0s)
+}
+
+// Waits for the floor to settle, but only if this change could be sent next.
+fn Rollout.let_settle(self, entry: Entry, needed: Count) {
+  back = @last_return else return
+  if @time_to_settle() == 0s or not has_room(@timing.window, needed) { return }
+  if @session.change_ahead_of(entry.radio, @timing.timeout) is not none { return }
+  if not @session.may_send(entry) { return }
+
+  Console.print("Waiting for {back.radio} to settle")
+  sleep(@time_to_settle())
+}
+
+fn Rollout.note_return(edit self, radio: Text) {
+  @last_return = Return { radio, seen_at: Clock.monotonic() }
+}
+
 fn Rollout.await_turn(edit self, radio: Text) {
   while @session.change_ahead_of(radio, @timing.timeout) is some(earlier) {
     Console.print("  waiting for an earlier change to {earlier.radio}")
@@ -277,6 +316,7 @@ fn Rollout.await_return(edit self, entry: Entry) -> Outcome {
     @poll()
   }
 
+  @note_return(entry.radio)
   number = @session.reading(entry.radio).number
   if number == entry.to { :confirmed } else { :came_back_on(number) }
 }
@@ -328,8 +368,10 @@ fn patiently<T: Owned, E>(timing: Timing, action: fn() -> T fails Unreadable | E
   }
 }
 
-fn pause(timing: Timing) {
-  if tasks.sleep(timing.poll) is not :woke { fail Interrupted {} }
+fn pause(timing: Timing) { sleep(timing.poll) }
+
+fn sleep(time: Duration) {
+  if tasks.sleep(time) is not :woke { fail Interrupted {} }
 }
 
 fn describe(outcome: Outcome) -> Text {

@@ -79,7 +79,7 @@ pub fn Session.restarts_holding_up(self, entry: Entry) -> List<Text> {
   safety.unknown_restarts_near(@site, @radios(), entry.radio)
 }
 
-pub fn Session.may_resend(self, entry: Entry) -> Bool {
+pub fn Session.may_send(self, entry: Entry) -> Bool {
   @is_untouched(@as_seen(entry)) and safety.allows(@site, @radios(), entry.change())
 }
 
