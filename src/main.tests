@@ -1909,3 +1909,34 @@ test "a long wait to settle takes none of the next request's timeout" {
     expect process.wait_for_exit(1h) == 0 and changes_made() == "a7 b8"
   })
 }
+
+test "a run doesn't wait to settle if the window would have closed by then" {
+  (left, changes) = each((14m, "a7"), (15m + 10s, "a7 b8"))
+  in_factory(three_apart(), () => {
+    Peers.until = Clock.now() + left
+    (run, times) = timed_apply("--settle 3m --restart-time 2m --until {Clock.now() + left}")
+    expect run.exit_code == 1 and changes_made() == changes and run.stdout.contains(closing)
+    expect times == if left == 14m { [0, 120] } else { [0, 300, 420] }
+    expect lines_on_settling(run).size == Peers.changes.size - 1
+    expect printed_changes(run).size == Peers.changes.size
+  })
+}
+
+test "a circle is measured from the end of the wait that comes before it" {
+  // d is back at 6:00, and the circle needs 20 minutes from 8:00.
+  (left, changes) = each((27m + 50s, "c7 d8"), (28m + 10s, "c7 d8 a900 b1 a2"))
+  in_factory(swap_and_two_more(), () => {
+    (run, _) = timed_apply("--settle 2m --restart-time 3m --until {Clock.now() + left}")
+    expect changes_made() == changes and lines_on_settling(run).size == Peers.changes.size - 1
+    expect run.stdout.ends_with("{closing}Remaining:\n{skipped_swap()}") == (changes == "c7 d8")
+  })
+}
+
+test "someone else's restart isn't waited for if the window closes before the floor settles" {
+  in_factory(four_in_a_row(), () => {
+    Peers.outside_restart(0, 1, Clock.now(), 3m)
+    (run, times) = timed_apply("--settle 5m --until {Clock.now() + 15m}")
+    expect run.exit_code == 1 and times == [0, 120]
+    expect run.stdout.contains(closing) and not run.stdout.contains("Waiting")
+  })
+}

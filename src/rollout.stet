@@ -7,7 +7,7 @@ import ./report
 import ./safety { Change, Radio }
 import ./session { Session }
 import ./site { Number }
-import ./window { Count, Window, has_room }
+import ./window { Count, Window }
 
 pub data Timing { timeout: Duration, poll: Duration, settle: Duration, window: Window? }
 
@@ -113,7 +113,7 @@ fn Rollout.postpone_if_held_up(edit self, entry: Entry) -> Bool {
 }
 
 fn Rollout.next_to_resend(self) -> Entry? {
-  if not has_room(@timing.window, 1) { return none }
+  if not @has_room(1) { return none }
   @postponed.values().first_where(entry => @session.may_send(entry))
 }
 
@@ -139,7 +139,7 @@ fn Rollout.plan_and_follow(edit self, title: Str) -> Bool {
 
   Console.print("{title}: {report.count_changes(@estimate(window))}")
   var schedule = @schedule()
-  while schedule.next(@session.site, window.room_at(Clock.now())) is some(batch) {
+  while schedule.next(@session.site, @room_in(window)) is some(batch) {
     if not @follow(batch) { return false }
   }
 
@@ -147,12 +147,19 @@ fn Rollout.plan_and_follow(edit self, title: Str) -> Bool {
   true
 }
 
+// Returns how many changes fit, if the first is requested as soon as the floor has settled.
+fn Rollout.room_in(self, window: Window) -> Int { window.room_at(Clock.now() + @time_to_settle()) }
+
+fn Rollout.has_room(self, changes: Count) -> Bool {
+  if @timing.window is some(window) { changes <= @room_in(window) } else { true }
+}
+
 fn Rollout.schedule(self) -> Schedule { Schedule(@session.site, @session.radios(), @failed()) }
 
 // Returns the changes that plan would list now, and keeps its reasons in case the run stops early.
 fn Rollout.estimate(edit self, window: Window) -> List<Change> {
   var schedule = @schedule()
-  plan = schedule.fill(@session.site, window.room_at(Clock.now()))
+  plan = schedule.fill(@session.site, @room_in(window))
   @skipped = schedule.skipped
   plan.changes
 }
@@ -173,7 +180,7 @@ fn Rollout.follow(edit self, changes: [Change]) -> Bool {
   for at, change in changes {
     // A loan needs room for the rest of its circle too.
     needed: Count = if planner.is_loan(@session.site, change) { changes.size - at } else { 1 }
-    if not has_room(@timing.window, needed) { return false }
+    if not @has_room(needed) { return false }
 
     revision = @session.reading(change.radio).revision
     entry = Entry { radio: change.radio, from: change.from, to: change.to, revision }
@@ -222,7 +229,7 @@ fn Rollout.deliver(edit self, entry: Entry, needed: Count) -> Outcome? {
     // A loan that's in doubt may arrive anyway, so it's repeated even if its circle no longer fits.
     room: Count = if is_in_doubt { 1 } else { needed }
     answer = @send(entry, room) else {
-      is_closing = not has_room(@timing.window, room)
+      is_closing = not @has_room(room)
       if not is_in_doubt {
         return if is_closing { :too_late } else { :overtaken }
       }
@@ -285,7 +292,7 @@ fn Rollout.time_to_settle(self) -> Duration {
 // Waits for the floor to settle, but only if this change could be sent next.
 fn Rollout.let_settle(self, entry: Entry, needed: Count) {
   back = @last_return else return
-  if @time_to_settle() == 0s or not has_room(@timing.window, needed) { return }
+  if @time_to_settle() == 0s or not @has_room(needed) { return }
   if @session.change_ahead_of(entry.radio, @timing.timeout) is not none { return }
   if not @session.may_send(entry) { return }
 
@@ -335,11 +342,11 @@ fn Rollout.await_unknown_restarts(edit self) -> Bool {
   for _, entry in @postponed { restarting.extend(@session.restarts_holding_up(entry)) }
   if restarting.is_empty() or @time_held_up >= @timing.timeout { return false }
 
-  if has_room(@timing.window, 1) {
+  if @has_room(1) {
     Console.print("Waiting for {restarting.keys().sorted().join(" and ")} to return")
   }
 
-  while has_room(@timing.window, 1) {
+  while @has_room(1) {
     since = Clock.monotonic()
     @poll()
     @time_held_up += Clock.monotonic() - since
