@@ -92,7 +92,7 @@
 - A run that's waiting for a radio is also waiting for any other that rule 4 holds the next request for.
   A radio that's already back at a run's first reading wasn't waited for, and starts no wait to settle.
 - Time spent on other waits counts toward `--settle`. Only what's left of it is waited for, and
-  `Waiting for a to settle` is only printed if some is. It names the last radio to be confirmed or seen back.
+  `Waiting for a to settle` is only printed if some is. It names the last radio that was seen back.
 - A run only waits to settle for a request that it could then send, by its latest reading and the window.
   If the radios change during the wait, it may still end with nothing more sent.
 - Ctrl-C reports what remains, and doesn't stop a restart that has begun.

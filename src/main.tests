@@ -1940,3 +1940,105 @@ test "someone else's restart isn't waited for if the window closes before the fl
     expect run.stdout.contains(closing) and not run.stdout.contains("Waiting")
   })
 }
+
+test "a run that only has restarts left to see through doesn't wait to settle" {
+  in_factory(row([1, 2], [7, 8]), () => {
+    Peers.restarts_take = 59s
+    Peers.restart(0, 7, Clock.now())
+    Peers.restarts_take = 69s
+    Peers.restart(1, 8, Clock.now())
+    write_journal([entry("a", 1, 7), entry("b", 2, 8)])
+    (run, times) = timed_apply("--settle 5m")
+    expect run.exit_code == 0 and times == [70] and lines_on_settling(run) == []
+  })
+}
+
+test "a request in doubt is only sent again once the change ahead of it has settled" {
+  in_factory(row([1, 2], [7, 8]), () => {
+    Peers.restarts_take = 59s
+    Peers.restart(0, 7, Clock.now())
+    write_journal([entry("a", 1, 7), entry("b", 2, 8)])
+    (run, times) = timed_apply("--settle 30s")
+    expect run.exit_code == 0 and lines_on_settling(run) == ["Waiting for a to settle"]
+    expect times == [90, 210]
+  })
+}
+
+test "the time to settle counts from the reading that shows the radio back" {
+  in_factory(row([1, 2], [7, 8]), () => {
+    // a is resumed first, and is only called confirmed once b's request has had its timeout.
+    Peers.restarts_take = 59s
+    Peers.restart(0, 7, Clock.now())
+    write_journal([entry("b", 2, 8), entry("a", 1, 7)])
+    (run, times) = timed_apply("--settle 10m")
+    expect run.exit_code == 0 and times == [660, 780]
+  })
+}
+
+test "a radio that an earlier run gave up on settles, if this run waits for it again" {
+  in_factory(row([1, 2], [7, 8]), () => {
+    Peers.restarts_take = 59s
+    Peers.restart(0, 7, Clock.now())
+    write_journal([
+      entry("a", 1, 7).replace("\}", `, "waited": {"ms": 600000, "had_begun": true}}`),
+    ])
+    expect timed_apply("--settle 30s").1 == [90, 210]
+  })
+}
+
+test "a radio settles if it's seen back while its request is being repeated" {
+  in_factory(row([1, 2], [7, 8]), () => {
+    Peers.radios[0].fate = :is_held_up
+    process = start_command("{apply} --settle 5m")
+    wait(35s)
+    Peers.restarts_take = 10s
+    Peers.restart(0, 7, Clock.now())
+    expect process.wait_for_exit(1h) == 0 and Peers.asked == [0, 0, 1]
+    expect (Peers.asked_at[2] - Peers.asked_at[0]).seconds() == 360
+  })
+}
+
+test "a radio settles if it returns while the run waits for another that's also ahead" {
+  in_factory(three_apart(), () => {
+    Peers.radios[0].fate = :never_returns
+    Peers.restarts_take = 9m + 49s
+    Peers.restart(0, 7, Clock.now())
+    Peers.restart(1, 8, Clock.now())
+    write_journal([entry("a", 1, 7), entry("b", 2, 8), entry("c", 3, 9)])
+    (run, times) = timed_apply("--settle 30s")
+    expect run.exit_code == 1 and lines_on_settling(run) == ["Waiting for b to settle"]
+    expect Peers.asked == [2] and times[0] == 620
+  })
+}
+
+test "someone else's restart starts no wait to settle, and waiting for it counts toward one" {
+  (takes, second_request, waits) = each((2m + 9s, 150, 1), (4m + 59s, 300, 0))
+  in_factory(four_in_a_row(), () => {
+    Peers.outside_restart(0, 1, Clock.now(), takes)
+    (run, times) = timed_apply("--settle 30s")
+    expect run.exit_code == 0 and times == [0, second_request, second_request + 120]
+    expect lines_on_settling(run) == List.filled(waits, "Waiting for d to settle")
+  })
+}
+
+test "a request that's held up is sent again when both the restart and the settling are over" {
+  (takes, request, waits) = each((1m + 59s, 360, 1), (6m + 59s, 420, 0))
+  in_factory(four_in_a_row(), () => {
+    Peers.restarts_take = 59s
+    Peers.restart(3, 8, Clock.now())
+    write_journal([entry("d", 4, 8), entry("c", 3, 7)])
+    Peers.outside_restart(0, 1, Clock.now(), takes)
+    (run, times) = timed_apply("--settle 5m")
+    expect run.exit_code == 0 and times == [request, request + 120]
+    expect lines_on_settling(run) == List.filled(waits, "Waiting for d to settle")
+  })
+}
+
+test "a radio that returns after it was given up on starts no wait to settle" {
+  in_factory(three_apart(), () => {
+    Peers.radios[0].fate = :returns_late
+    Peers.radios[1].fate = :never_returns
+    (run, times) = timed_apply("--settle 20m")
+    expect times == [0, 602, 1204, 1324] and lines_on_settling(run) == []
+  })
+}

@@ -32,6 +32,7 @@ pub type Rollout {
   time_held_up: Duration = 0s,  // How long this run has waited for restarts onto unknown numbers.
   is_cut_short: Bool = false,  // The window's end kept it from a planned change, or from that wait.
   skipped: Skipped = Map(),
+  in_hand: Text? = none,  // The radio whose change is being carried out.
   last_return: Return? = none,
 }
 
@@ -209,7 +210,9 @@ fn Rollout.carry_out(edit self, entry: Entry, needed: Count = 1) -> Outcome {
 
   @let_settle(entry, needed)
   Console.print(report.describe(@session.site, entry.change()))
+  @in_hand = entry.radio
   outcome = @deliver(entry, needed) else @await_return(entry)
+  @in_hand = none
   Console.print("  {describe(outcome)}")
   outcome
 }
@@ -280,7 +283,11 @@ fn Rollout.send(edit self, entry: Entry, needed: Count) -> Answer? {
   proved require @lost.size < @max_lost
 
   if @time_to_settle() > 0s { return none }
-  patiently(@timing, () => @session.request(entry, @timing.timeout, @timing.window, needed))
+  awaited = @awaited()
+  answer =
+    patiently(@timing, () => @session.request(entry, @timing.timeout, @timing.window, needed))
+  @note_returns(awaited)
+  answer
 }
 
 // Returns how much longer no request may be sent.
@@ -300,8 +307,17 @@ fn Rollout.let_settle(self, entry: Entry, needed: Count) {
   sleep(@time_to_settle())
 }
 
-fn Rollout.note_return(edit self, radio: Text) {
-  @last_return = Return { radio, seen_at: Clock.monotonic() }
+// Returns the changes that the run is waiting for, which the next reading may show to be over.
+fn Rollout.awaited(self) -> List<Entry> {
+  @session.open.filter(
+    entry => entry.radio == @in_hand or @session.is_awaited(entry, @timing.timeout)
+  )
+}
+
+fn Rollout.note_returns(edit self, awaited: [Entry]) {
+  if awaited.last_where(entry => not @session.is_open(entry)) is some(back) {
+    @last_return = Return { radio: back.radio, seen_at: Clock.monotonic() }
+  }
 }
 
 fn Rollout.await_turn(edit self, radio: Text) {
@@ -323,7 +339,6 @@ fn Rollout.await_return(edit self, entry: Entry) -> Outcome {
     @poll()
   }
 
-  @note_return(entry.radio)
   number = @session.reading(entry.radio).number
   if number == entry.to { :confirmed } else { :came_back_on(number) }
 }
@@ -360,7 +375,9 @@ fn Rollout.await_unknown_restarts(edit self) -> Bool {
 
 fn Rollout.poll(edit self) {
   pause(@timing)
+  awaited = @awaited()
   patiently(@timing, () => @session.refresh())
+  @note_returns(awaited)
 }
 
 // Rides out a controller that can't be read for a while.
