@@ -72,11 +72,21 @@ pub shared type Factory {
   pub timeout: Duration = default_timeout,  // The --timeout that the program is run with.
   pub until: Moment? = none,                // Its --until.
   pub restarts_take: Duration = restart_time,
+  pub settle: Duration = 0s,             // Its --settle.
+  pub unlisted_returns: List<Int> = [],  // Restarted by this run, and not yet listed as back.
+  // When one of those was first listed as back, within its timeout.
+  pub last_return: MonotonicTime? = none,
+}
+
+// Nothing about settling is carried from one run to the next.
+pub fn Factory.begin_run(edit self, settle: Duration) {
+  (@settle, @unlisted_returns, @last_return) = (settle, [], none)
 }
 
 pub fn Factory.install(edit self, world: World) {
   @world = world
   @radios = world.numbers.map(number => FakeRadio { number })
+  @unlisted_returns.clear()
 }
 
 pub fn Factory.is_renumbered(self) -> Bool {
@@ -133,6 +143,13 @@ fn Factory.listing(edit self, now: Moment) -> Text {
     @radios[drift.radio].number = drift.number
   }
 
+  for at in @unlisted_returns {
+    if @radios[at].pending is none and now - @radios[at].restarted_at < @timeout {
+      @last_return = Clock.monotonic()
+    }
+  }
+
+  @unlisted_returns = @unlisted_returns.filter(at => @radios[at].pending is not none)
   @reads += 1
   var entries = List<Text>()
   for at, radio in @radios {
@@ -148,6 +165,7 @@ fn Factory.change(edit self, request: PeerRequest) -> FakeResponse {
   @asked.push(at)
   @asked_at.push(request.at)
   if @until is some(end) { expect end - request.at >= @timeout }
+  if @last_return is some(back) { expect Clock.monotonic() - back >= @settle }
   for other in @world.near(at, @radios.size) {
     expect not @radios[other].hides_number(@display, request.at)
   }
@@ -170,6 +188,7 @@ fn Factory.change(edit self, request: PeerRequest) -> FakeResponse {
   }
 
   @restart(at, number, request.at)
+  @unlisted_returns.push(at)
   @acceptance
 }
 

@@ -2042,3 +2042,111 @@ test "a radio that returns after it was given up on starts no wait to settle" {
     expect times == [0, 602, 1204, 1324] and lines_on_settling(run) == []
   })
 }
+
+// Returns the option for the next run. The fake controller fails the test at any request that comes
+// sooner than this after it has listed one of that run's radios as back.
+fn settling(time: Duration) -> Text {
+  Peers.begin_run(time)
+  "--settle {time}"
+}
+
+type Seconds = Int where 1 <= it <= 900
+
+test "in any factory, settling changes nothing but the waits, and each leads to a request" (
+  seed: u64,
+  fates: List<(Position, Fate)>,
+  settle: Seconds,
+) {
+  world = worlds.generated(seed)
+  in_factory(world, () => {
+    var runs = List<CommandResult>()
+    for time in [0s, 1s * settle] {
+      Peers.install(world)
+      write_journal([])
+      for (radio, fate) in fates.first_items(3) {
+        // What these two lead to depends on how much time goes by.
+        if radio < Peers.radios.size and fate is not :forgets | :returns_late {
+          Peers.radios[radio].fate = fate
+        }
+      }
+
+      runs.push(run_command("{apply} {settling(time)}"))
+    }
+
+    printed = runs[1].stdout.lines()
+    expect lines(printed.filter(line => not line.ends_with(" to settle"))) == runs[0].stdout
+    expect runs[1].exit_code == runs[0].exit_code
+    for at, line in printed {
+      if line.ends_with(" to settle") { expect printed[at + 1].contains(" -> ") }
+    }
+  })
+}
+
+test "if every change is confirmed in its usual time, no settling leaves a spare on loan" (
+  seed: u64,
+  is_crowded: Bool,
+  left: Minutes,
+  settle: Seconds,
+) {
+  world = if is_crowded { worlds.crowded(seed) } else { worlds.generated(seed) }
+  in_factory(world, () => {
+    Peers.restarts_take = 2m + 29s
+    run = run_command("{apply_within(3m * left)} {settling(1s * settle)}")
+    expect run.exit_code == if Peers.is_renumbered() { 0 } else { 1 }
+    expect lines_on_settling(run).size == max(Peers.changes.size - 1, 0)
+    for at, radio in Peers.radios {
+      expect radio.pending is none
+      expect radio.number == world.numbers[at] or radio.number == world.numbering[at]
+    }
+  })
+}
+
+test "if every change takes just its usual time and settles, apply makes what plan lists" (
+  seed: u64,
+  left: Minutes,
+  settle: SmallLimit,
+) {
+  in_factory(worlds.generated(seed), () => {
+    Peers.restarts_take = 3m - 1s
+    planned = run_command("{plan_within(1m * left + 30s)} --settle {settle}m")
+    run = run_command("{apply_within(1m * left + 30s)} {settling(1m * settle)}")
+    expect printed_changes(run) == printed_changes(planned) and run.exit_code == planned.exit_code
+  })
+}
+
+test "any factory settles, and stays safe, with bad radios, a flaky controller and a kill" (
+  seed: u64,
+  fates: List<(Position, Fate)>,
+  display: Display,
+  kill_after: u8,
+  settle: Seconds,
+) {
+  in_factory(worlds.generated(seed), () => {
+    for (radio, fate) in fates.first_items(3) {
+      if radio < Peers.radios.size and fate is not :forgets { Peers.radios[radio].fate = fate }
+    }
+
+    Peers.display = display
+    set_peer("controller", :flaky(20))
+    process = start_command("{apply} {settling(1s * settle)}")
+    wait(10s * Int(kill_after))
+    process.signal(:kill)
+    _ = process.wait_for_exit(1m)
+
+    run = run_command("{apply} {settling(1s * settle)}")
+    expect run.exit_code is 0 | 1 | 3
+    if run.exit_code == 0 { expect Peers.is_renumbered() }
+    if run.exit_code == 1 { expect not Peers.is_renumbered() }
+  })
+}
+
+test "the time to settle is kept even if the machine's clock is set" {
+  in_factory(row([1, 2], [7, 8]), () => {
+    process = start_command("{apply} {settling(5m)}")
+    wait(3m)
+    scenarios.move_clock(each(2h, -2h))
+    wait(3m)
+    expect changes_made() == "a7"
+    expect process.wait_for_exit(3m) == 0
+  })
+}
