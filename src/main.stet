@@ -25,6 +25,7 @@ import ./window { Delay, Interval, Window }
 // Every change and every save goes through the functions whose claims cover it.
 claim never uses Controller.request_change except [Session.request]
 claim never uses Session.request except [Rollout.send]
+claim never uses Session.refresh except [Session.new, Rollout.send, Rollout.poll]
 claim never uses network except [Controller.read, Controller.request_change]
 claim never uses journal.save except [Session.request, Session.refresh, Session.give_up_on]
 claim never uses files except [files.read, journal.save, journal.lock]

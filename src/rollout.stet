@@ -282,6 +282,12 @@ fn Rollout.deliver(edit self, entry: Entry, needed: Count) -> Outcome? {
 fn Rollout.send(edit self, entry: Entry, needed: Count) -> Answer? {
   proved require @lost.size < @max_lost
 
+  claim before Session.request(_, _, _, _, _) {
+    last Rollout.time_to_settle returned left and left == 0s
+  }
+
+  claim after Session.request(_, _, _, _, _) returned _ { notes_returns_since(old self) }
+
   if @time_to_settle() > 0s { return none }
   awaited = @awaited()
   answer =
@@ -292,6 +298,10 @@ fn Rollout.send(edit self, entry: Entry, needed: Count) -> Answer? {
 
 // Returns how much longer no request may be sent.
 fn Rollout.time_to_settle(self) -> Duration {
+  claim if @last_return is some(back) {
+    last Clock.monotonic returned now and (result == 0s) == (now - back.seen_at >= @timing.settle)
+  }
+
   back = @last_return else return 0s
   max(@timing.settle - (Clock.monotonic() - back.seen_at), 0s)
 }
@@ -314,7 +324,18 @@ fn Rollout.awaited(self) -> List<Entry> {
   )
 }
 
+spec fn notes_returns_since(earlier: Rollout) -> Bool {
+  any Rollout.note_returns(_, awaited) returned _ { awaited == earlier.awaited() }
+}
+
 fn Rollout.note_returns(edit self, awaited: [Entry]) {
+  // The time starts again if one of these has left the journal, and otherwise runs on.
+  claim if every entry in awaited { @session.is_open(entry) } {
+    @last_return == old @last_return
+  } else {
+    last Clock.monotonic returned now and @last_return is some(back) and back.seen_at == now
+  }
+
   if awaited.last_where(entry => not @session.is_open(entry)) is some(back) {
     @last_return = Return { radio: back.radio, seen_at: Clock.monotonic() }
   }
@@ -374,6 +395,8 @@ fn Rollout.await_unknown_restarts(edit self) -> Bool {
 }
 
 fn Rollout.poll(edit self) {
+  claim after Session.refresh(_) returned _ { notes_returns_since(old self) }
+
   pause(@timing)
   awaited = @awaited()
   patiently(@timing, () => @session.refresh())
