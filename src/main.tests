@@ -2034,6 +2034,21 @@ test "a request that's held up is sent again when both the restart and the settl
   })
 }
 
+test "a request that's held up lets a late restart settle, even if both end together" {
+  in_factory(four_in_a_row(), () => {
+    waited = `, "waited": {"ms": 600000, "had_begun": false}}`
+    write_journal([entry("d", 4, 8).replace("\}", waited), entry("c", 3, 7)])
+    began = Clock.now()
+    Peers.outside_restart(0, 1, began, 4m + 45s)
+    process = start_command("{apply} --settle 2m")
+    wait(45s)
+    Peers.restarts_take = 4m
+    Peers.restart(3, 8, Clock.now())
+    expect process.wait_for_exit(1h) == 0 and Peers.asked == [2]
+    expect (Peers.asked_at[0] - began).seconds() == 420
+  })
+}
+
 test "a radio that returns after it was given up on starts no wait to settle" {
   in_factory(three_apart(), () => {
     Peers.radios[0].fate = :returns_late

@@ -242,11 +242,13 @@ fn Rollout.deliver(edit self, entry: Entry, needed: Count) -> Outcome? {
 
       // No other radio may restart until the last request has had its time, so keep trying.
       if Clock.monotonic() - asked_at >= @timing.timeout { return @give_up_on(entry) }
-      if @time_to_settle() == 0s {
+      if @timing.settle == 0s {
         pause(@timing)
       } else {
-        // `send` takes no reading until the floor has settled.
+        // `send` takes no reading until the floor has settled, and it would be too late for its
+        // reading to show an earlier change's return.
         @poll()
+        @await_turn(entry.radio)
         @let_settle(entry, room)
       }
 
