@@ -42,10 +42,11 @@ You can stop `apply` at any point, and run it again to carry on.
 | `--state FOLDER` | An existing folder for the journal of unconfirmed changes. **Use the same one for every run against a controller,** since a fresh one knows of no reservation. It also keeps a second `apply` out |
 | `--timeout 10m` | How long to wait for a radio to return, or for a controller that has stopped answering |
 | `--poll 2s` | How often to ask the controller meanwhile |
+| `--settle 30s` | How long `apply` sends no request after it sees a radio back, so that devices can find it again. The default is `0s`. `plan` never waits, but counts it in a window |
 | `--max-lost 3` | How many radios `apply` may lose before it stops, from 1 up |
 | `--until TIME` | When the maintenance window ends by this machine's clock, in RFC 3339 with its offset. The next three need it |
 | `--from TIME` | When the window starts, for `plan`, if that isn't now. `apply` always starts now |
-| `--restart-time 3m` | How long a change usually takes, from its request to the next one. The default is `--timeout` |
+| `--restart-time 3m` | How long a change usually takes, from its request until it's confirmed, without `--settle`. The default is `--timeout` |
 | `--idle AREA` | Counts an area as not working, for this run only. It may be repeated |
 
 The time is checked between calls, so a long `--poll`, or a Retry-After from the controller, may
@@ -53,6 +54,19 @@ overrun `--timeout`. A controller that stops answering during a wait gets a `--t
 
 It exits with 0 if every radio has its new number (for `plan`, would have), 1 if some remain, 2 for a
 bad option, setting or site file, and 3 if it couldn't use the controller or the state folder.
+
+## Letting the floor settle
+With `--settle 30s`, once `apply` sees a radio back that it was waiting for, it sends no request for 30
+seconds. That goes for any number that the radio comes back on, and for a change that was resumed.
+
+    store: 5 -> 6
+      confirmed
+    Waiting for store to settle
+    paint-2: 4 -> 5
+
+A refusal, a radio that doesn't return in time and someone else's restart start no wait. A run with
+nothing more to send, or no window left to send it in, ends at once. **Nothing is carried from one run
+to the next,** so let the floor settle yourself before you start another.
 
 ## A maintenance window
     out/renumber plan demo/site.json --state tmp/state --timeout 10m --restart-time 3m \
@@ -70,11 +84,12 @@ Before the demo's `apply`, that prints:
     All 6 changes would need 25 minutes.
 
 **No request, new or repeated, is sent with less than `--timeout` left.** So the next n changes fit if
-(n − 1) × `--restart-time` + `--timeout` is at most the time left. `plan` counts that way from the
-start, leaving out resumed changes. If time cuts it short, it ends with the length of window to book
-for all that can be done with the same idle areas. `apply` goes by the time that's really left before
-each change. If lack of time leaves one unsent, it prints `Stopped, because the window is closing.`,
-then what remains, and exits with 1. A run that also reached `--max-lost` gives that reason alone.
+(n − 1) × (`--restart-time` + `--settle`) + `--timeout` is at most the time left. `plan` counts that way
+from the start, leaving out resumed changes. If time cuts it short, it ends with the length of window to
+book for all that can be done with the same idle areas. Before each change, `apply` goes by the time
+that will really be left once the floor has settled. If lack of time leaves one unsent, it prints
+`Stopped, because the window is closing.`, then what remains, and exits with 1. A run that also reached
+`--max-lost` gives that reason alone.
 
 A spare is only lent if all of its circle's changes fit, and no other change comes between them. A
 circle that doesn't fit is skipped. If restarts prove slower than `--restart-time`, the borrower may
@@ -167,6 +182,9 @@ Proved, of every request that's sent, by the controller's list as read just befo
 - If the code that sends it is given a window, that had at least its timeout left when the clock was
   last asked about it. Giving it the window of `--until` and `--timeout`, and asking after the journal
   has been saved, are only tested.
+- The time to settle had passed since the latest return that the run had noted. It notes one
+  whenever a change that it was waiting for is over. Which changes it waits for, that the reading just
+  before a request shows no such return, and taking the time from `--settle`, are only tested.
 
 Also proved:
 - A numbering that would leave a clash is refused.
@@ -183,9 +201,9 @@ Also proved:
 - The number of changes that a window has room for is just what the formula above gives, and a plan for
   that room has no more. That it takes each borrower on to its new number is checked on every call.
   Giving the plan its window's room is only tested.
-- If a circle fits when its spare is lent, and no change takes longer than `--restart-time`, the
-  formula still holds for the rest of it at each later request. That `apply` then makes those changes,
-  so that the window doesn't end with a spare on loan, is only tested.
+- If a circle fits when its spare is lent, and each request follows the last within `--restart-time`
+  plus `--settle`, the formula still holds for the rest of it at each later request. That `apply` then
+  makes those changes, so that the window doesn't end with a spare on loan, is only tested.
 
 The proofs stop at the files and the HTTP messages, and a program that sent nothing would meet them.
 The rest is only tested, against a simulated controller with lost and late requests, kills and disk
@@ -195,6 +213,7 @@ and on the old number or the new. Tested:
   nothing was done, and that the journal survives a kill or a power cut.
 - That each wait lasts the whole timeout, and that the lock keeps a second `apply` out.
 - The wait for someone else's restart, and that the changes which it held up are made afterward.
+- That a wait to settle is no longer than it has to be, and is left out if nothing could follow it.
 - That changes are made, the replanning, the report's words and the exit codes.
 - What goes first in a window, that nothing comes between a circle's changes, that a plan leaves out
   nothing that would fit, and the minutes that everything would need.
