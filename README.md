@@ -162,50 +162,48 @@ The rules rely on the controller for three things:
 - A 4xx status other than 408, or a 503 or 507 with Retry-After, means that the request did nothing.
 
 ## What's proved, and what's tested
-Proved, of every request that's sent, by the controller's list as read just before it and the journal:
+Proved of every request that's sent, going by the journal and the controller's list as read just before:
 - The list has every radio of the site. No neighbor or neighbor's neighbor has the new number, has it
   as its `pending_number`, or has it as the old or new number of a change in the journal.
-- No neighbor or neighbor's neighbor is `restarting` with neither a `pending_number` nor a change in
-  the journal.
+- No neighbor or neighbor's neighbor is `restarting` onto an unknown number.
 - Each of the radio's working areas has another radio that's live and has no unconfirmed change.
-  Marking areas as idle leaves every other area as it was. That those are the ones named by `--idle`,
-  and that a later run doesn't inherit them, is only tested.
-- The change is saved in the journal first, with the number that the radio was just read on as its old
-  number. It's only dropped from there once its radio is seen live at a later revision, or when the
-  controller's answer is taken to mean that it did nothing.
-- No other radio of the site has a change in the journal, unless the journal says that it has been
-  waited for until the timeout. If its restart has begun, the journal says that the wait came after
-  that. Timing the wait is only tested.
-- The run has counted fewer lost radios than its limit, and it counts each planned change that it
-  reports as not confirmed in time. Taking the limit from `--max-lost`, and keeping the count from one
-  plan to the next, are only tested.
-- If the code that sends it is given a window, that had at least its timeout left when the clock was
-  last asked about it. Giving it the window of `--until` and `--timeout`, and asking after the journal
-  has been saved, are only tested.
-- The time to settle had passed since the latest return that the run had noted. It notes one
-  whenever a change that it was waiting for is over. Which changes it waits for, that the reading just
-  before a request shows no such return, and taking the time from `--settle`, are only tested.
+- The change is saved in the journal first, with both its old and its new number. It stays there until
+  its radio is seen live at a later revision, or the controller answers that the request did nothing.
+- Radios restart one at a time: any other radio of the site that has a change in the journal is marked
+  there as out of time. If its restart has begun, it ran out of time after that.
+- The run has counted fewer lost radios than its limit. Each planned change that isn't confirmed in time
+  is counted. Keeping the count from one plan to the next is only tested.
+- Any window had at least the timeout left when it was last checked. That this check comes after the
+  journal is saved, just before the request, is only tested.
+- The time to settle has passed since the return that the run has on record. A return is recorded
+  whenever a change that the run was waiting for is over. Three things are only tested: which changes
+  it waits for, that it keeps the record until the next request, and that no such return first shows in
+  the list that's read just before a request.
 
 Also proved:
 - A numbering that would leave a clash is refused.
-- `apply` starts with every change that it loads from the journal, except those whose radio is back.
-  If it sees a radio on another number while its request is in doubt, the journal gets that one too.
+- Marking areas as idle leaves every other area as it was. That a later run doesn't inherit them is
+  only tested.
+- `apply` keeps every change that it finds in the journal, except those whose radio is back. If it sees
+  a radio on another number while its request is in doubt, that number is reserved too.
 - `apply` only counts as finished if every radio was read on its new number, not `restarting`, and
-  with no change pending or in the journal. It may be `down`. The exit code is only tested.
-- If the journal that's read has unconfirmed changes and an address, no controller at another address
-  is called. Nothing is saved before that check has passed, and each save is given the address that
-  was checked. That this address is `CONTROLLER_URL`, and reaches the file, is only tested.
+  with no change pending or in the journal. **Radios may still be `down` then.**
+- If the journal has unconfirmed changes and an address, no controller at another address is called,
+  and the journal isn't written.
 - `plan` sends no change and doesn't write the journal.
-- A plan takes each radio that borrows a spare on to its new number. The planner checks that of every
-  loan and drops those that fail, so it isn't proved that it breaks any circle.
-- The number of changes that a window has room for is just what the formula above gives, and a plan for
-  that room has no more. That it takes each borrower on to its new number is checked on every call.
-  Giving the plan its window's room is only tested.
-- If a circle fits when its spare is lent, and each request follows the last within `--restart-time`
-  plus `--settle`, the formula still holds for the rest of it at each later request. That `apply` then
-  makes those changes, so that the window doesn't end with a spare on loan, is only tested.
+- A plan takes each radio that borrows a spare on to its new number. That holds because the planner
+  checks it on every call. It isn't proved that a plan breaks any circle.
+- A window has room for just as many changes as the formula above gives, and a plan for that room has
+  no more.
+- A circle that fits the window when its spare is lent goes on fitting, so long as its requests are at
+  most `--restart-time` plus `--settle` apart. That `apply` then finishes it is only tested. Between
+  requests it also reads the list again and saves the journal, so **a slow controller can leave a radio
+  on its spare,** even if every change is confirmed within `--restart-time`.
 
-The proofs stop at the files and the HTTP messages, and a program that sent nothing would meet them.
+The proofs stop at the options, the files and the HTTP messages. It isn't proved that the timeout,
+window, time to settle, limit, idle areas and address in these rules are the ones that you gave. Nor is
+it proved that any change is made: a program that sent nothing would meet them.
+
 The rest is only tested, against a simulated controller with lost and late requests, kills and disk
 faults. It shows a restart as `restarting`, `down`, `live` with a `pending_number`, or each in turn,
 and on the old number or the new. Tested:
