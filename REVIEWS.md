@@ -57,7 +57,7 @@ All with the built program, against a stand-in controller that checked the rules
 ### Gaps for the owner to decide
 Each was seen, and most are deliberate, but could hurt a user.
 1. **Radios that die just after they're confirmed don't stop the run, and it reports success.** Four of
-   an area's five radios were changed, and each went `down` while it settled. Even with `--max-lost 1`,
+   an area's five radios were changed, and three went `down` as they settled. Even with `--max-lost 1`,
    the run went on to the next each time. It ended with `Every radio has its new number.` and exit code
    0, and never mentioned the three that it had read as down.
 2. **Someone else's change can end in a clash.** a read as `down` while it was being moved to 8. Its
