@@ -78,3 +78,72 @@ Each was seen, and most are deliberate, but could hurt a user.
    that sees it, even if an earlier run asked for the change", which may or may not mean this case.
 8. **A controller that refuses everything doesn't stop the run.** With a 403 for every change, as a
    read-only token might get, a run on 2,025 radios sent 704 requests over 156 s before it ended.
+
+## 2027-01-08, second review, at 6512e04
+One more bug. It gives out no clashing number, and restarts no area's last live radio. The code hasn't
+changed since the review above, so its findings still stand.
+
+### What was tried
+All with the built program and a stand-in controller, on cases that the first review doesn't list.
+- 40,000 factories of 4 to 26 radios, some beginning on a spare or due to get one. Each plan with a loan
+  was cut short after every change and made again, with and without a window. No borrower was left on
+  its spare, and neither a cut nor an extra spare cost a radio its new number.
+- 16,000 tangled factories with existing clashes, repeated spares, idle areas, and radios that were down,
+  restarting or pending. Every plan was safe, and no window left out a change that would fit. The minutes
+  to book were exact, and `apply` made the plan's changes, whatever the order of the controller's list.
+- Radios that fail between a plan and its loan, and several runs in a row with the same stuck radios.
+- Site files that were cut short, doubled, linked, piped or in UTF-16, with repeated keys, odd numbers
+  and names in other scripts. Odd offsets and dates for `--until`, and output to a full disk.
+- TLS, bad tokens, dropped keep-alive connections, cut-off answers, control characters in a refusal, odd
+  extra fields, lists of up to 70 MB, revisions up to 2^63 − 1, and signals during a request.
+- 500 radios that are all neighbors, 1,000 separate swaps, and uneven floors of up to 1,000 radios. Each
+  was planned in about a second or less.
+
+### The bug
+**A spare is lent after its circle is seen to be unbreakable, and the borrower is left on it.**
+- Input: a, b, c, d, e, f and z are live on 900, 3, 2, 0, 1, 2 and 5, and a restart takes 50 ms. Run
+  `apply --timeout 5s --poll 50ms --settle 2s` on the site below. From 1 s on, while z is settling, a
+  reads as `down`.
+
+      {"neighbors": {"a": ["b"], "b": ["c", "d"], "c": [], "d": ["e"], "e": ["f"], "f": [], "z": []},
+       "areas": {}, "spares": [900],
+       "numbering": {"a": 3, "b": 1, "c": 0, "d": 2, "e": 0, "f": 1, "z": 6}}
+
+- Right: only z is changed. e can't reach its new number unless a leaves the spare for c to borrow, and
+  the list that's read just before e's loan shows a as down. NOTES.md says that a loan is called off if
+  its circle "can't be broken … by the time that it would be sent", and rule 5 asks the same. If a goes
+  down a little earlier, during z's restart, the program does change only z.
+- Seen: `e: 1 -> 900 (spare)` was sent at 2.1 s. The run changed b and f, and exited with 1, reporting
+  `e: is on 900 and needs 0, but waits for d`. The next run planned 0 changes, and left e there.
+- The same happens with no z and no `--settle`, with or without `--until`, if the controller answers the
+  loan with 429 for the first 2 s.
+
+### Gaps for the owner to decide
+Each was seen. None is ruled out by the documents, but each could hurt a user.
+1. **Radios that come back on a wrong number can fill the floor with clashes.** Five neighbors each came
+   back on 0, as they might after a reset to their defaults. Even with `--max-lost 1`, the run restarted
+   all five, though it had read two of them clashing before the third. The report never says "clash".
+2. **Radios that are stuck `restarting` use up every later window.** Each run waits a whole timeout for
+   each of them in turn, though an earlier run already has. With three of them and a window of 3.5
+   timeouts, `plan` listed 2 other changes, and `apply` made none, twice running. By default, that's the
+   first 30 minutes of every run.
+3. **Ordinary windows may never finish a floor.** Circles that overlap have to fit as one. An uneven floor
+   of 300 radios, with tightly reused numbers and two spares, had a "circle" of 234 changes. That's
+   nearly 12 hours at 3 minutes each, so a 4-hour window skips all of it.
+4. **One unclear answer makes a refused change permanent.** A request for 700 got a 502, and then 422 at
+   each repeat. With the site file corrected to 7, each run still asked for 700, waited out the timeout,
+   and changed neither that radio nor its area's other one. A reset of the controller's revisions blocks
+   them likewise. The cure, editing the journal, is in NOTES.md, but not in the report or README.md.
+5. **`--restart-time` may be longer than `--timeout`, with no warning.** With 3 s and 2 s, `plan` listed
+   all 5 changes and exited with 0. With restarts of 2.5 s, `apply` then gave up on each radio, restarted
+   the next before it was back, and stopped after three, the last of them on its way to a spare.
+6. **`--idle` can cost an area every radio, even one that didn't need to be idle.** The first of its two
+   radios didn't return, and the run restarted the second, which didn't either. The report lists both,
+   but doesn't say that the area will go back to work with no coverage.
+7. **Replacing the state folder with a copy during a run lets a second `apply` in.** The two then
+   restarted two radios at once, and both exited with 0.
+8. **The token is printed if the controller quotes it in a refusal,** as in
+   `status 401 {"error": "bad Bearer …"}`.
+9. **`--timeout` doesn't cover a run's first reading.** With 503s for the first 3 s, `apply --timeout 30s`
+   exited with 3 after 0.4 s, which would cost an unattended window. A list that takes 11 s, or has
+   20 MB, can't be read at all. README.md names neither limit.
