@@ -1,12 +1,7 @@
 # Notes
 
 ## Open questions
-- **Does `--restart-time` include `--settle`?** It's taken not to, so a window allows both for each
-  change but the last. Otherwise a circle whose changes were all confirmed within `--restart-time` could
-  be left on its spare, against rule 11. Someone who has already added the settling to `--restart-time`
-  gets fewer changes in a window than would fit.
-- **Should a radio settle if it returns after the run has given up on it?** It starts no wait, since the
-  run is no longer waiting for it. So the next request may follow such a return at once.
+None.
 
 ## Rules that must always hold
 1. No change gives a radio the same number as a neighbor or a neighbor's neighbor.
@@ -91,6 +86,9 @@
 - The count after `Plan:` in `apply` is what `plan` would list then. It may go on to make more or fewer.
 - A run that's waiting for a radio is also waiting for any other that rule 4 holds the next request for.
   A radio that's already back at a run's first reading wasn't waited for, and starts no wait to settle.
+- A radio that returns after the run has given up on it starts no wait to settle, so the next request
+  may follow at once.
+- `--restart-time` doesn't include `--settle`, so a window allows both for each change but the last.
 - Time spent on other waits counts toward `--settle`. Only what's left of it is waited for, and
   `Waiting for a to settle` is only printed if some is. It names the last radio that was seen back.
 - A run only waits to settle for a request that it could then send, by its latest reading and the window.
