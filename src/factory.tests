@@ -9,6 +9,7 @@ const default_timeout = 10m
 // What happens when a radio is asked to change. One that `returns_late` outlasts the default
 // timeout, and one that `forgets` is back on its old number a minute after it has returned. For one
 // that `is_held_up`, the request gets no clear answer, and the test chooses when it takes effect.
+// One that `resets` comes back on its `default_number`.
 pub type Fate =
   | returns
   | returns_late
@@ -17,6 +18,7 @@ pub type Fate =
   | forgets
   | is_refused
   | is_held_up
+  | resets
 
 // The state that a radio is listed in while it restarts. `in_stages` takes the others in turn.
 pub type Look = restarting | down | live | in_stages
@@ -45,6 +47,7 @@ pub data FakeRadio {
   revision: Int = 0,
   pending: Int? = none,
   fate: Fate = :returns,
+  default_number: Int = 99,
   previous: Int = 0,
   restarted_at: Moment = Moment.epoch(),
   restart_takes: Duration = restart_time,
@@ -101,6 +104,7 @@ fn FakeRadio.advance(edit self, now: Moment) {
       @state = "down"
     } else {
       if @fate is not :rolls_back { @number = number }
+      if @fate is :resets { @number = @default_number }
       (@state, @pending) = ("live", none)
     }
   }

@@ -1025,6 +1025,55 @@ test "a radio that's refused, or comes back on another number, isn't lost" {
   })
 }
 
+fn five_to_move() -> World {
+  World { numbers: [1, 2, 3, 4, 5], numbering: [11, 12, 13, 14, 15], pairs: [] }
+}
+
+// a is a neighbor of the other four.
+fn five_nearby() -> World {
+  World { ..five_to_move(), pairs: [(0, 1), (0, 2), (0, 3), (0, 4)] }
+}
+
+fn come_back_on(number: Int) {
+  for edit radio in Peers.radios { (radio.fate, radio.default_number) = (:resets, number) }
+}
+
+fn failures(run: CommandResult) -> List<Text> {
+  run.stdout.lines().filter(line => line.starts_with("  failed")).map(line => "{line.trim()}")
+}
+
+test "radios that come back on a wrong number are lost, and their clashes are named" {
+  in_factory(five_nearby(), () => {
+    Peers.restarts_take = 2m
+    come_back_on(0)
+    run = run_command(apply)
+    expect run.exit_code == 1 and Peers.asked == [0, 1, 2]
+    expect failures(run) == [
+      "failed: it came back on 0",
+      "failed: it came back on 0, which clashes with a",
+      "failed: it came back on 0, which clashes with a and b",
+    ]
+    expect run.stdout.ends_with(lines([
+      "Stopped, because 3 radios were lost.",
+      "Remaining:",
+      "  a: is on 0 and needs 11, but its last change failed",
+      "  b: is on 0 and needs 12, but its last change failed",
+      "  c: is on 0 and needs 13, but its last change failed",
+      "  d: is on 4 and needs 14, but its turn hasn't come",
+      "  e: is on 5 and needs 15, but its turn hasn't come",
+    ]))
+  })
+}
+
+test "with --max-lost 1, one return on a wrong number stops the run" {
+  in_factory(five_nearby(), () => {
+    come_back_on(0)
+    run = run_command("{apply} --max-lost 1")
+    expect run.exit_code == 1 and Peers.asked == [0]
+    expect run.stdout.contains("\nStopped, because 1 radio was lost.\n")
+  })
+}
+
 test "a radio that's late twice counts once, and still counts after it has returned" {
   in_factory(row([1, 2, 3, 4, 5], [2, 1, 3, 5, 4], [9]), () => {
     Peers.radios[0].fate = :returns_late
