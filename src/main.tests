@@ -1137,11 +1137,50 @@ test "in any factory, a run stops just when it has lost its limit, and asks for 
     for radio in Peers.asked {
       is_repeated = fates[radio] is :is_held_up and lost.last() == radio
       expect lost.size < limit or is_repeated
-      if fates[radio] is :never_returns | :returns_late | :is_held_up { lost.push_unique(radio) }
+      if fates[radio] is :never_returns | :returns_late | :is_held_up | :resets {
+        lost.push_unique(radio)
+      }
     }
 
     expect run.stdout.contains("Stopped, because") == (lost.size == limit)
     expect run.exit_code == if lost.size < limit and Peers.is_renumbered() { 0 } else { 1 }
+  })
+}
+
+test "whatever numbers radios come back on, a wrong one is counted and its clashes are named" (
+  seed: u64,
+  defaults: [Position?; 10],
+  limit: SmallLimit,
+) {
+  world = worlds.generated(seed)
+  in_factory(world, () => {
+    for at, edit radio in Peers.radios {
+      if defaults[at] is some(number) { (radio.fate, radio.default_number) = (:resets, number) }
+    }
+
+    run = run_command("{apply} --max-lost {limit}")
+    var numbers = world.numbers.map(number => Int(number)), lost = Set<Int>(), said = List<Text>()
+    for change in Peers.changes {
+      expect lost.size < limit
+      radio = worlds.position(change)
+      requested = change[1..].to_int() else panic("a change ends with its number")
+      before = numbers[radio]
+      numbers[radio] = defaults[radio] else requested
+      if numbers[radio] == requested { continue }
+
+      var line = "failed: it came back on {numbers[radio]}"
+      if numbers[radio] != before {
+        lost.add(radio)
+        clashes = world.near(radio, numbers.size).filter(other => numbers[other] == numbers[radio])
+        if not clashes.is_empty() {
+          line += ", which clashes with {clashes.map(worlds.name).join(" and ")}"
+        }
+      }
+
+      said.push(line)
+    }
+
+    expect failures(run) == said and run.stdout.contains("Stopped") == (lost.size == limit)
   })
 }
 
