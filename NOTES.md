@@ -71,6 +71,9 @@ None.
   though that may hide someone else's change.
 - A radio is lost even if its request never had a clear answer, since that change isn't confirmed in
   time either. A run that reaches its limit says so even if it had nothing more to send.
+- A return is on a wrong number unless it's on one of the two in its change's line, even if the radio
+  was seen on a third while its request was in doubt. Its clashes are named even if the change was
+  resumed, and a nearby radio that's down counts as one. A return on the old number names none.
 - A controller is known by the whole of its address as it's spelled, apart from one final slash. So
   another scheme, path or query, or another name for the same host, is another controller.
 - `CONTROLLER_URL` mustn't hold a secret, even in its path or query. All of it is saved in the journal

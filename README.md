@@ -103,11 +103,15 @@ could be sent, but other waits keep their whole timeout, even past the end. A re
 can't be sent again stays reserved, and **may still arrive late,** even after an idle area is back at
 work. So if the report has an unconfirmed change, look at that radio before production starts.
 
-## When radios don't return
-A radio is lost when a change that this run planned isn't confirmed in time. It counts once, even if
-it returns later. A refusal, a return on another number and a change resumed from an earlier run don't
-count. Once `--max-lost` radios are lost, the run sends nothing more, and even a borrower stays on its
-spare for the next run to take on. It prints `Stopped, because 3 radios didn't return.`, then what
+## When radios are lost
+A radio is lost when a change that this run planned:
+- isn't confirmed in time, even if the radio returns later.
+- brings it back on neither its old number nor the one requested. Its line names any nearby radios on
+  that number: `failed: it came back on 0, which clashes with a and b`.
+
+Each radio counts once. A refusal, a return on the old number and a change resumed from an earlier run
+don't count. Once `--max-lost` radios are lost, the run sends nothing more, and even a borrower stays on
+its spare for the next run to take on. It prints `Stopped, because 3 radios were lost.`, then what
 remains, and exits with 1. Each run counts afresh, so find the cause before you run it again.
 
 ## When someone else restarts a radio
@@ -171,8 +175,8 @@ Proved of every request that's sent, going by the journal and the controller's l
   its radio is seen live at a later revision, or the controller answers that the request did nothing.
 - Radios restart one at a time: any other radio of the site that has a change in the journal is marked
   there as out of time. If its restart has begun, it ran out of time after that.
-- The run has counted fewer lost radios than its limit. Each planned change that isn't confirmed in time
-  is counted. Keeping the count from one plan to the next is only tested.
+- The run has counted fewer lost radios than its limit. Each planned change that it finds to be out of
+  time, or on a wrong number, is counted. Keeping the count from one plan to the next is only tested.
 - Any window had at least the timeout left when it was last checked. That this check comes after the
   journal is saved, just before the request, is only tested.
 - The time to settle has passed since the return that the run has on record. A return is recorded

@@ -64,7 +64,7 @@ data ApplyOptions {
   timeout: Interval = 10m,  // how long to wait for a radio to return, or for the controller
   poll: Interval = 2s,      // how often to ask the controller meanwhile
   settle: Delay = 0s,       // how long to send nothing after a radio has returned
-  max_lost: LossLimit = 3,  // stop once this many radios haven't returned in time
+  max_lost: LossLimit = 3,  // stop once this many radios are lost
   until: Moment?,           // when the maintenance window ends, such as 2099-01-01T05:30:00+01:00
   restart_time: Interval?,  // how long a change usually takes, if not the whole timeout
   idle: List<Text>,         // an area that isn't working during the window

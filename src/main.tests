@@ -987,7 +987,7 @@ test "a run stops once it has lost three radios, and the next run counts afresh"
     expect first.stdout.ends_with(lines([
       "c: 1 -> 9",
       "  not confirmed in time, so both numbers stay reserved",
-      "Stopped, because 3 radios didn't return.",
+      "Stopped, because 3 radios were lost.",
       "Remaining:",
       "  a: is on 1 and needs 9, but has an unconfirmed change, which reserves 1 and 9",
       "  b: is on 1 and needs 9, but has an unconfirmed change, which reserves 1 and 9",
@@ -1009,14 +1009,14 @@ test "with --max-lost 1, each run restarts one radio that doesn't return" {
     for radio in 0..5 { Peers.radios[radio].fate = :never_returns }
     for runs in 1..=5 {
       run = run_command("{apply} --max-lost 1")
-      expect run.stdout.contains("\nStopped, because 1 radio didn't return.\nRemaining:\n")
+      expect run.stdout.contains("\nStopped, because 1 radio was lost.\nRemaining:\n")
       expect run.exit_code == 1 and Peers.changes.size == runs
     }
   })
 }
 
-test "a radio that's refused, or comes back on another number, isn't lost" {
-  in_factory(five_apart(), () => {
+test "a radio that's refused, or comes back on its old number, isn't lost" {
+  in_factory(each(five_apart(), five_nearby()), () => {
     fate = each(Fate.rolls_back, :is_refused)
     for radio in 0..5 { Peers.radios[radio].fate = fate }
     run = run_command(apply)
@@ -1071,6 +1071,16 @@ test "with --max-lost 1, one return on a wrong number stops the run" {
     run = run_command("{apply} --max-lost 1")
     expect run.exit_code == 1 and Peers.asked == [0]
     expect run.stdout.contains("\nStopped, because 1 radio was lost.\n")
+  })
+}
+
+test "a resumed change that brings its radio back on a wrong number doesn't count" {
+  in_factory(row([1, 2], [5, 6]), () => {
+    leave_unconfirmed("a", 1, 5)
+    Peers.radios[0] = FakeRadio { number: 1, fate: :resets, default_number: 2 }
+    run = run_command("{apply} --max-lost 1")
+    expect failures(run) == ["failed: it came back on 2, which clashes with b"]
+    expect changes_made() == "a5 b6" and not run.stdout.contains("Stopped")
   })
 }
 
@@ -1366,7 +1376,7 @@ test "a run that has also lost its limit of radios only says that" {
     Peers.radios[0].fate = :never_returns
     run = run_command("{apply_within(15m)} --max-lost 1")
     expect run.exit_code == 1 and run.stdout.count("Stopped") == 1
-    expect run.stdout.contains("Stopped, because 1 radio didn't return.\n")
+    expect run.stdout.contains("Stopped, because 1 radio was lost.\n")
   })
 }
 
@@ -1613,7 +1623,7 @@ test "a run that stops for its lost radios still says which circles don't fit" {
   in_factory(swap_and_two_more(), () => {
     Peers.radios[2].fate = :never_returns
     run = run_command("{apply_within(23m)} --max-lost 1")
-    expect run.stdout.contains("didn't return.\nRemaining:\n{skipped_swap()}")
+    expect run.stdout.contains("was lost.\nRemaining:\n{skipped_swap()}")
   })
 }
 

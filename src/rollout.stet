@@ -21,7 +21,7 @@ data Return { radio: Text, seen_at: MonotonicTime }
 // `attempts` has the number that each radio was last asked to take, by this run or by a change that
 // it found in the journal. `postponed` has the requests in doubt that are still to be sent again,
 // because a nearby radio was restarting onto an unknown number or the window was closing. `lost`
-// has the radios with a change that this run planned, and that wasn't confirmed in time.
+// has the radios with a change that this run planned, and that ran out of time or went astray.
 pub type Rollout {
   pub readonly session: Session,
   timing: Timing,
@@ -43,7 +43,8 @@ pub fn Rollout.new(take session: Session, timing: Timing, max_lost: LossLimit) -
 
 type Outcome =
   | confirmed
-  | came_back_on(Number)
+  | rolled_back(Number)
+  | astray(number: Number, clashes: List<Text>)  // It's on neither its old number nor the new one.
   | unconfirmed
   | not_taken(reason: Text)
   | overtaken  // It wasn't sent, because the radios had changed since it was planned.
@@ -59,7 +60,7 @@ pub fn Rollout.run(edit self) {
     @resume_postponed()
     went_as_planned = @plan_and_follow(title)
     if @lost.size >= @max_lost {
-      Console.print("Stopped, because {@lost.size.with_noun("radio", "radios")} didn't return.")
+      Console.print("Stopped, because {@lost.size.with_noun("radio was", "radios were")} lost.")
       if @timing.window is some(window) { _ = @estimate(window) }
       return
     }
@@ -170,9 +171,9 @@ fn Rollout.estimate(edit self, window: Window) -> List<Change> {
 fn Rollout.follow(edit self, changes: [Change]) -> Bool {
   proved require @lost.size < @max_lost
 
-  // Each planned change that runs out of time is counted, and a radio that's counted stays so.
+  // Each planned change that runs out of time or goes astray is counted, and stays counted.
   claim every Rollout.carry_out(_, entry, _) returned outcome {
-    if outcome is :unconfirmed { @lost.has(entry.radio) }
+    if outcome is :unconfirmed | :astray(_, _) { @lost.has(entry.radio) }
   }
 
   claim every radio in old @lost { @lost.has(radio) }
@@ -187,7 +188,7 @@ fn Rollout.follow(edit self, changes: [Change]) -> Bool {
     entry = Entry { radio: change.radio, from: change.from, to: change.to, revision }
     outcome = @carry_out(entry, needed)
     if outcome is not :overtaken | :too_late { @attempts[change.radio] = change.to }
-    if outcome is :unconfirmed {
+    if outcome is :unconfirmed | :astray(_, _) {
       @lost.add(change.radio)
       return false
     }
@@ -363,7 +364,9 @@ fn Rollout.await_return(edit self, entry: Entry) -> Outcome {
   }
 
   number = @session.reading(entry.radio).number
-  if number == entry.to { :confirmed } else { :came_back_on(number) }
+  if number == entry.to { return :confirmed }
+  if number == entry.from { return :rolled_back(number) }
+  :astray(number, @session.clashes_with(entry.radio))
 }
 
 fn Rollout.give_up_on(edit self, entry: Entry) -> Outcome {
@@ -426,7 +429,9 @@ fn sleep(time: Duration) {
 fn describe(outcome: Outcome) -> Text {
   match outcome {
     :confirmed => "confirmed"
-    :came_back_on(number) => "failed: it came back on {number}"
+    :rolled_back(number) | :astray(number, []) => "failed: it came back on {number}"
+    :astray(number, clashes) =>
+      "failed: it came back on {number}, which clashes with {clashes.join(" and ")}"
     :unconfirmed => "not confirmed in time, so both numbers stay reserved"
     :not_taken(reason) => "failed: the controller didn't take it: {reason}"
     :overtaken => "not sent, because the radios have changed"

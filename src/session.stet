@@ -49,6 +49,14 @@ pub fn Session.reading(self, radio: Str) -> read Reading {
   @readings.get(radio) else panic("the controller lists every radio of the site")
 }
 
+// Returns the nearby radios that were read on the same number as this one, sorted.
+pub fn Session.clashes_with(self, radio: Text) -> List<Text> {
+  number = @reading(radio).number
+  @readings.keys()
+    .filter(other => @reading(other).number == number and @site.neighbors.is_near(radio, other))
+    .sorted()
+}
+
 pub fn Session.is_open(self, entry: Entry) -> Bool {
   @open.any(other => other.is_same_change(entry))
 }

@@ -159,7 +159,7 @@ def stops_before_it_takes_out_a_very_large_factory():
 
     arguments = apply_arguments(grid.file, "20ms")
     output = run(controller, 1, *arguments, "--timeout", "200ms")
-    assert "Stopped, because 3 radios didn't return." in output and len(controller.changes) == 3
+    assert "Stopped, because 3 radios were lost." in output and len(controller.changes) == 3
     held_up = {other for name in restarting for other in grid.near[name]} - set(restarting)
     assert not held_up & dict(controller.changes).keys(), controller.changes
     reported = {line.split(":")[0].strip() for line in output.splitlines() if "unknown number" in line}
