@@ -40,6 +40,9 @@ pub fn each_display() -> Display {
   }
 }
 
+// A radio goes down by itself, this long after it's first listed as back from a restart.
+pub data Outage { after: Duration, lasts: Duration = 24h }
+
 // A radio as it really is, however it's shown.
 pub data FakeRadio {
   number: Int,
@@ -52,6 +55,8 @@ pub data FakeRadio {
   restarted_at: Moment = Moment.epoch(),
   restart_takes: Duration = restart_time,
   is_outside_restart: Bool = false,  // Someone else began its latest restart.
+  outage: Outage? = none,
+  listed_back_at: Moment? = none,
 }
 
 // Once the radios have been listed so many times, one takes another number at the same revision.
@@ -112,6 +117,14 @@ fn FakeRadio.advance(edit self, now: Moment) {
   if @fate is :forgets and @revision > 0 and elapsed >= restart_time + 1m { @number = @previous }
 }
 
+fn FakeRadio.follow_outage(edit self, now: Moment) {
+  outage = @outage else return
+  if @revision == 0 or @pending is not none { return }
+  since = @listed_back_at else now
+  @listed_back_at = since
+  @state = if outage.after <= now - since < outage.after + outage.lasts { "down" } else { "live" }
+}
+
 fn FakeRadio.shown_state(self, display: Display, now: Moment) -> Text {
   if @pending is none or @state == "live" { return @state }
   if @state == "down" and not display.hides_failure { return @state }
@@ -147,6 +160,7 @@ fn Factory.listing(edit self, now: Moment) -> Text {
     @radios[drift.radio].number = drift.number
   }
 
+  for edit radio in @radios { radio.follow_outage(now) }
   for at in @unlisted_returns {
     if @radios[at].pending is none and now - @radios[at].restarted_at < @timeout {
       @last_return = Clock.monotonic()
@@ -200,6 +214,7 @@ fn FakeRadio.restart(edit self, number: Int, now: Moment, takes: Duration, is_ou
   (@state, @pending, @previous) = ("restarting", number, @number)
   (@restarted_at, @restart_takes, @is_outside_restart) = (now, takes, is_outside)
   @revision += 1
+  @listed_back_at = none
 }
 
 pub fn Factory.restart(edit self, at: Int, number: Int, now: Moment) {

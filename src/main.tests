@@ -4,7 +4,7 @@ import server/scenarios {
   Behavior, CommandResult, FakeResponse, Peers, peer_address, run_command, set_peer,
   set_peer_behavior, start_command, read_file, wait, write_file,
 }
-import ./factory { Display, Drift, Factory, FakeRadio, Fate, each_display }
+import ./factory { Display, Drift, Factory, FakeRadio, Fate, Outage, each_display }
 import ./worlds { Area, World, row }
 
 with scenarios
@@ -1081,6 +1081,72 @@ test "a resumed change that brings its radio back on a wrong number doesn't coun
     run = run_command("{apply} --max-lost 1")
     expect failures(run) == ["failed: it came back on 2, which clashes with b"]
     expect changes_made() == "a5 b6" and not run.stdout.contains("Stopped")
+  })
+}
+
+fn five_in_one_area() -> World {
+  World { ..five_to_move(), areas: [Area { radios: [0, 1, 2, 3, 4] }] }
+}
+
+const a_went_down = "  a: is on 11, but went down after its change"
+
+test "radios that go down as they settle are lost, even by the reading just before a request" {
+  in_factory(five_in_one_area(), () => {
+    for radio in 0..3 { Peers.radios[radio].outage = Outage { after: 10s } }
+    (run, _) = timed_apply("--settle 30s")
+    expect run.exit_code == 1 and Peers.asked == [0, 1, 2]
+    expect run.stdout.ends_with(lines([
+      "Stopped, because 3 radios were lost.",
+      "Remaining:",
+      a_went_down,
+      "  b: is on 12, but went down after its change",
+      "  c: is on 13, but went down after its change",
+      "  d: is on 4 and needs 14, but its turn hasn't come",
+      "  e: is on 5 and needs 15, but its turn hasn't come",
+    ]))
+  })
+}
+
+test "with --max-lost 1, one radio that goes down as it settles stops the run" {
+  in_factory(five_in_one_area(), () => {
+    for radio in 0..3 { Peers.radios[radio].outage = Outage { after: 10s } }
+    (run, _) = timed_apply("--settle 30s --max-lost 1")
+    expect run.exit_code == 1 and Peers.asked == [0]
+  })
+}
+
+test "a radio that went down is reported even if it recovers, but only by that run" {
+  in_factory(five_in_one_area(), () => {
+    Peers.radios[0].outage = Outage { after: 10s, lasts: each(1m, 24h) }
+    (run, _) = timed_apply("--settle 30s")
+    expect run.exit_code == 1 and Peers.is_renumbered() and not run.stdout.contains("Stopped")
+    expect run.stdout.ends_with(lines(["Remaining:", a_went_down]))
+    expect run_command(apply).exit_code == 0 and Peers.asked == [0, 1, 2, 3, 4]
+  })
+}
+
+test "a restart that's under way at the limit is waited for, and nothing follows it" {
+  in_factory(five_in_one_area(), () => {
+    Peers.radios[0].outage = Outage { after: 1m, lasts: each(10s, 24h) }
+    (run, _) = timed_apply("--max-lost 1 {each("", "--until {Clock.now() + 2h}")}")
+    expect run.exit_code == 1 and Peers.asked == [0, 1]
+    expect run.stdout.ends_with(lines([
+      "b: 2 -> 12",
+      "  confirmed",
+      "Stopped, because 1 radio was lost.",
+      "Remaining:",
+      a_went_down,
+      "  c: is on 3 and needs 13, but its turn hasn't come",
+      "  d: is on 4 and needs 14, but its turn hasn't come",
+      "  e: is on 5 and needs 15, but its turn hasn't come",
+    ]))
+  })
+}
+
+test "a borrower that's shown as down during its second restart isn't lost" {
+  in_factory(only_the_swap(), () => {
+    Peers.display.look = :down
+    expect run_command("{apply} --max-lost 1").exit_code == 0 and changes_made() == "a900 b1 a2"
   })
 }
 
