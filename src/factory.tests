@@ -84,6 +84,8 @@ pub shared type Factory {
   pub unlisted_returns: List<Int> = [],  // Restarted by this run, and not yet listed as back.
   // When one of those was first listed as back, within its timeout.
   pub last_return: MonotonicTime? = none,
+  // For each radio that was listed in an outage, how many requests had come by the first time.
+  pub listed_down: Map<Int, Int> = Map(),
 }
 
 // Nothing about settling is carried from one run to the next.
@@ -117,12 +119,14 @@ fn FakeRadio.advance(edit self, now: Moment) {
   if @fate is :forgets and @revision > 0 and elapsed >= restart_time + 1m { @number = @previous }
 }
 
-fn FakeRadio.follow_outage(edit self, now: Moment) {
-  outage = @outage else return
-  if @revision == 0 or @pending is not none { return }
+// Returns true during the outage.
+fn FakeRadio.follow_outage(edit self, now: Moment) -> Bool {
+  outage = @outage else return false
+  if @revision == 0 or @pending is not none { return false }
   since = @listed_back_at else now
   @listed_back_at = since
   @state = if outage.after <= now - since < outage.after + outage.lasts { "down" } else { "live" }
+  @state == "down"
 }
 
 fn FakeRadio.shown_state(self, display: Display, now: Moment) -> Text {
@@ -160,7 +164,10 @@ fn Factory.listing(edit self, now: Moment) -> Text {
     @radios[drift.radio].number = drift.number
   }
 
-  for edit radio in @radios { radio.follow_outage(now) }
+  for at in 0..@radios.size {
+    if @radios[at].follow_outage(now) { _ = @listed_down.get_or_insert(at, @asked.size) }
+  }
+
   for at in @unlisted_returns {
     if @radios[at].pending is none and now - @radios[at].restarted_at < @timeout {
       @last_return = Clock.monotonic()

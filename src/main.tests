@@ -1260,6 +1260,52 @@ test "whatever numbers radios come back on, a wrong one is counted and its clash
   })
 }
 
+type Seconds = Int where 1 <= it <= 900
+
+test "however and whenever radios are lost, no request follows the limit, and none is hidden" (
+  seed: u64,
+  fates: List<(Position, Fate)>,
+  outages: [(Seconds, Seconds)?; 10],
+  display: Display,
+  limit: SmallLimit,
+  settle: Seconds?,
+  has_window: Bool,
+) {
+  in_factory(worlds.generated(seed), () => {
+    for at, edit radio in Peers.radios {
+      radio.outage =
+        outages[at].map(((after, lasts)) => Outage { after: 1s * after, lasts: 1s * lasts })
+    }
+
+    for (radio, fate) in fates.first_items(2) {
+      if radio < Peers.radios.size and fate is not :forgets { Peers.radios[radio].fate = fate }
+    }
+
+    Peers.display = display
+    command = if has_window { apply_within(24h) } else { apply }
+    run = run_command("{command} --max-lost {limit} --settle {settle else 0}s")
+
+    // A change that was rolled back was never confirmed.
+    var died = copy Peers.listed_down, lost = Set<Int>()
+    died.retain((radio, _) => Peers.radios[radio].fate is not :rolls_back)
+    for at, radio in Peers.asked {
+      lost.extend(died.keys().filter(other => died.get(other) == at))
+      fate = Peers.radios[radio].fate
+      is_repeated = fate is :is_held_up and lost.has(radio)
+      expect lost.size - (if is_repeated { 1 } else { 0 }) < limit
+      if fate is :never_returns | :returns_late | :is_held_up | :resets { lost.add(radio) }
+    }
+
+    lost.extend(died.keys())
+    expect run.stdout.contains("Stopped") == (lost.size >= limit)
+    expect run.stdout.contains("Stopped, because {lost.size} radio") == (lost.size >= limit)
+    expect run.exit_code == if died.is_empty() and Peers.is_renumbered() { 0 } else { 1 }
+    for radio, _ in died {
+      expect run.stdout.contains("\n  {worlds.name(radio)}: is on ")
+    }
+  })
+}
+
 // ## Another controller's journal
 
 // One fake answers at every address, so a test installs the radios that each controller has.
@@ -2228,8 +2274,6 @@ fn settling(time: Duration) -> Text {
   Peers.begin_run(time)
   "--settle {time}"
 }
-
-type Seconds = Int where 1 <= it <= 900
 
 test "in any factory, settling changes nothing but the waits, and each leads to a request" (
   seed: u64,
