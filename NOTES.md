@@ -17,13 +17,14 @@ None.
    which ones remain, and why.
 7. No change, new or repeated, is sent to a radio near one that's restarting onto an unknown number:
    one that's `restarting`, with no `pending_number` and no change in the journal.
-8. A run that has lost its limit of radios sends no further change.
+8. A run that has lost its limit of radios, in any of the three ways, sends no further request.
 9. A change recorded for one controller is never sent to another, or dropped on another's word.
 10. No request, new or repeated, is sent with less than the timeout left in the window.
 11. If every change is confirmed within `--restart-time`, and nobody else interferes, the window never
     ends with a spare that this run lent. That holds with any `--settle`.
 12. Once `apply` has seen a radio that it was waiting for come back from its change, it sends no
     request, new or repeated, for `--settle`.
+13. A run that saw a radio go down after confirming its planned change never reports success.
 
 ## Other rules
 - The controller's API is the one in README.md. Any other controller needs an adapter.
@@ -68,7 +69,12 @@ None.
 - A reservation never expires. If its radio can't reach a later revision, as when the controller's
   revisions were reset, remove its entries from journal.json once no request can still be on its way.
 - A radio that's on its new number, with no unconfirmed change, counts as done even if it's down,
-  though that may hide someone else's change.
+  unless rule 13 applies. That may hide someone else's change.
+- A planned change that ends after it was given up on counts as confirmed for rule 13.
+- A borrower that went down and has recovered is still taken on to its new number. A radio that went
+  down is reported as having an unconfirmed change, if it has one when the run ends.
+- At the limit, the run waits for the change in hand, even one whose request is in doubt, but not for
+  one that it had already given up on. The count that it prints may then be above the limit.
 - A radio is lost even if its request never had a clear answer, since that change isn't confirmed in
   time either. A run that reaches its limit says so even if it had nothing more to send.
 - A return is on a wrong number unless it's on one of the two in its change's line, even if the radio

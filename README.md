@@ -108,11 +108,18 @@ A radio is lost when a change that this run planned:
 - isn't confirmed in time, even if the radio returns later.
 - brings it back on neither its old number nor the one requested. Its line names any nearby radios on
   that number: `failed: it came back on 0, which clashes with a and b`.
+- is confirmed, and any later reading shows the radio `down` with no unconfirmed change. Even if it
+  recovers, the run exits with 1 and lists it: `a: is on 11, but went down after its change`.
 
 Each radio counts once. A refusal, a return on the old number and a change resumed from an earlier run
 don't count. Once `--max-lost` radios are lost, the run sends nothing more, and even a borrower stays on
-its spare for the next run to take on. It prints `Stopped, because 3 radios were lost.`, then what
-remains, and exits with 1. Each run counts afresh, so find the cause before you run it again.
+its spare for the next run to take on. It waits for a restart that's under way, prints
+`Stopped, because 3 radios were lost.`, then what remains, and exits with 1. Each run counts afresh, so
+find the cause before you run it again.
+
+**The run doesn't wait to see whether a radio goes down,** so it misses one that does so after its last
+reading, as the last radio to be changed would. A later run counts a radio on its new number as done,
+even if it's down.
 
 ## When someone else restarts a radio
 A radio that's `restarting`, with no `pending_number` and no change in the journal, may come back on
@@ -175,8 +182,10 @@ Proved of every request that's sent, going by the journal and the controller's l
   its radio is seen live at a later revision, or the controller answers that the request did nothing.
 - Radios restart one at a time: any other radio of the site that has a change in the journal is marked
   there as out of time. If its restart has begun, it ran out of time after that.
-- The run has counted fewer lost radios than its limit. Each planned change that it finds to be out of
-  time, or on a wrong number, is counted. Keeping the count from one plan to the next is only tested.
+- The run has counted fewer lost radios than its limit, and a radio that's counted stays so. The count
+  has each radio whose planned change was found to be out of time or on a wrong number, and each whose
+  planned change was confirmed and that the list shows `down` with no unconfirmed change. Telling how a
+  change ended is only tested.
 - Any window had at least the timeout left when it was last checked. That this check comes after the
   journal is saved, just before the request, is only tested.
 - The time to settle has passed since the return that the run has on record. A return is recorded
@@ -191,7 +200,8 @@ Also proved:
 - `apply` keeps every change that it finds in the journal, except those whose radio is back. If it sees
   a radio on another number while its request is in doubt, that number is reserved too.
 - `apply` only counts as finished if every radio was read on its new number, not `restarting`, and
-  with no change pending or in the journal. **Radios may still be `down` then.**
+  with no change pending or in the journal, and none was counted as having gone down after its change.
+  **Other radios may still be `down` then.**
 - If the journal has unconfirmed changes and an address, no controller at another address is called,
   and the journal isn't written.
 - `plan` sends no change and doesn't write the journal.

@@ -14,10 +14,11 @@ import system
 import tasks
 import ./controller { Controller, Unreadable }
 import ./journal
+import ./losses { LossLimit }
 import ./planner { Plan, Schedule, Skipped }
 import ./report
 import ./reservations
-import ./rollout { Interrupted, LossLimit, Rollout, Timing }
+import ./rollout { Interrupted, Rollout, Timing }
 import ./session { Session }
 import ./site { Site }
 import ./window { Delay, Interval, Window }
@@ -168,7 +169,7 @@ fn print_plan(site: Site, plan: Plan, skipped: Skipped) -> Exit {
   steps = plan.changes.map(change => report.describe(site, change))
   Console.print(report.section("Plan: {report.count_changes(plan.changes)}", steps))
 
-  remaining = report.remaining(site, plan.after, Set(), skipped)
+  remaining = report.remaining(site, plan.after, Set(), Set(), skipped)
   if remaining.is_empty() { return :finished }
   Console.print(report.section("Would remain:", remaining))
   :work_remains
@@ -186,7 +187,7 @@ fn renumber(
   folder = options.state.path()
   _lock = journal.lock(folder)
   timing = Timing { timeout: options.timeout, poll: options.poll, settle: options.settle, window }
-  var rollout = Rollout(Session(site, controller, folder), timing, options.max_lost)
+  var rollout = Rollout(Session(site, controller, folder, options.max_lost), timing)
   rollout.run() catch e {
     _ = print_remaining(rollout, "Stopped early. Remaining, as last seen:")
     fail e

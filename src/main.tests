@@ -1150,6 +1150,61 @@ test "a borrower that's shown as down during its second restart isn't lost" {
   })
 }
 
+test "a borrower that goes down stays on its spare, or is taken on if it recovers, and is reported" {
+  (lasts, changes, line) = each(
+    (24h, "a900 b1", "is on 900 and needs 2, but isn't live"),
+    (30s, "a900 b1 a2", "is on 2, but went down after its change"),
+  )
+  in_factory(only_the_swap(), () => {
+    Peers.radios[0].outage = Outage { after: 10s, lasts }
+    (run, _) = timed_apply("--max-lost 2")
+    expect run.exit_code == 1 and changes_made() == changes and not run.stdout.contains("Stopped")
+    expect run.stdout.ends_with("Remaining:\n  a: {line}\n")
+  })
+}
+
+test "a radio that returns late and then goes down counts once, and is reported" {
+  in_factory(five_to_move(), () => {
+    Peers.radios[0] = FakeRadio { number: 1, fate: :returns_late, outage: Outage { after: 10s } }
+    run = run_command("{apply} --max-lost 2")
+    expect run.exit_code == 1 and Peers.is_renumbered() and not run.stdout.contains("Stopped")
+    expect run.stdout.ends_with(lines(["Remaining:", a_went_down]))
+  })
+}
+
+test "a radio that's down after a resumed change, or for someone else's change, isn't lost" {
+  in_factory(five_to_move(), () => {
+    is_resumed = each(false, true)
+    if is_resumed {
+      leave_unconfirmed("a", 1, 11)
+      Peers.radios[0].outage = Outage { after: 10s }
+    }
+
+    Peers.display = Display { look: :down, shows_pending: true }
+    process = start_command("{apply} --max-lost 1")
+    wait(2m + 15s)
+    if not is_resumed { Peers.outside_restart(0, 11, Clock.now(), 2m) }
+    expect process.wait_for_exit(1h) == 0
+  })
+}
+
+test "a request isn't repeated once the limit is reached, but one in doubt still has its time" {
+  (status, outcome, lost) = each(
+    (429, "not sent, because the radios have changed", "1 radio was"),
+    (500, "not confirmed in time, so both numbers stay reserved", "2 radios were"),
+  )
+  in_factory(five_to_move(), () => {
+    Peers.radios[0].outage = Outage { after: 45s }
+    process = start_command("{apply} --max-lost 1")
+    wait(45s)
+    set_changes_response(:status(status))
+    wait(95s)
+    set_peer("controller", :ok)
+    expect process.wait_for_exit(1h) == 1 and Peers.asked == [0]
+    expect process.stdout().contains("  {outcome}\nStopped, because {lost} lost.\n")
+  })
+}
+
 test "a radio that's late twice counts once, and still counts after it has returned" {
   in_factory(row([1, 2, 3, 4, 5], [2, 1, 3, 5, 4], [9]), () => {
     Peers.radios[0].fate = :returns_late

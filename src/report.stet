@@ -18,17 +18,34 @@ pub fn time_needed(window: Window, changes: [Change]) -> Text {
   "{subject} {count_changes(changes)} would need {minutes}."
 }
 
-// Returns a line for each radio that isn't confirmed on its new number.
-pub fn remaining(site: Site, radios: Radios, failed: Set<Text>, skipped: Skipped) -> List<Text> {
+// Returns a line for each radio that isn't confirmed on its new number, or went down after a
+// change.
+pub fn remaining(
+  site: Site,
+  radios: Radios,
+  failed: Set<Text>,
+  went_down: Set<Text>,
+  skipped: Skipped,
+) -> List<Text> {
   claim result.is_empty() == every name, number in site.numbering {
-    radios.get(name) is some(radio) and radio.number == number and radio.reserved.size == 0
+    radios.get(name) is some(radio)
+      and radio.number == number
+      and radio.reserved.size == 0
+      and not went_down.has(name)
   }
 
   deadlocked = Set.of(planner.deadlocked(planner.find_waits(site, radios, failed)))
   var lines = List<Text>()
   for name, number in site.numbering {
     radio = radio_named(radios, name)
-    if radio.number == number and radio.reserved.is_empty() { continue }
+    if radio.number == number and radio.reserved.is_empty() {
+      if went_down.has(name) {
+        lines.push("{name}: is on {number}, but went down after its change")
+      }
+
+      continue
+    }
+
     reason = if planner.obstacle(site, radios, failed, name) is some(obstacle) {
       describe_obstacle(obstacle, radio.reserved)
     } else {

@@ -2,6 +2,7 @@
 import tasks
 import ./controller { Answer, Unreadable }
 import ./journal { Entry }
+import ./losses { Losses }
 import ./planner { Schedule, Skipped }
 import ./report
 import ./safety { Change, Radio }
@@ -11,8 +12,6 @@ import ./window { Count, Window }
 
 pub data Timing { timeout: Duration, poll: Duration, settle: Duration, window: Window? }
 
-pub type LossLimit = Int where it >= 1
-
 pub data Interrupted {}
 
 // A radio that the run was waiting for, and saw back from its change.
@@ -20,13 +19,10 @@ data Return { radio: Text, seen_at: MonotonicTime }
 
 // `attempts` has the number that each radio was last asked to take, by this run or by a change that
 // it found in the journal. `postponed` has the requests in doubt that are still to be sent again,
-// because a nearby radio was restarting onto an unknown number or the window was closing. `lost`
-// has the radios with a change that this run planned, and that ran out of time or went astray.
+// because a nearby radio was restarting onto an unknown number or the window was closing.
 pub type Rollout {
   pub readonly session: Session,
   timing: Timing,
-  max_lost: LossLimit,
-  lost: Set<Text> = Set(),
   attempts: Map<Text, Number> = Map(),
   postponed: Map<Text, Entry> = Map(),
   time_held_up: Duration = 0s,  // How long this run has waited for restarts onto unknown numbers.
@@ -35,10 +31,11 @@ pub type Rollout {
   in_hand: Text? = none,  // The radio whose change is being carried out.
   last_return: Return? = none,
 }
+  claim every method { @session.losses.keeps((old @session).losses) }
 
-pub fn Rollout.new(take session: Session, timing: Timing, max_lost: LossLimit) -> Rollout {
+pub fn Rollout.new(take session: Session, timing: Timing) -> Rollout {
   attempts = Map.of(session.to_resume(), entry => (entry.radio, entry.to))
-  Rollout { session, timing, max_lost, attempts }
+  Rollout { session, timing, attempts }
 }
 
 type Outcome =
@@ -51,25 +48,22 @@ type Outcome =
   | too_late   // It wasn't sent, because the window was closing.
 
 pub fn Rollout.run(edit self) {
-  proved require @lost.size < @max_lost
-
   @resume()
 
   var title = "Plan"
   loop {
     @resume_postponed()
+    if @session.losses.is_at_limit() { break }
     went_as_planned = @plan_and_follow(title)
-    if @lost.size >= @max_lost {
-      Console.print("Stopped, because {@lost.size.with_noun("radio was", "radios were")} lost.")
-      if @timing.window is some(window) { _ = @estimate(window) }
-      return
-    }
-
     if went_as_planned and @next_to_resend() is none and not @await_unknown_restarts() { break }
     title = "Replanned from the actual state"
   }
 
-  if @is_cut_short or @postponed.any((_, entry) => @session.may_send(entry)) {
+  if @session.losses.is_at_limit() {
+    lost = @session.losses.lost.size.with_noun("radio was", "radios were")
+    Console.print("Stopped, because {lost} lost.")
+    if @timing.window is some(window) { _ = @estimate(window) }
+  } else if @is_cut_short or @postponed.any((_, entry) => @session.may_send(entry)) {
     Console.print("Stopped, because the window is closing.")
   }
 }
@@ -77,7 +71,7 @@ pub fn Rollout.run(edit self) {
 pub fn Rollout.remaining(self) -> List<Text> {
   claim if result.is_empty() { @session.is_done() }
 
-  report.remaining(@session.site, @session.radios(), @failed(), @skipped)
+  report.remaining(@session.site, @session.radios(), @failed(), @session.losses.went_down, @skipped)
 }
 
 // A radio that didn't take its number, or didn't keep it, isn't restarted again in this run.
@@ -92,8 +86,6 @@ fn Rollout.failed(self) -> Set<Text> {
 
 // Sees an earlier run's changes through.
 fn Rollout.resume(edit self) {
-  proved require @lost.size < @max_lost
-
   for earlier in @session.to_resume() {
     entry = @session.as_seen(earlier)
     if not @session.is_open(entry) { continue }
@@ -120,8 +112,6 @@ fn Rollout.next_to_resend(self) -> Entry? {
 }
 
 fn Rollout.resume_postponed(edit self) {
-  proved require @lost.size < @max_lost
-
   while @next_to_resend() is some(entry) {
     _ = @postponed.swap_remove(entry.radio)
     Console.print("Resuming a change that was held up")
@@ -131,8 +121,6 @@ fn Rollout.resume_postponed(edit self) {
 
 // Returns false if it's time to plan again.
 fn Rollout.plan_and_follow(edit self, title: Str) -> Bool {
-  proved require @lost.size < @max_lost
-
   window = @timing.window else {
     plan = planner.plan(@session.site, @session.radios(), @failed())
     Console.print("{title}: {report.count_changes(plan.changes)}")
@@ -166,17 +154,20 @@ fn Rollout.estimate(edit self, window: Window) -> List<Change> {
   plan.changes
 }
 
-// Returns false if a change doesn't fit the window, or any radio isn't as expected. In a window the
-// changes are one batch, which is first seen through if it can be, so that nothing comes between.
-fn Rollout.follow(edit self, changes: [Change]) -> Bool {
-  proved require @lost.size < @max_lost
-
-  // Each planned change that runs out of time or goes astray is counted, and stays counted.
-  claim every Rollout.carry_out(_, entry, _) returned outcome {
-    if outcome is :unconfirmed | :astray(_, _) { @lost.has(entry.radio) }
+// Each change that ran out of time or went astray is counted, and each that's confirmed is watched.
+spec fn records_outcomes(losses: Losses) -> Bool {
+  every Rollout.carry_out(_, entry, _) returned outcome {
+    (if outcome is :unconfirmed | :astray(_, _) { losses.lost.has(entry.radio) })
+      and if outcome is :confirmed { losses.watched.has(entry.radio) }
   }
+}
 
-  claim every radio in old @lost { @lost.has(radio) }
+// Returns false if a change doesn't fit the window, any radio isn't as expected, or the run has
+// lost its limit. In a window the changes are one batch, which is first seen through if it can be,
+// so that nothing comes between.
+fn Rollout.follow(edit self, changes: [Change]) -> Bool {
+  claim before Rollout.carry_out(rollout, _, _) { records_outcomes(rollout.session.losses) }
+  claim records_outcomes(@session.losses)
 
   var expected = @session.radios(), is_as_expected = true
   for at, change in changes {
@@ -189,9 +180,12 @@ fn Rollout.follow(edit self, changes: [Change]) -> Bool {
     outcome = @carry_out(entry, needed)
     if outcome is not :overtaken | :too_late { @attempts[change.radio] = change.to }
     if outcome is :unconfirmed | :astray(_, _) {
-      @lost.add(change.radio)
+      @session.count_as_lost(change.radio)
       return false
     }
+
+    if outcome is :confirmed { @session.watch(change.radio) }
+    if @session.losses.is_at_limit() { return false }
 
     expected[change.radio] = Radio { number: change.to }
     radios = @session.radios()
@@ -207,8 +201,6 @@ fn Rollout.follow(edit self, changes: [Change]) -> Bool {
 
 // `needed` is how many changes have to fit the window for this one to be made.
 fn Rollout.carry_out(edit self, entry: Entry, needed: Count = 1) -> Outcome {
-  proved require @lost.size < @max_lost
-
   @let_settle(entry, needed)
   Console.print(report.describe(@session.site, entry.change()))
   @in_hand = entry.radio
@@ -221,8 +213,6 @@ fn Rollout.carry_out(edit self, entry: Entry, needed: Count = 1) -> Outcome {
 // Asks for the change until the controller answers or time runs out. Returns none if it may have
 // been accepted. Asking twice can't restart the radio twice, because the revision is the same.
 fn Rollout.deliver(edit self, entry: Entry, needed: Count) -> Outcome? {
-  proved require @lost.size < @max_lost
-
   var is_in_doubt = @session.is_open(entry)
   @await_turn(entry.radio)
   @let_settle(entry, needed)
@@ -283,8 +273,6 @@ fn Rollout.deliver(edit self, entry: Entry, needed: Count) -> Outcome? {
 
 // Returns none if the change wasn't sent.
 fn Rollout.send(edit self, entry: Entry, needed: Count) -> Answer? {
-  proved require @lost.size < @max_lost
-
   claim before Session.request(_, _, _, _, _) {
     last Rollout.time_to_settle returned left and left == 0s
   }

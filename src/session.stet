@@ -1,6 +1,7 @@
 // The only code that sends a change or writes the journal.
 import ./controller { Answer, Controller, Reading, Readings }
 import ./journal { Entry, Wait }
+import ./losses { LossLimit, Losses }
 import ./neighbors { are_near }
 import ./planner
 import ./reservations { is_back }
@@ -12,13 +13,20 @@ import ./window { Count, Window, has_room }
 pub type Session {
   pub readonly site: Site,
   pub readonly open: List<Entry>,
+  pub readonly losses: Losses,
   readings: Readings,
   controller: Controller,
   folder: Path,
 }
+  claim every method { @losses.keeps(old @losses) }
 
 // The caller holds the folder's lock for as long as it uses the session.
-pub fn Session.new(take site: Site, take controller: Controller, take folder: Path) -> Session {
+pub fn Session.new(
+  take site: Site,
+  take controller: Controller,
+  take folder: Path,
+  max_lost: LossLimit,
+) -> Session {
   // An earlier run's change is carried into this one, unless its radio is seen to be back.
   claim if succeeds {
     last journal.load returned loaded
@@ -27,20 +35,30 @@ pub fn Session.new(take site: Site, take controller: Controller, take folder: Pa
   }
 
   open = journal.load(folder, controller.address)
-  var session = Session { site, open, readings: Readings(), controller, folder }
+  var session = Session {
+    site,
+    open,
+    losses: Losses(max_lost),
+    readings: Readings(),
+    controller,
+    folder,
+  }
+
   session.refresh()
   session
 }
 
 pub fn Session.radios(self) -> Radios { reservations.radios_from(@readings, @open) }
 
-// Every radio was last read on its new number, with no change pending, under way or in the journal.
+// Every radio was last read on its new number, with no change pending, under way or in the journal,
+// and none was seen to go down after its change.
 pub spec fn Session.is_done(self) -> Bool {
   every name, number in @site.numbering {
     @readings.get(name) is some(reading)
       and reading.number == number
       and reading.state is not :restarting
       and reading.pending_number is none
+      and not @losses.went_down.has(name)
       and every entry in @open { entry.radio != name }
   }
 }
@@ -88,8 +106,14 @@ pub fn Session.restarts_holding_up(self, entry: Entry) -> List<Text> {
 }
 
 pub fn Session.may_send(self, entry: Entry) -> Bool {
-  @is_untouched(@as_seen(entry)) and safety.allows(@site, @radios(), entry.change())
+  not @losses.is_at_limit()
+    and @is_untouched(@as_seen(entry))
+    and safety.allows(@site, @radios(), entry.change())
 }
+
+pub fn Session.count_as_lost(edit self, radio: Text) { @losses.count(radio) }
+
+pub fn Session.watch(edit self, radio: Text) { @losses.watch(radio) }
 
 // The journal still has the entry. Only for the radio at hand may it say something else of waiting.
 spec fn keeps(saved: [Entry], entry: Entry, radio: Text) -> Bool {
@@ -117,7 +141,7 @@ pub fn Session.give_up_on(edit self, radio: Text, time: Duration) {
   }))
 }
 
-// Reads the actual state, and forgets the changes that are over.
+// Reads the actual state, forgets the changes that are over, and counts the radios that have died.
 pub fn Session.refresh(edit self) {
   claim before journal.save(_, _, saved) {
     last Controller.read returned readings
@@ -141,8 +165,13 @@ pub fn Session.refresh(edit self) {
       and every entry in @open { reservations.has_old_number(@open, entry, readings) }
   }
 
+  claim if succeeds {
+    last Controller.read returned readings and @losses.accounts_for(readings, @open)
+  }
+
   @readings = @controller.read(@site)
   open = reservations.reconcile(@open, @readings)
+  @losses.note(@readings, open)
   if open != @open { @store(open) }
 }
 
@@ -199,9 +228,9 @@ proof fn steady_is_dependable(radios: Radios, readings: Readings, open: [Entry])
   }
 }
 
-// Sends a change once, if a fresh reading shows it to be safe and useful, and the window has room
-// for `needed` changes. Otherwise returns none. Nothing may print between that reading and the
-// request, since a print can block for any time.
+// Sends a change once, if a fresh reading shows it to be safe and useful, the run hasn't lost its
+// limit, and the window has room for `needed` changes. Otherwise returns none. Nothing may print
+// between that reading and the request, since a print can block for any time.
 pub fn Session.request(
   edit self,
   entry: Entry,
@@ -212,6 +241,16 @@ pub fn Session.request(
   // The window had room at the latest look at the clock.
   claim before Controller.request_change(_, _, _, _) {
     last has_room(asked, changes) returned true and asked == window and changes == needed
+  }
+
+  // The run has lost fewer radios than its limit, counting any that the latest reading shows down.
+  claim before Controller.request_change(_, _, _, _) {
+    last Controller.read returned readings
+      and last journal.save(_, _, saved) returned _
+      and last Losses.is_at_limit(counted) returned _
+      and counted.keeps(old @losses)
+      and counted.accounts_for(readings, saved)
+      and counted.lost.size < counted.limit
   }
 
   // The change is on disk before it's sent. It's safe by a reading that was taken during this call,
@@ -273,7 +312,7 @@ pub fn Session.request(
   }
 
   @refresh()
-  if not @is_untouched(entry) { return none }
+  if @losses.is_at_limit() or not @is_untouched(entry) { return none }
   if @change_ahead_of(entry.radio, timeout) is not none { return none }
 
   // A request that's in doubt is seen through whether it's still useful or not, since it may
