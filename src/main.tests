@@ -451,6 +451,45 @@ test "a delayed loan is made only if its circle is still there, and can still be
   })
 }
 
+// e can only reach its new number if a leaves the spare, for c to borrow. g has no part in it.
+fn circle_that_needs_a_freed_spare() -> World {
+  World {
+    numbers: [900, 3, 2, 0, 1, 2, 5],
+    numbering: [3, 1, 0, 2, 0, 1, 6],
+    pairs: [(0, 1), (1, 2), (1, 3), (3, 4), (4, 5)],
+    spares: [900],
+  }
+}
+
+const quick_apply = "apply site.json --state state --timeout 5s --poll 50ms"
+
+test "a loan is called off if a radio that it depends on goes down while the floor settles" {
+  (state, exit_code, changes) =
+    each(("down", 1, "g6"), ("live", 0, "g6 e900 b1 a3 f1 c900 d2 c0 e0"))
+  in_factory(circle_that_needs_a_freed_spare(), () => {
+    Peers.restarts_take = 50ms
+    process = start_command("{quick_apply} --settle 2s")
+    wait(1s)
+    Peers.radios[0].state = state
+    expect process.wait_for_exit(1m) == exit_code and changes_made() == changes
+  })
+}
+
+test "a loan is called off if a radio that it depends on goes down while the controller is busy" {
+  var world = circle_that_needs_a_freed_spare()
+  world.numbers[6] = 6
+  in_factory(world, () => {
+    Peers.restarts_take = 50ms
+    set_changes_response(:status(429))
+    process = start_command("{quick_apply} {each("", "--until {Clock.now() + 1h}")}")
+    wait(1s)
+    Peers.radios[0].state = "down"
+    wait(1s)
+    set_peer("controller", :ok)
+    expect process.wait_for_exit(1m) == 1 and changes_made() == ""
+  })
+}
+
 test "a controller that stays away ends the run with a report, and the next run carries on" {
   in_factory(swap_world(), () => {
     process = start_command(apply)
