@@ -429,6 +429,14 @@ test "a radio isn't sent to a spare once its partner is seen to be down" {
 
 type Mishap = goes_down | takes_another_number | is_being_changed
 
+fn befall(radio: Int, mishap: Mishap, number: Int) {
+  match mishap {
+    :goes_down => Peers.radios[radio].state = "down"
+    :takes_another_number => Peers.radios[radio].number = number
+    :is_being_changed => Peers.radios[radio].pending = number
+  }
+}
+
 test "a delayed loan is made only if its circle is still there, and can still be broken" {
   // a and b swap numbers, c covers for b, and d has no part in it.
   world = World { ..row([1, 2, 3, 4], [2, 1, 3, 4], [9]), areas: [Area { radios: [1, 2] }] }
@@ -437,12 +445,7 @@ test "a delayed loan is made only if its circle is still there, and can still be
     process = start_command(apply)
     wait(45s)
     (radio, mishap) = (each(0..4), each(Mishap.all))
-    match mishap {
-      :goes_down => Peers.radios[radio].state = "down"
-      :takes_another_number => Peers.radios[radio].number = 7
-      :is_being_changed => Peers.radios[radio].pending = 7
-    }
-
+    befall(radio, mishap, 7)
     set_peer("controller", :ok)
     expect process.wait_for_exit(1h) is 0 | 1
     is_still_useful = radio == 3 or (radio == 2 and mishap is :takes_another_number)
@@ -488,6 +491,45 @@ test "a loan is called off if a radio that it depends on goes down while the con
     set_peer("controller", :ok)
     expect process.wait_for_exit(1m) == 1 and changes_made() == ""
   })
+}
+
+// Holds up the run's first request, and meanwhile has the mishap befall a radio.
+fn expect_no_borrower_left(
+  world: World,
+  radio: Int,
+  mishap: Mishap,
+  number: Int,
+  has_window: Bool,
+) {
+  in_factory(world, () => {
+    Peers.restarts_take = 10s
+    set_changes_response(:status(429))
+    process = start_command(if has_window { apply_within(24h) } else { apply })
+    wait(45s)
+    befall(radio, mishap, number)
+    set_peer("controller", :ok)
+    expect process.wait_for_exit(24h) is 0 | 1
+    for at in Peers.asked { expect Peers.radios[at].number == world.numbering[at] }
+  })
+}
+
+test "whatever befalls a radio of overlapping circles before their loan, no borrower is left" {
+  var world = circle_that_needs_a_freed_spare()
+  world.numbers[6] = 6
+  (radio, mishap, number) = (each(0..7), each(Mishap.all), each(0, 3, 900))
+  expect_no_borrower_left(world, radio, mishap, number, each(false, true))
+}
+
+test "whatever befalls a radio of any factory before a request, no borrower is left" (
+  seed: u64,
+  radio: u8,
+  mishap: Mishap,
+  number: Position?,
+  has_window: Bool,
+) {
+  world = worlds.crowded(seed)
+  at = Int(radio) % world.numbers.size
+  expect_no_borrower_left(world, at, mishap, number.map(n => Int(n)) else 30, has_window)
 }
 
 test "a controller that stays away ends the run with a report, and the next run carries on" {

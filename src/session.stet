@@ -253,6 +253,20 @@ pub fn Session.request(
       and counted.lost.size < counted.limit
   }
 
+  // A loan that isn't in doubt has a way on to its radio's new number, by the latest reading.
+  claim before Controller.request_change(_, radio, number, _) {
+    (old @site).numbering.get(radio) == number
+      or (last Session.is_open(_, asked) returned true and asked == entry)
+      or (last Controller.read returned readings
+        and last planner.can_make(_, radios, way) returned true
+        and last journal.save(_, _, saved) returned _
+        and reservations.accounts_for(radios, readings, saved[..saved.size - 1])
+        and way.first() == entry.change()
+        and any later in way {
+          later.radio == radio and (old @site).numbering.get(radio) == later.to
+        })
+  }
+
   // The change is on disk before it's sent. It's safe by a reading that was taken during this call,
   // with both numbers of every change in the journal reserved.
   claim before Controller.request_change(_, radio, number, revision) {
