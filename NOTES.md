@@ -25,6 +25,8 @@ None.
 12. Once `apply` has seen a radio that it was waiting for come back from its change, it sends no
     request, new or repeated, for `--settle`.
 13. A run that saw a radio go down after confirming its planned change never reports success.
+14. A spare is only lent if the list read just before shows a way on to the borrower's new number,
+    unless that loan is already in doubt.
 
 ## Other rules
 - The controller's API is the one in README.md. Any other controller needs an adapter.
@@ -48,8 +50,9 @@ None.
   named by `--idle`.
 - A spare isn't lent to a radio if a nearby one is due to get that number. That and rule 5 hold even
   where lending more freely would finish the job.
-- A loan is called off if its circle has gone, can't be broken or no longer fits the window by the time
-  that it would be sent, unless an earlier request for it is in doubt.
+- A loan is called off if its circle has gone, can't be broken in the way that was planned or no longer
+  fits the window by the time that it would be sent, unless an earlier request for it is in doubt. The
+  run then replans, and may find another way.
 - A loan that's in doubt is sent again so long as the timeout is left, even if its circle no longer fits
   the window, since the earlier request may arrive anyway. It's taken to be the earlier request that
   lent the spare. So a window can end with that radio on its spare.

@@ -186,6 +186,9 @@ Proved of every request that's sent, going by the journal and the controller's l
   has each radio whose planned change was found to be out of time or on a wrong number, and each whose
   planned change was confirmed and that the list shows `down` with no unconfirmed change. Telling how a
   change ended is only tested.
+- If it lends a spare, and isn't a repeat of a loan in doubt, there's a way on to the borrower's new
+  number. That's checked on every loan, by trying the planned changes against the list. That the check
+  judges those changes rightly is only tested.
 - Any window had at least the timeout left when it was last checked. That this check comes after the
   journal is saved, just before the request, is only tested.
 - The time to settle has passed since the return that the run has on record. A return is recorded

@@ -134,10 +134,14 @@ pub fn deadlocked(waits: Waits) -> List<Text> {
   names.sorted_by(name => -(degree.get(name) else panic("a radio in a circle has a wait")))
 }
 
-// Whether the change takes its radio to its new number, or else out of a circular wait.
-pub fn is_useful(site: Site, radios: Radios, change: Change) -> Bool {
-  change.to == new_number(site, change.radio)
-    or deadlocked(find_waits(site, radios, Set())).has(change.radio)
+// Whether the change takes its radio to its new number, or else out of a circular wait, as the
+// first step of a `way` to that number that can still be followed.
+pub fn is_useful(site: Site, radios: Radios, change: Change, way: [Change]) -> Bool {
+  if not is_loan(site, change) { return true }
+  deadlocked(find_waits(site, radios, Set())).has(change.radio)
+    and way.first() == change
+    and way.any(later => later.radio == change.radio and not is_loan(site, later))
+    and can_make(site, radios, way)
 }
 
 // Which deadlocked radio is offered a spare first. The most entangled usually costs the fewest

@@ -206,6 +206,21 @@ test "with enough spares, a radio is only left if it, or one that it waits for, 
   }
 }
 
+test "each planned loan has a way on that can be followed, without the plan's other changes" (
+  seed: u64,
+  is_crowded: Bool,
+  has_window: Bool,
+) {
+  world = if is_crowded { worlds.crowded(seed) } else { worlds.generated(seed) }
+  site = site.parse(world.site_file())
+  changes = if has_window { plan_within(world, endless).changes } else { plan_for(world).changes }
+  var radios = radios_of(world)
+  for at, change in changes {
+    expect is_useful(site, radios, change, way_on(site, changes[at..]))
+    radios[change.radio] = Radio { number: change.to }
+  }
+}
+
 // ## Within a window
 
 const endless = Int.max_value()
@@ -229,6 +244,14 @@ test "a change that waits for a circle doesn't come between the circle's changes
   expect plan_within(world, endless).steps() == "b9 c1 b2 a1"
   expect plan_within(world, 3).steps() == "b9 c1 b2"
   expect plan_within(world, 2).steps() == ""
+}
+
+test "a change that waits for a circle is no part of its loan's way on" {
+  world = World { ..spare_behind_a_swap(), numbers: [5, 1, 2, 7, 4], spares: [9] }
+  changes = plan_for(world).changes
+  way = way_on(site.parse(world.site_file()), changes)
+  expect changes.map(change => change.radio) == ["b", "a", "c", "b"]
+  expect way.map(change => change.radio) == ["b", "c", "b"]
 }
 
 test "a circle's later loans count toward its size" {

@@ -156,7 +156,7 @@ fn Rollout.estimate(edit self, window: Window) -> List<Change> {
 
 // Each change that ran out of time or went astray is counted, and each that's confirmed is watched.
 spec fn records_outcomes(losses: Losses) -> Bool {
-  every Rollout.carry_out(_, entry, _) returned outcome {
+  every Rollout.carry_out(_, entry, _, _) returned outcome {
     (if outcome is :unconfirmed | :astray(_, _) { losses.lost.has(entry.radio) })
       and if outcome is :confirmed { losses.watched.has(entry.radio) }
   }
@@ -166,7 +166,7 @@ spec fn records_outcomes(losses: Losses) -> Bool {
 // lost its limit. In a window the changes are one batch, which is first seen through if it can be,
 // so that nothing comes between.
 fn Rollout.follow(edit self, changes: [Change]) -> Bool {
-  claim before Rollout.carry_out(rollout, _, _) { records_outcomes(rollout.session.losses) }
+  claim before Rollout.carry_out(rollout, _, _, _) { records_outcomes(rollout.session.losses) }
   claim records_outcomes(@session.losses)
 
   var expected = @session.radios(), is_as_expected = true
@@ -177,7 +177,7 @@ fn Rollout.follow(edit self, changes: [Change]) -> Bool {
 
     revision = @session.reading(change.radio).revision
     entry = Entry { radio: change.radio, from: change.from, to: change.to, revision }
-    outcome = @carry_out(entry, needed)
+    outcome = @carry_out(entry, needed, planner.way_on(@session.site, changes[at..]))
     if outcome is not :overtaken | :too_late { @attempts[change.radio] = change.to }
     if outcome is :unconfirmed | :astray(_, _) {
       @session.count_as_lost(change.radio)
@@ -199,12 +199,13 @@ fn Rollout.follow(edit self, changes: [Change]) -> Bool {
   is_as_expected
 }
 
-// `needed` is how many changes have to fit the window for this one to be made.
-fn Rollout.carry_out(edit self, entry: Entry, needed: Count = 1) -> Outcome {
+// `needed` is how many changes have to fit the window for this one to be made. A new loan also
+// needs its `way` on to its radio's new number.
+fn Rollout.carry_out(edit self, entry: Entry, needed: Count = 1, way: [Change] = []) -> Outcome {
   @let_settle(entry, needed)
   Console.print(report.describe(@session.site, entry.change()))
   @in_hand = entry.radio
-  outcome = @deliver(entry, needed) else @await_return(entry)
+  outcome = @deliver(entry, needed, way) else @await_return(entry)
   @in_hand = none
   Console.print("  {describe(outcome)}")
   outcome
@@ -212,7 +213,7 @@ fn Rollout.carry_out(edit self, entry: Entry, needed: Count = 1) -> Outcome {
 
 // Asks for the change until the controller answers or time runs out. Returns none if it may have
 // been accepted. Asking twice can't restart the radio twice, because the revision is the same.
-fn Rollout.deliver(edit self, entry: Entry, needed: Count) -> Outcome? {
+fn Rollout.deliver(edit self, entry: Entry, needed: Count, way: [Change]) -> Outcome? {
   var is_in_doubt = @session.is_open(entry)
   @await_turn(entry.radio)
   @let_settle(entry, needed)
@@ -222,7 +223,7 @@ fn Rollout.deliver(edit self, entry: Entry, needed: Count) -> Outcome? {
   loop {
     // A loan that's in doubt may arrive anyway, so it's repeated even if its circle no longer fits.
     room: Count = if is_in_doubt { 1 } else { needed }
-    answer = @send(entry, room) else {
+    answer = @send(entry, room, way) else {
       is_closing = not @has_room(room)
       if not is_in_doubt {
         return if is_closing { :too_late } else { :overtaken }
@@ -272,17 +273,17 @@ fn Rollout.deliver(edit self, entry: Entry, needed: Count) -> Outcome? {
 }
 
 // Returns none if the change wasn't sent.
-fn Rollout.send(edit self, entry: Entry, needed: Count) -> Answer? {
-  claim before Session.request(_, _, _, _, _) {
+fn Rollout.send(edit self, entry: Entry, needed: Count, way: [Change]) -> Answer? {
+  claim before Session.request(_, _, _, _, _, _) {
     last Rollout.time_to_settle returned left and left == 0s
   }
 
-  claim after Session.request(_, _, _, _, _) returned _ { notes_returns_since(old self) }
+  claim after Session.request(_, _, _, _, _, _) returned _ { notes_returns_since(old self) }
 
   if @time_to_settle() > 0s { return none }
   awaited = @awaited()
   answer =
-    patiently(@timing, () => @session.request(entry, @timing.timeout, @timing.window, needed))
+    patiently(@timing, () => @session.request(entry, @timing.timeout, @timing.window, needed, way))
   @note_returns(awaited)
   answer
 }

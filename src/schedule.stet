@@ -144,6 +144,19 @@ pub fn can_make(site: Site, radios: Radios, changes: [Change]) -> Bool {
   true
 }
 
+// If the first of these changes is a loan, returns it with the later ones that take its radio on to
+// its new number. Any radio that borrows a spare meanwhile has to be taken on too.
+pub fn way_on(site: Site, changes: [Change]) -> List<Change> {
+  var borrowers = List<Text>()
+  for at, change in changes {
+    borrowers.retain(radio => radio != change.radio)
+    if is_loan(site, change) { borrowers.push(change.radio) }
+    if borrowers.is_empty() { return needed_for_loans(site, changes[..at + 1]) }
+  }
+
+  panic("a plan takes each of its borrowers on to its new number")
+}
+
 // Keeps the borrowers' changes, and each change that frees the number of a later one that's kept.
 fn needed_for_loans(site: Site, changes: [Change]) -> List<Change> {
   borrowers = Set.of(changes.filter(change => is_loan(site, change)).map(change => change.radio))

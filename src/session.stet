@@ -5,7 +5,7 @@ import ./losses { LossLimit, Losses }
 import ./neighbors { are_near }
 import ./planner
 import ./reservations { is_back }
-import ./safety { Radios }
+import ./safety { Change, Radios }
 import ./site { Number, Site }
 import ./window { Count, Window, has_room }
 
@@ -229,14 +229,16 @@ proof fn steady_is_dependable(radios: Radios, readings: Readings, open: [Entry])
 }
 
 // Sends a change once, if a fresh reading shows it to be safe and useful, the run hasn't lost its
-// limit, and the window has room for `needed` changes. Otherwise returns none. Nothing may print
-// between that reading and the request, since a print can block for any time.
+// limit, and the window has room for `needed` changes. Otherwise returns none. A loan is only
+// useful if its `way` on can still be followed. Nothing may print between that reading and the
+// request, since a print can block for any time.
 pub fn Session.request(
   edit self,
   entry: Entry,
   timeout: Duration,
   window: Window?,
   needed: Count,
+  way: [Change],
 ) -> Answer? {
   // The window had room at the latest look at the clock.
   claim before Controller.request_change(_, _, _, _) {
@@ -258,7 +260,8 @@ pub fn Session.request(
     (old @site).numbering.get(radio) == number
       or (last Session.is_open(_, asked) returned true and asked == entry)
       or (last Controller.read returned readings
-        and last planner.can_make(_, radios, way) returned true
+        and last planner.can_make(_, radios, checked) returned true
+        and checked == way
         and last journal.save(_, _, saved) returned _
         and reservations.accounts_for(radios, readings, saved[..saved.size - 1])
         and way.first() == entry.change()
@@ -332,7 +335,7 @@ pub fn Session.request(
   // A request that's in doubt is seen through whether it's still useful or not, since it may
   // arrive.
   change = entry.change()
-  if not @is_open(entry) and not planner.is_useful(@site, @radios(), change) { return none }
+  if not @is_open(entry) and not planner.is_useful(@site, @radios(), change, way) { return none }
 
   earlier = copy @open
   sent = Entry { ..entry, waited: none }
