@@ -1844,6 +1844,31 @@ test "a delayed loan is called off once its circle no longer fits, unless it's i
   })
 }
 
+// The controller answers with the state at the end of this time.
+fn let_readings_take(time: Duration) {
+  set_peer_behavior("controller", Behavior { path: "/radios", response: :slow(time) })
+}
+
+test "a circle is only begun if it has time for a slow controller's readings too" {
+  in_factory(only_the_swap(), () => {
+    // The second window only turns out to be too short at the reading just before the loan.
+    left = each(41_500ms, 42_500ms, 45s)
+    began = Clock.now()
+    (Peers.restarts_take, Peers.timeout, Peers.until) = (8500ms, 20s, began + left)
+    let_readings_take(1s)
+    run = run_command(
+      "apply site.json --state state --timeout 20s --restart-time 9500ms --until {began + left}"
+    )
+    times = Peers.asked_at.map(time => (time - began).seconds())
+    if left == 45s {
+      expect run.exit_code == 0 and times == [2, 12, 22]
+    } else {
+      expect run.exit_code == 1 and times == []
+      expect run.stdout.ends_with("{closing}Remaining:\n{skipped_swap()}")
+    }
+  })
+}
+
 test "work that becomes possible during a circle waits until the circle is finished" {
   world = World { ..swap_and_two_more(), numbering: [2, 1, 7, 4], pairs: [(0, 1), (2, 3)] }
   in_factory(world, () => {
