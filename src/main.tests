@@ -2046,6 +2046,28 @@ test "if every change takes its usual time, no window ends with a spare on loan"
   })
 }
 
+type ReadingSeconds = Int where 0 <= it <= 9
+
+test "however slow its readings are, a controller that keeps its pace leaves no spare on loan" (
+  seed: u64,
+  is_crowded: Bool,
+  reading: ReadingSeconds,
+  left: Minutes,
+  settle: SmallLimit?,
+) {
+  world = if is_crowded { worlds.crowded(seed) } else { worlds.generated(seed) }
+  in_factory(world, () => {
+    // Each change is confirmed by the first poll, just within the restart time.
+    (takes, until) = (1s * reading, Clock.now() + 20s + 5s * left)
+    (Peers.restarts_take, Peers.timeout, Peers.until) = (1s, 20s, until)
+    let_readings_take(takes)
+    options = "--timeout 20s --poll 1s --restart-time {takes + 1200ms} --settle {settle else 0}s"
+    run = run_command("apply site.json --state state {options} --until {until}")
+    expect run.exit_code == if Peers.is_renumbered() { 0 } else { 1 }
+    for at in Peers.asked { expect Peers.radios[at].number == world.numbering[at] }
+  })
+}
+
 test "if every change takes just its usual time, apply makes the changes that plan lists" (
   seed: u64,
   is_idle: (Bool, Bool),
