@@ -21,7 +21,8 @@ None.
 9. A change recorded for one controller is never sent to another, or dropped on another's word.
 10. No request, new or repeated, is sent with less than the timeout left in the window.
 11. If every change is confirmed within `--restart-time`, and nobody else interferes, the window never
-    ends with a spare that this run lent. That holds with any `--settle`.
+    ends with a spare that this run lent. That holds with any `--settle` and a slow controller, but not
+    with a slow disk or a controller that gets slower.
 12. Once `apply` has seen a radio that it was waiting for come back from its change, it sends no
     request, new or repeated, for `--settle`.
 13. A run that saw a radio go down after confirming its planned change never reports success.
@@ -92,10 +93,13 @@ None.
   Within either group, the radio itself goes as soon as it can.
 - A circle's changes all have to fit before its spare is lent, and no other change comes between them.
   They include taking another radio off a spare, if the circle can't be broken without that spare.
+- A reading's time includes any quick retries within it, and one that fails doesn't count as the slowest.
+  Each of a circle's loans is measured by the slowest so far, including the one just before it.
 - A circle is measured by the first way that's found to break it. A shorter way isn't looked for.
 - `apply` says that the window is closing if that kept it from repeating a request in doubt, or ended
   its wait for someone else's restart, as well as when it left a new change unsent.
-- The count after `Plan:` in `apply` is what `plan` would list then. It may go on to make more or fewer.
+- The count after `Plan:` in `apply` is what `plan` would list then, with no time for readings. It may
+  go on to make more or fewer.
 - A run that's waiting for a radio is also waiting for any other that rule 4 holds the next request for.
   A radio that's already back at a run's first reading wasn't waited for, and starts no wait to settle.
 - A radio that returns after the run has given up on it starts no wait to settle, so the next request

@@ -92,8 +92,10 @@ that will really be left once the floor has settled. If lack of time leaves one 
 `--max-lost` gives that reason alone.
 
 A spare is only lent if all of its circle's changes fit, and no other change comes between them. A
-circle that doesn't fit is skipped. If restarts prove slower than `--restart-time`, the borrower may
-stay on its spare. After any resumed changes, the order is:
+circle that doesn't fit is skipped. Since the radios are read before each request, `apply` allows each
+of a circle's changes but the last as much extra time as this run's slowest reading took. `plan` doesn't.
+**A borrower can still be left on its spare** by restarts that are slower than `--restart-time`, a slow
+disk, or a controller that gets slower. After any resumed changes, the order is:
 1. Radios that are on a spare, with the changes that they wait for.
 2. Radios that only `--idle` lets restart, with the changes that they wait for.
 3. The rest.
@@ -213,9 +215,8 @@ Also proved:
 - A window has room for just as many changes as the formula above gives, and a plan for that room has
   no more.
 - A circle that fits the window when its spare is lent goes on fitting, so long as its requests are at
-  most `--restart-time` plus `--settle` apart. That `apply` then finishes it is only tested. Between
-  requests it also reads the list again and saves the journal, so **a slow controller can leave a radio
-  on its spare,** even if every change is confirmed within `--restart-time`.
+  most `--restart-time`, `--settle` and the time allowed for a reading apart. Timing the readings, and
+  that `apply` then finishes the circle, are only tested.
 
 The proofs stop at the options, the files and the HTTP messages. It isn't proved that the timeout,
 window, time to settle, limit, idle areas and address in these rules are the ones that you gave. Nor is

@@ -1869,6 +1869,30 @@ test "a circle is only begun if it has time for a slow controller's readings too
   })
 }
 
+test "the slowest reading still counts once the controller is quick, but not for single changes" {
+  // The first reading takes 8 s. Then the swap needs 16 minutes, and 16 s for two more readings.
+  (world, left, changes) = each(
+    (only_the_swap(), 16m + 23s, ""),
+    (only_the_swap(), 16m + 25s, "a900 b1 a2"),
+    (row([1], [2]), 10m + 9s, "a2"),
+  )
+  in_factory(world, () => {
+    let_readings_take(8s)
+    process = start_command(apply_within(left))
+    wait(1s)
+    set_peer("controller", :ok)
+    expect process.wait_for_exit(1h) == if changes == "" { 1 } else { 0 }
+    expect changes_made() == changes
+  })
+}
+
+test "plan allows no time for a slow controller's readings" {
+  in_factory(only_the_swap(), () => {
+    let_readings_take(8s)
+    expect run_command(plan_within(16m)).exit_code == 0
+  })
+}
+
 test "work that becomes possible during a circle waits until the circle is finished" {
   world = World { ..swap_and_two_more(), numbering: [2, 1, 7, 4], pairs: [(0, 1), (2, 3)] }
   in_factory(world, () => {

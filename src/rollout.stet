@@ -137,8 +137,13 @@ fn Rollout.plan_and_follow(edit self, title: Str) -> Bool {
   true
 }
 
-// Returns how many changes fit, if the first is requested as soon as the floor has settled.
-fn Rollout.room_in(self, window: Window) -> Int { window.room_at(Clock.now() + @time_to_settle()) }
+// Returns how many changes fit, if the first is requested as soon as the floor has settled. Each
+// later request also has to wait for a reading of the radios.
+fn Rollout.room_in(self, window: Window) -> Int {
+  window.slowed_by(@session.slowest_reading).room_at(@settled_at())
+}
+
+fn Rollout.settled_at(self) -> Moment { Clock.now() + @time_to_settle() }
 
 fn Rollout.has_room(self, changes: Count) -> Bool {
   if @timing.window is some(window) { changes <= @room_in(window) } else { true }
@@ -149,7 +154,7 @@ fn Rollout.schedule(self) -> Schedule { Schedule(@session.site, @session.radios(
 // Returns the changes that plan would list now, and keeps its reasons in case the run stops early.
 fn Rollout.estimate(edit self, window: Window) -> List<Change> {
   var schedule = @schedule()
-  plan = schedule.fill(@session.site, @room_in(window))
+  plan = schedule.fill(@session.site, window.room_at(@settled_at()))
   @skipped = schedule.skipped
   plan.changes
 }

@@ -7,13 +7,14 @@ import ./planner
 import ./reservations { is_back }
 import ./safety { Change, Radios }
 import ./site { Number, Site }
-import ./window { Count, Window, has_room }
+import ./window { Count, Delay, Window, has_room }
 
 // `open` is what the journal holds, oldest first, and `readings` is what the controller last said.
 pub type Session {
   pub readonly site: Site,
   pub readonly open: List<Entry>,
   pub readonly losses: Losses,
+  pub readonly slowest_reading: Delay = 0s,
   readings: Readings,
   controller: Controller,
   folder: Path,
@@ -169,7 +170,9 @@ pub fn Session.refresh(edit self) {
     last Controller.read returned readings and @losses.accounts_for(readings, @open)
   }
 
+  asked_at = Clock.monotonic()
   @readings = @controller.read(@site)
+  @slowest_reading = max(@slowest_reading, Clock.monotonic() - asked_at)
   open = reservations.reconcile(@open, @readings)
   @losses.note(@readings, open)
   if open != @open { @store(open) }
@@ -240,9 +243,14 @@ pub fn Session.request(
   needed: Count,
   way: [Change],
 ) -> Answer? {
-  // The window had room at the latest look at the clock.
+  // The window had room at the latest look at the clock, even with time for the slowest reading.
   claim before Controller.request_change(_, _, _, _) {
-    last has_room(asked, changes) returned true and asked == window and changes == needed
+    last has_room(asked, changes) returned true
+      and changes == needed
+      and if window is some(limit) {
+        last Window.slowed_by(given, extra) returned slowed
+          and (asked == slowed and given == limit and extra >= old @slowest_reading)
+      }
   }
 
   // The run has lost fewer radios than its limit, counting any that the latest reading shows down.
@@ -341,13 +349,14 @@ pub fn Session.request(
   sent = Entry { ..entry, waited: none }
   open = earlier.filter(other => not other.is_same_change(entry)) + [sent]
   radios = reservations.radios_from(@readings, open)
-  if not safety.allows(@site, radios, change) or not has_room(window, needed) { return none }
+  slowed = window.map(limit => limit.slowed_by(@slowest_reading))
+  if not safety.allows(@site, radios, change) or not has_room(slowed, needed) { return none }
   proof steady_is_dependable(radios, @readings, open)
 
   @store(open)
 
   // A slow disk may have used up the time.
-  if not has_room(window, needed) {
+  if not has_room(slowed, needed) {
     @store(earlier)
     return none
   }

@@ -16,6 +16,16 @@ pub spec fn Window.fits(self, changes: Int, now: Moment) -> Bool {
     <= @until.micros() - now.micros()
 }
 
+// Returns the window with this much more time allowed for each change but the last.
+pub fn Window.slowed_by(self, extra: Delay) -> Window {
+  // Whatever fits it also fits this one.
+  claim every changes: Int, now: Moment {
+    if changes >= 1 and result.fits(changes, now) { @fits(changes, now) }
+  }
+
+  Window { ..self, restart_time: @restart_time + extra }
+}
+
 fn Window.micros_between_requests(self) -> Int { @restart_time.micros() + @settle.micros() }
 
 // Returns how many changes fit, if the first is requested at this time.
