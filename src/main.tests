@@ -2580,3 +2580,61 @@ test "the time to settle is kept even if the machine's clock is set" {
     expect process.wait_for_exit(3m) == 0
   })
 }
+
+// ## Why a circle remains
+
+// a and b are free to move, and c and d swap numbers.
+fn two_and_a_swap(spares: [site.Number]) -> World {
+  World { numbers: [1, 2, 1, 2], numbering: [7, 8, 2, 1], pairs: [(2, 3)], spares: copy spares }
+}
+
+fn remaining_after_a(circle: Str) -> Text {
+  lines([
+    "  a: is on 1 and needs 7, but has an unconfirmed change, which reserves 1 and 7",
+    "  b: is on 2 and needs 8, but its turn hasn't come",
+    "  c: is on 1 and needs 2, but waits for d, in a circle {circle}",
+    "  d: is on 2 and needs 1, but waits for c, in a circle {circle}",
+  ])
+}
+
+test "a run that stops early only asks for a spare if its circle needs one" {
+  has_spares = each(true, false)
+  remaining =
+    remaining_after_a(if has_spares { "whose turn hasn't come" } else { "that needs a spare" })
+  in_factory(two_and_a_swap(if has_spares { [900, 901] } else { [] }), () => {
+    Peers.radios[0].fate = :never_returns
+    process = start_command("{each(apply, apply_within(2h))} --max-lost 1")
+    if each(false, true) {
+      wait(45s)
+      process.signal(:int)
+      expect process.wait_for_exit(1s) == 130
+      expect process.stdout().ends_with("Stopped early. Remaining, as last seen:\n{remaining}")
+    } else {
+      expect process.wait_for_exit(1h) == 1
+      expect process.stdout()
+        .ends_with("Stopped, because 1 radio was lost.\nRemaining:\n{remaining}")
+    }
+  })
+}
+
+test "a circle doesn't need a spare if a longer window would free one" {
+  // a and b swap numbers. So do d and e, once c has left the spare for b's number.
+  world = World {
+    numbers: [1, 2, 900, 4, 5, 6],
+    numbering: [2, 1, 2, 5, 4, 6],
+    pairs: [(0, 1), (1, 5), (5, 2), (2, 3), (3, 4)],
+    spares: [900],
+  }
+
+  in_factory(world, () => {
+    expect run_command(plan_within(1h)).exit_code == 0
+    run = run_command(each(plan_within(11m), apply_within(11m)))
+    expect run.stdout.contains(
+      skipped_swap() + lines([
+        "  c: is on 900 and needs 2, but waits for b",
+        "  d: is on 4 and needs 5, but waits for e, in a circle whose turn hasn't come",
+        "  e: is on 5 and needs 4, but waits for d, in a circle whose turn hasn't come",
+      ])
+    )
+  })
+}
