@@ -2638,3 +2638,43 @@ test "a circle doesn't need a spare if a longer window would free one" {
     )
   })
 }
+
+type EarlyEnd = at_the_limit | by_ctrl_c | in_a_short_window
+
+fn radios_reported(report: Str, reason: Str) -> Set<Int> {
+  reported = report.lines().filter(line => line.contains(": is on ") and line.contains(reason))
+  Set.of(reported.map(line => worlds.position(line.trim())))
+}
+
+test "however a run ends early, a spare is only asked for where a whole plan leaves the radio" (
+  seed: u64,
+  is_crowded: Bool,
+  end: EarlyEnd,
+  has_window: Bool,
+  minutes: Minutes,
+  dies: Position,
+) {
+  in_factory(if is_crowded { worlds.crowded(seed) } else { worlds.generated(seed) }, () => {
+    if end is :at_the_limit { Peers.radios[dies % Peers.radios.size].fate = :never_returns }
+    command = match end {
+      :in_a_short_window => apply_within(1m * minutes)
+      else => if has_window { apply_within(24h) } else { apply }
+    }
+
+    process = start_command("{command} --max-lost 1")
+    if end is :by_ctrl_c {
+      wait(10s * minutes)
+      process.signal(:int)
+    }
+
+    expect process.wait_for_exit(24h) is 0 | 1 | 130
+    wait(5m)
+    whole = run_command(plan).stdout
+    for report in [process.stdout(), run_command(plan_within(1m * minutes)).stdout] {
+      expect radios_reported(whole, ", but ").has_all(radios_reported(report, "needs a spare"))
+    }
+
+    // A plan with no end has found out about every circle.
+    expect radios_reported(whole, "in a circle") == radios_reported(whole, "needs a spare")
+  })
+}
