@@ -109,4 +109,8 @@ None.
   `Waiting for a to settle` is only printed if some is. It names the last radio that was seen back.
 - A run only waits to settle for a request that it could then send, by its latest reading and the window.
   If the radios change during the wait, it may still end with nothing more sent.
+- The report takes a circle's reason from the run's latest plan, and makes no search of its own. So if
+  Ctrl-C comes before the first plan, every circle's turn "hasn't come".
+- `apply` doesn't say that a circle needs a spare if one that it skipped may be what's keeping a nearby
+  radio on a spare. `plan` finds out, and says so if no window would do.
 - Ctrl-C reports what remains, and doesn't stop a restart that has begun.

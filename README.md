@@ -153,7 +153,8 @@ changes works with any address. So does an older one with no address, which gain
 - `areas` lists the radios that cover each area. Add `"working": false` to one that may lose coverage.
 - `numbering` gives every radio's new number, from 0 to 1007, even if it's the one that it has now.
 - `spares` lists the numbers that may be borrowed, in order of preference. The search for an order
-  isn't exhaustive, so if the report says that a circle needs a spare, add more.
+  isn't exhaustive, so if the report says that a circle needs a spare, add more. It only says that
+  where the spares were tried. Any other circle doesn't fit the window, or its `turn hasn't come`.
 
 ## The controller
 `GET /radios` lists every radio as it is now, never from a cache. Other fields are ignored.

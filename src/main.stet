@@ -15,7 +15,7 @@ import tasks
 import ./controller { Controller, Unreadable }
 import ./journal
 import ./losses { LossLimit }
-import ./planner { Plan, Schedule, Skipped }
+import ./planner { Plan, Schedule }
 import ./report
 import ./reservations
 import ./rollout { Interrupted, Rollout, Timing }
@@ -153,23 +153,25 @@ fn preview(
   }
 
   radios = reservations.radios_from(readings, open)
-  limit = window else return print_plan(site, planner.plan(site, radios, Set()), Map())
+  limit = window else return print_plan(site, planner.plan(site, radios, Set()))
 
   var schedule = Schedule(site, radios, Set()), endless = copy schedule
-  plan = schedule.fill(site, limit.room_at(start))
-  exit = print_plan(site, plan, schedule.skipped)
-  if schedule.is_cut_short {
-    Console.print(report.time_needed(limit, endless.fill(site, Int.max_value()).changes))
-  }
+  var plan = schedule.fill(site, limit.room_at(start))
+  if not schedule.is_cut_short { return print_plan(site, plan) }
 
+  // The whole plan also knows about the circles that a skipped one left in doubt.
+  whole = endless.fill(site, Int.max_value())
+  for name, finding in whole.findings { _ = plan.findings.get_or_insert(name, finding) }
+  exit = print_plan(site, plan)
+  Console.print(report.time_needed(limit, whole.changes))
   exit
 }
 
-fn print_plan(site: Site, plan: Plan, skipped: Skipped) -> Exit {
+fn print_plan(site: Site, plan: Plan) -> Exit {
   steps = plan.changes.map(change => report.describe(site, change))
   Console.print(report.section("Plan: {report.count_changes(plan.changes)}", steps))
 
-  remaining = report.remaining(site, plan.after, Set(), Set(), skipped)
+  remaining = report.remaining(site, plan.after, Set(), Set(), plan.findings)
   if remaining.is_empty() { return :finished }
   Console.print(report.section("Would remain:", remaining))
   :work_remains

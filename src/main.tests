@@ -2639,6 +2639,44 @@ test "a circle doesn't need a spare if a longer window would free one" {
   })
 }
 
+test "a circle that no spare breaks still says so beside one that doesn't fit" {
+  // c and d can't borrow the only spare, since their neighbor e is due to get it.
+  world = World {
+    numbers: [1, 2, 3, 4, 900],
+    numbering: [2, 1, 4, 3, 900],
+    pairs: [(0, 1), (2, 3), (3, 4)],
+    spares: [900],
+  }
+
+  in_factory(world, () => {
+    run = run_command(each(plan_within(11m), apply_within(11m)))
+    expect run.stdout.contains(skipped_swap())
+    expect radios_reported(run.stdout, "in a circle that needs a spare") == Set.of([2, 3])
+  })
+}
+
+test "Ctrl-C says that a circle doesn't fit if the run has skipped it, though plan wouldn't have" {
+  in_factory(two_circles(), () => {
+    let_readings_take(8s)
+    process = start_command(apply_within(19m + 20s))
+    wait(1m)
+    process.signal(:int)
+    expect process.wait_for_exit(1s) == 130 and changes_made() == "d900"
+    expect process.stdout().count("in a circle whose 4 changes don't fit the window") == 3
+  })
+}
+
+test "a run that stops at its limit says that a circle doesn't fit if its readings wouldn't" {
+  in_factory(two_and_a_swap([900]), () => {
+    // a is lost after 32 s. That leaves 19 minutes for b and the swap, but not 24 s for readings.
+    Peers.radios[0].fate = :resets
+    Peers.restarts_take = 1s
+    let_readings_take(8s)
+    run = run_command("{apply_within(19m + 50s).replace("30s", "8s")} --max-lost 1")
+    expect run.stdout.count("in a circle whose 3 changes don't fit the window") == 2
+  })
+}
+
 type EarlyEnd = at_the_limit | by_ctrl_c | in_a_short_window
 
 fn radios_reported(report: Str, reason: Str) -> Set<Int> {

@@ -9,8 +9,14 @@ import ./site { Number, Site }
 // first borrower. One can span a factory, and then each trial costs about as much as a whole plan.
 const trial_budget = 20_000
 
+// Why a search left a circle: no spare breaks it, or its changes don't fit the window.
+pub type Finding = needs_spare | too_long(changes: Int)
+
+// The finding for each radio of those circles. Nothing is known against any other circle.
+pub type Findings = Map<Text, Finding>
+
 // `after` is how the radios would stand if every change worked.
-pub data Plan { changes: List<Change>, after: Radios }
+pub data Plan { changes: List<Change>, after: Radios, findings: Findings = Map() }
 
 // Why a radio can't be restarted, whichever number it would get.
 pub type Obstacle = unconfirmed | down | failed | last_live(area: Text) | unknown_restart(of: Text)
@@ -267,5 +273,6 @@ pub fn plan(site: Site, radios: Radios, failed: Set<Text>) -> Plan {
     invariant draft.is_settled(site)
   }
 
-  Plan { changes: draft.changes, after: draft.radios }
+  findings = Map.of(deadlocked(draft.waits), name => (name, Finding.needs_spare))
+  Plan { changes: draft.changes, after: draft.radios, findings }
 }

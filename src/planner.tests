@@ -375,3 +375,19 @@ test "a circle's changes include freeing a spare that it can't be broken without
   expect plan_within(world, 7).steps() == ""
   expect plan_within(World { ..world, spares: [30, 31] }, 8).steps() == "d31 c0 e0 f1 d2 b1 a3"
 }
+
+test "a window's plan only finds that a circle needs a spare if an endless one leaves it too" {
+  set_time_limit(120s)
+  for seed in 0..1000 {
+    // A radio begins on the only spare, so that some circles depend on others to free it.
+    var world = worlds.crowded(u64(seed))
+    world.numbers[seed % world.numbers.size] = 30
+    after = plan_within(world, endless).after
+    for room in [0, 4] {
+      for name, finding in plan_within(world, room).findings {
+        is_left = radio_named(after, name).number != world.numbering[worlds.position(name)]
+        expect is_left or finding is not :needs_spare
+      }
+    }
+  }
+}

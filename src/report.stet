@@ -1,5 +1,5 @@
 // Words the plan, and what remains to be done.
-import ./planner { Skipped, radio_named }
+import ./planner { Finding, Findings, radio_named }
 import ./safety { Change, Radios }
 import ./site { Number, Site }
 import ./window { Window }
@@ -25,7 +25,7 @@ pub fn remaining(
   radios: Radios,
   failed: Set<Text>,
   went_down: Set<Text>,
-  skipped: Skipped,
+  findings: Findings,
 ) -> List<Text> {
   claim result.is_empty() == every name, number in site.numbering {
     radios.get(name) is some(radio)
@@ -49,7 +49,7 @@ pub fn remaining(
     reason = if planner.obstacle(site, radios, failed, name) is some(obstacle) {
       describe_obstacle(obstacle, radio.reserved)
     } else {
-      circle = if deadlocked.has(name) { describe_circle(skipped.get(name)) } else { "" }
+      circle = if deadlocked.has(name) { describe_circle(findings.get(name)) } else { "" }
       describe_wait(safety.nearby_holders(site, radios, name, number), circle)
     }
 
@@ -77,10 +77,13 @@ fn describe_wait(holders: [Text], circle: Str) -> Text {
   "waits for {holders.join(" and ")}{circle}"
 }
 
-// A circle only has a size if a spare could break it, and it was skipped for lack of time.
-fn describe_circle(size: Int?) -> Text {
-  changes = size else return ", in a circle that needs a spare"
-  ", in a circle whose {changes.with_noun("change", "changes")} don't fit the window"
+fn describe_circle(finding: Finding?) -> Text {
+  match finding {
+    some(:needs_spare) => ", in a circle that needs a spare"
+    some(:too_long(changes)) =>
+      ", in a circle whose {changes.with_noun("change", "changes")} don't fit the window"
+    none => ", in a circle whose turn hasn't come"
+  }
 }
 
 pub fn section(title: Str, lines: [Text]) -> Text {

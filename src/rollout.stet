@@ -3,7 +3,7 @@ import tasks
 import ./controller { Answer, Unreadable }
 import ./journal { Entry }
 import ./losses { Losses }
-import ./planner { Schedule, Skipped }
+import ./planner { Findings, Schedule }
 import ./report
 import ./safety { Change, Radio }
 import ./session { Session }
@@ -27,7 +27,7 @@ pub type Rollout {
   postponed: Map<Text, Entry> = Map(),
   time_held_up: Duration = 0s,  // How long this run has waited for restarts onto unknown numbers.
   is_cut_short: Bool = false,  // The window's end kept it from a planned change, or from that wait.
-  skipped: Skipped = Map(),
+  findings: Findings = Map(),  // From the latest plan, so that the report needs no search.
   in_hand: Text? = none,  // The radio whose change is being carried out.
   last_return: Return? = none,
 }
@@ -62,7 +62,7 @@ pub fn Rollout.run(edit self) {
   if @session.losses.is_at_limit() {
     lost = @session.losses.lost.size.with_noun("radio was", "radios were")
     Console.print("Stopped, because {lost} lost.")
-    if @timing.window is some(window) { _ = @estimate(window) }
+    if @timing.window is some(window) { _ = @estimate(@room_in(window)) }
   } else if @is_cut_short or @postponed.any((_, entry) => @session.may_send(entry)) {
     Console.print("Stopped, because the window is closing.")
   }
@@ -71,7 +71,13 @@ pub fn Rollout.run(edit self) {
 pub fn Rollout.remaining(self) -> List<Text> {
   claim if result.is_empty() { @session.is_done() }
 
-  report.remaining(@session.site, @session.radios(), @failed(), @session.losses.went_down, @skipped)
+  report.remaining(
+    @session.site,
+    @session.radios(),
+    @failed(),
+    @session.losses.went_down,
+    @findings,
+  )
 }
 
 // A radio that didn't take its number, or didn't keep it, isn't restarted again in this run.
@@ -123,17 +129,20 @@ fn Rollout.resume_postponed(edit self) {
 fn Rollout.plan_and_follow(edit self, title: Str) -> Bool {
   window = @timing.window else {
     plan = planner.plan(@session.site, @session.radios(), @failed())
+    @findings = plan.findings
     Console.print("{title}: {report.count_changes(plan.changes)}")
     return @follow(plan.changes)
   }
 
-  Console.print("{title}: {report.count_changes(@estimate(window))}")
+  // The count is what plan would list, so it allows no time for readings.
+  Console.print("{title}: {report.count_changes(@estimate(window.room_at(@settled_at())))}")
   var schedule = @schedule()
   while schedule.next(@session.site, @room_in(window)) is some(batch) {
+    for name, finding in schedule.findings { @findings[name] = finding }
     if not @follow(batch) { return false }
   }
 
-  (@skipped, @is_cut_short) = (schedule.skipped, schedule.is_cut_short)
+  (@findings, @is_cut_short) = (schedule.findings, schedule.is_cut_short)
   true
 }
 
@@ -151,11 +160,11 @@ fn Rollout.has_room(self, changes: Count) -> Bool {
 
 fn Rollout.schedule(self) -> Schedule { Schedule(@session.site, @session.radios(), @failed()) }
 
-// Returns the changes that plan would list now, and keeps its reasons in case the run stops early.
-fn Rollout.estimate(edit self, window: Window) -> List<Change> {
+// Returns the changes that would fit this room, and keeps the findings in case the run stops early.
+fn Rollout.estimate(edit self, room: Int) -> List<Change> {
   var schedule = @schedule()
-  plan = schedule.fill(@session.site, window.room_at(@settled_at()))
-  @skipped = schedule.skipped
+  plan = schedule.fill(@session.site, room)
+  @findings = plan.findings
   plan.changes
 }
 

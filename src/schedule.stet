@@ -3,15 +3,12 @@
 // on.
 part of planner
 
-// For each radio in a circle that didn't fit the window, how many changes that circle has.
-pub type Skipped = Map<Text, Int>
-
 // `groups` has the radios by priority. A group is dropped once nothing more can be done for it.
 pub type Schedule {
   draft: Draft,
   groups: List<List<Text>>,
   ruled_out: Map<Preference, Set<Text>> = Map(),
-  pub readonly skipped: Skipped = Map(),
+  pub readonly findings: Findings = Map(),
   pub readonly is_cut_short: Bool = false,  // A batch was left out for lack of room.
 }
 
@@ -44,7 +41,11 @@ pub fn Schedule.next(edit self, site: Site, room: Int) -> List<Change>? {
   claim if result is some(batch) { batch.size <= room and repays_every_loan(site, batch) }
 
   loop {
-    batch = try @propose(site)
+    batch = @propose(site) else {
+      @note_unbreakable(site)
+      return none
+    }
+
     if batch.size <= room {
       @make(site, batch)
       return batch
@@ -71,6 +72,7 @@ pub fn Schedule.fill(edit self, site: Site, room: Int) -> Plan {
     for change in batch { plan.after[change.radio] = Radio { number: change.to } }
   }
 
+  plan.findings = @findings
   plan
 }
 
@@ -195,6 +197,28 @@ fn Schedule.make(edit self, site: Site, batch: [Change]) {
 fn Schedule.skip(edit self, site: Site, batch: [Change]) {
   borrowers = batch.filter(change => is_loan(site, change)).map(change => change.radio)
   circle = waits_behind(@draft.waits, borrowers)
-  for name, _ in circle { @skipped[name] = batch.size }
+  for name, _ in circle { @findings[name] = :too_long(batch.size) }
   @draft.waits.retain((name, _) => not circle.has(name))
+}
+
+// The circles that are left at the end need a spare, unless a skipped one may be what's keeping a
+// nearby radio on a spare. To tell for sure would take another search, which Ctrl-C has to wait
+// for.
+fn Schedule.note_unbreakable(edit self, site: Site) {
+  var held_up_by = Waits()
+  for name, holders in @draft.waits {
+    for holder in holders { held_up_by.get_or_insert(holder, []).push(name) }
+  }
+
+  left = deadlocked(@draft.waits)
+  for holder, radio in @draft.radios {
+    if not site.spares.has(radio.number) { continue }
+    held_up_by.get_or_insert(holder, [])
+      .extend(left.filter(name => site.neighbors.is_near(name, holder)))
+  }
+
+  behind_skipped = waits_behind(held_up_by, @findings.keys())
+  for name in left {
+    if not behind_skipped.has(name) { @findings[name] = :needs_spare }
+  }
 }
