@@ -231,7 +231,8 @@ and on the old number or the new. Tested:
 - That each wait lasts the whole timeout, and that the lock keeps a second `apply` out.
 - The wait for someone else's restart, and that the changes which it held up are made afterward.
 - That a wait to settle is no longer than it has to be, and is left out if nothing could follow it.
-- That changes are made, the replanning, the report's words and the exit codes.
+- That changes are made, the replanning, the report's words and the exit codes. That includes the
+  clashes that are named, and that a spare is only asked for where a whole plan would leave the radio.
 - What goes first in a window, that nothing comes between a circle's changes, that a plan leaves out
   nothing that would fit, and the minutes that everything would need.
 - That a spare is only lent to a radio in a circular wait, and never if a nearby one is due to get it.
