@@ -6,7 +6,7 @@ import ./losses { Losses }
 import ./planner { Findings, Schedule }
 import ./report
 import ./safety { Change, Radio }
-import ./session { Session }
+import ./session { Request, Session }
 import ./site { Number }
 import ./window { Count, Window }
 
@@ -102,7 +102,7 @@ fn Rollout.resume(edit self) {
     }
 
     Console.print("Resuming a change from an earlier run")
-    _ = @carry_out(entry)
+    _ = @carry_out(Request { entry })
   }
 }
 
@@ -121,7 +121,7 @@ fn Rollout.resume_postponed(edit self) {
   while @next_to_resend() is some(entry) {
     _ = @postponed.swap_remove(entry.radio)
     Console.print("Resuming a change that was held up")
-    _ = @carry_out(@session.as_seen(entry))
+    _ = @carry_out(Request { entry: @session.as_seen(entry) })
   }
 }
 
@@ -170,9 +170,9 @@ fn Rollout.estimate(edit self, room: Int) -> List<Change> {
 
 // Each change that ran out of time or went astray is counted, and each that's confirmed is watched.
 spec fn records_outcomes(losses: Losses) -> Bool {
-  every Rollout.carry_out(_, entry, _, _) returned outcome {
-    (if outcome is :unconfirmed | :astray(_, _) { losses.lost.has(entry.radio) })
-      and if outcome is :confirmed { losses.watched.has(entry.radio) }
+  every Rollout.carry_out(_, request) returned outcome {
+    (if outcome is :unconfirmed | :astray(_, _) { losses.lost.has(request.entry.radio) })
+      and if outcome is :confirmed { losses.watched.has(request.entry.radio) }
   }
 }
 
@@ -180,18 +180,15 @@ spec fn records_outcomes(losses: Losses) -> Bool {
 // lost its limit. In a window the changes are one batch, which is first seen through if it can be,
 // so that nothing comes between.
 fn Rollout.follow(edit self, changes: [Change]) -> Bool {
-  claim before Rollout.carry_out(rollout, _, _, _) { records_outcomes(rollout.session.losses) }
+  claim before Rollout.carry_out(rollout, _) { records_outcomes(rollout.session.losses) }
   claim records_outcomes(@session.losses)
 
   var expected = @session.radios(), is_as_expected = true
   for at, change in changes {
-    // A loan needs room for the rest of its circle too.
-    needed: Count = if planner.is_loan(@session.site, change) { changes.size - at } else { 1 }
-    if not @has_room(needed) { return false }
+    request = @request_for_first(changes[at..])
+    if not @has_room(request.room_needed) { return false }
 
-    revision = @session.reading(change.radio).revision
-    entry = Entry { radio: change.radio, from: change.from, to: change.to, revision }
-    outcome = @carry_out(entry, needed, planner.way_on(@session.site, changes[at..]))
+    outcome = @carry_out(request)
     if outcome is not :overtaken | :too_late { @attempts[change.radio] = change.to }
     if outcome is :unconfirmed | :astray(_, _) {
       @session.count_as_lost(change.radio)
@@ -213,13 +210,22 @@ fn Rollout.follow(edit self, changes: [Change]) -> Bool {
   is_as_expected
 }
 
-// `needed` is how many changes have to fit the window for this one to be made. A new loan also
-// needs its `way` on to its radio's new number.
-fn Rollout.carry_out(edit self, entry: Entry, needed: Count = 1, way: [Change] = []) -> Outcome {
-  @let_settle(entry, needed)
-  Console.print(report.describe(@session.site, entry.change()))
-  @in_hand = entry.radio
-  outcome = @deliver(entry, needed, way) else @await_return(entry)
+// Returns the request for the first of these changes. A loan needs room for the rest of them too.
+fn Rollout.request_for_first(self, changes: [Change]) -> Request {
+  change = changes[0]
+  revision = @session.reading(change.radio).revision
+  Request {
+    entry: Entry { radio: change.radio, from: change.from, to: change.to, revision },
+    room_needed: if planner.is_loan(@session.site, change) { changes.size } else { 1 },
+    way_on: planner.way_on(@session.site, changes),
+  }
+}
+
+fn Rollout.carry_out(edit self, request: Request) -> Outcome {
+  @let_settle(request)
+  Console.print(report.describe(@session.site, request.entry.change()))
+  @in_hand = request.entry.radio
+  outcome = @deliver(request) else @await_return(request.entry)
   @in_hand = none
   Console.print("  {describe(outcome)}")
   outcome
@@ -227,18 +233,20 @@ fn Rollout.carry_out(edit self, entry: Entry, needed: Count = 1, way: [Change] =
 
 // Asks for the change until the controller answers or time runs out. Returns none if it may have
 // been accepted. Asking twice can't restart the radio twice, because the revision is the same.
-fn Rollout.deliver(edit self, entry: Entry, needed: Count, way: [Change]) -> Outcome? {
+fn Rollout.deliver(edit self, request: Request) -> Outcome? {
+  entry = request.entry
   var is_in_doubt = @session.is_open(entry)
   @await_turn(entry.radio)
-  @let_settle(entry, needed)
+  @let_settle(request)
 
   deadline = Clock.monotonic() + @timing.timeout
+  repeated = Request { ..request, room_needed: 1 }
   var asked_at = Clock.monotonic()
   loop {
     // A loan that's in doubt may arrive anyway, so it's repeated even if its circle no longer fits.
-    room: Count = if is_in_doubt { 1 } else { needed }
-    answer = @send(entry, room, way) else {
-      is_closing = not @has_room(room)
+    next = if is_in_doubt { repeated } else { request }
+    answer = @send(next) else {
+      is_closing = not @has_room(next.room_needed)
       if not is_in_doubt {
         return if is_closing { :too_late } else { :overtaken }
       }
@@ -255,7 +263,7 @@ fn Rollout.deliver(edit self, entry: Entry, needed: Count, way: [Change]) -> Out
         // reading to show an earlier change's return.
         @poll()
         @await_turn(entry.radio)
-        @let_settle(entry, room)
+        @let_settle(next)
       }
 
       continue
@@ -287,17 +295,16 @@ fn Rollout.deliver(edit self, entry: Entry, needed: Count, way: [Change]) -> Out
 }
 
 // Returns none if the change wasn't sent.
-fn Rollout.send(edit self, entry: Entry, needed: Count, way: [Change]) -> Answer? {
-  claim before Session.request(_, _, _, _, _, _) {
+fn Rollout.send(edit self, request: Request) -> Answer? {
+  claim before Session.request(_, _, _, _) {
     last Rollout.time_to_settle returned left and left == 0s
   }
 
-  claim after Session.request(_, _, _, _, _, _) returned _ { notes_returns_since(old self) }
+  claim after Session.request(_, _, _, _) returned _ { notes_returns_since(old self) }
 
   if @time_to_settle() > 0s { return none }
   awaited = @awaited()
-  answer =
-    patiently(@timing, () => @session.request(entry, @timing.timeout, @timing.window, needed, way))
+  answer = patiently(@timing, () => @session.request(request, @timing.timeout, @timing.window))
   @note_returns(awaited)
   answer
 }
@@ -313,11 +320,11 @@ fn Rollout.time_to_settle(self) -> Duration {
 }
 
 // Waits for the floor to settle, but only if this change could be sent next.
-fn Rollout.let_settle(self, entry: Entry, needed: Count) {
+fn Rollout.let_settle(self, request: Request) {
   back = @last_return else return
-  if @time_to_settle() == 0s or not @has_room(needed) { return }
-  if @session.change_ahead_of(entry.radio, @timing.timeout) is not none { return }
-  if not @session.may_send(entry) { return }
+  if @time_to_settle() == 0s or not @has_room(request.room_needed) { return }
+  if @session.change_ahead_of(request.entry.radio, @timing.timeout) is not none { return }
+  if not @session.may_send(request.entry) { return }
 
   Console.print("Waiting for {back.radio} to settle")
   sleep(@time_to_settle())

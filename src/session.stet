@@ -9,6 +9,11 @@ import ./safety { Change, Radios }
 import ./site { Number, Site }
 import ./window { Count, Delay, Window, has_room }
 
+// A change to ask for. It's only sent if `room_needed` changes fit the window, counting itself. A
+// new loan also needs its `way_on`: the planned changes, from the loan on, that take its radio to
+// its new number.
+pub data Request { entry: Entry, room_needed: Count = 1, way_on: List<Change> = [] }
+
 // `open` is what the journal holds, oldest first, and `readings` is what the controller last said.
 pub type Session {
   pub readonly site: Site,
@@ -232,21 +237,13 @@ proof fn steady_is_dependable(radios: Radios, readings: Readings, open: [Entry])
 }
 
 // Sends a change once, if a fresh reading shows it to be safe and useful, the run hasn't lost its
-// limit, and the window has room for `needed` changes. Otherwise returns none. A loan is only
-// useful if its `way` on can still be followed. Nothing may print between that reading and the
-// request, since a print can block for any time.
-pub fn Session.request(
-  edit self,
-  entry: Entry,
-  timeout: Duration,
-  window: Window?,
-  needed: Count,
-  way: [Change],
-) -> Answer? {
+// limit, and the window has room. Otherwise returns none. Nothing may print between that reading
+// and the request, since a print can block for any time.
+pub fn Session.request(edit self, request: Request, timeout: Duration, window: Window?) -> Answer? {
   // The window had room at the latest look at the clock, even with time for the slowest reading.
   claim before Controller.request_change(_, _, _, _) {
     last has_room(asked, changes) returned true
-      and changes == needed
+      and changes == request.room_needed
       and if window is some(limit) {
         last Window.slowed_by(given, extra) returned slowed
           and (asked == slowed and given == limit and extra >= old @slowest_reading)
@@ -266,14 +263,14 @@ pub fn Session.request(
   // A loan that isn't in doubt has a way on to its radio's new number, by the latest reading.
   claim before Controller.request_change(_, radio, number, _) {
     (old @site).numbering.get(radio) == number
-      or (last Session.is_open(_, asked) returned true and asked == entry)
+      or (last Session.is_open(_, asked) returned true and asked == request.entry)
       or (last Controller.read returned readings
         and last planner.can_make(_, radios, checked) returned true
-        and checked == way
+        and checked == request.way_on
         and last journal.save(_, _, saved) returned _
         and reservations.accounts_for(radios, readings, saved[..saved.size - 1])
-        and way.first() == entry.change()
-        and any later in way {
+        and request.way_on.first() == request.entry.change()
+        and any later in request.way_on {
           later.radio == radio and (old @site).numbering.get(radio) == later.to
         })
   }
@@ -283,8 +280,10 @@ pub fn Session.request(
   claim before Controller.request_change(_, radio, number, revision) {
     last Controller.read returned readings
       and last journal.save(_, _, saved) returned _
-      and saved.has(Entry { ..entry, waited: none })
-      and (radio == entry.radio and number == entry.to and revision == entry.revision)
+      and saved.has(Entry { ..request.entry, waited: none })
+      and (radio == request.entry.radio
+        and number == request.entry.to
+        and revision == request.entry.revision)
       and is_safe(old @site, readings, saved, radio, number)
   }
 
@@ -303,7 +302,7 @@ pub fn Session.request(
   claim before Controller.request_change(_, radio, _, revision) {
     last Controller.read returned readings
       and readings.get(radio) is some(reading)
-      and (reading.number == entry.from and reading.revision == revision)
+      and (reading.number == request.entry.from and reading.revision == revision)
       and (reading.state is :live and reading.pending_number is none)
   }
 
@@ -321,7 +320,7 @@ pub fn Session.request(
   // No save drops an earlier change, unless its radio was just seen to be back.
   claim before journal.save(_, _, saved) {
     last Controller.read returned readings and every earlier in old @open {
-      keeps(saved, earlier, entry.radio) or is_back(earlier, readings)
+      keeps(saved, earlier, request.entry.radio) or is_back(earlier, readings)
     }
   }
 
@@ -336,6 +335,7 @@ pub fn Session.request(
       or (last journal.save(_, _, saved) returned _ and saved == @open)
   }
 
+  entry = request.entry
   @refresh()
   if @losses.is_at_limit() or not @is_untouched(entry) { return none }
   if @change_ahead_of(entry.radio, timeout) is not none { return none }
@@ -343,20 +343,25 @@ pub fn Session.request(
   // A request that's in doubt is seen through whether it's still useful or not, since it may
   // arrive.
   change = entry.change()
-  if not @is_open(entry) and not planner.is_useful(@site, @radios(), change, way) { return none }
+  if not @is_open(entry) and not planner.is_useful(@site, @radios(), change, request.way_on) {
+    return none
+  }
 
   earlier = copy @open
   sent = Entry { ..entry, waited: none }
   open = earlier.filter(other => not other.is_same_change(entry)) + [sent]
   radios = reservations.radios_from(@readings, open)
   slowed = window.map(limit => limit.slowed_by(@slowest_reading))
-  if not safety.allows(@site, radios, change) or not has_room(slowed, needed) { return none }
+  if not safety.allows(@site, radios, change) or not has_room(slowed, request.room_needed) {
+    return none
+  }
+
   proof steady_is_dependable(radios, @readings, open)
 
   @store(open)
 
   // A slow disk may have used up the time.
-  if not has_room(slowed, needed) {
+  if not has_room(slowed, request.room_needed) {
     @store(earlier)
     return none
   }
