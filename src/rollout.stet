@@ -106,9 +106,11 @@ fn Rollout.resume(edit self) {
   }
 }
 
+fn Rollout.postpone(edit self, entry: Entry) { @postponed[entry.radio] = entry }
+
 fn Rollout.postpone_if_held_up(edit self, entry: Entry) -> Bool {
   if @session.restarts_holding_up(entry).is_empty() { return false }
-  @postponed[entry.radio] = entry
+  @postpone(entry)
   true
 }
 
@@ -221,77 +223,96 @@ fn Rollout.request_for_first(self, changes: [Change]) -> Request {
   }
 }
 
+// Sees a change through, and prints it and how it ended.
 fn Rollout.carry_out(edit self, request: Request) -> Outcome {
+  // This wait comes first, so that it's printed between the two changes that it separates.
   @let_settle(request)
   Console.print(report.describe(@session.site, request.entry.change()))
   @in_hand = request.entry.radio
-  outcome = @deliver(request) else @await_return(request.entry)
+  outcome = @deliver(request)
   @in_hand = none
   Console.print("  {describe(outcome)}")
   outcome
 }
 
-// Asks for the change until the controller answers or time runs out. Returns none if it may have
-// been accepted. Asking twice can't restart the radio twice, because the revision is the same.
-fn Rollout.deliver(edit self, request: Request) -> Outcome? {
-  entry = request.entry
-  var is_in_doubt = @session.is_open(entry)
-  @await_turn(entry.radio)
-  @let_settle(request)
+// The time for asking only starts when it's this change's turn.
+fn Rollout.deliver(edit self, request: Request) -> Outcome {
+  is_in_doubt = @session.is_open(request.entry)
+  @await_turn(request)
 
-  deadline = Clock.monotonic() + @timing.timeout
-  repeated = Request { ..request, room_needed: 1 }
-  var asked_at = Clock.monotonic()
+  now = Clock.monotonic()
+  deadline = now + @timing.timeout
+  if is_in_doubt { @repeat(request, now, deadline) } else { @ask(request, deadline) }
+}
+
+// Asks for a new change, and again until the deadline while the controller is busy. Nothing can
+// have come of it yet, so it may still be called off.
+fn Rollout.ask(edit self, request: Request, deadline: MonotonicTime) -> Outcome {
   loop {
-    // A loan that's in doubt may arrive anyway, so it's repeated even if its circle no longer fits.
-    next = if is_in_doubt { repeated } else { request }
-    answer = @send(next) else {
-      is_closing = not @has_room(next.room_needed)
-      if not is_in_doubt {
-        return if is_closing { :too_late } else { :overtaken }
-      }
+    answer = @send(request) else {
+      return if @has_room(request.room_needed) { :overtaken } else { :too_late }
+    }
 
-      if is_closing { @postponed[entry.radio] = entry }
-      if not @postpone_if_held_up(entry) { return none }
+    now = Clock.monotonic()
+    match answer {
+      :accepted => break
+      :busy(_) if now < deadline => pause(@timing)
+      :busy(reason) | :refused(reason) => return :not_taken(reason)
+      :unknown(reason) => {
+        Console.print("  no clear answer from the controller: {reason}")
+        if now >= deadline { break }
+        pause(@timing)
+        return @repeat(request, now, deadline)
+      }
+    }
+  }
+
+  @await_return(request.entry)
+}
+
+// Repeats a request in doubt until the deadline. It may arrive at any time, so it's never called
+// off. Asking twice can't restart the radio twice, because the revision is the same.
+fn Rollout.repeat(
+  edit self,
+  original: Request,
+  in_doubt_since: MonotonicTime,
+  deadline: MonotonicTime,
+) -> Outcome {
+  // A loan may arrive anyway, so it's repeated even if the rest of its circle no longer fits.
+  request = Request { ..original, room_needed: 1 }
+  var asked_at = in_doubt_since
+  loop {
+    answer = @send(request) else {
+      if not @has_room(1) { @postpone(request.entry) }
+      if not @postpone_if_held_up(request.entry) { break }
 
       // No other radio may restart until the last request has had its time, so keep trying.
-      if Clock.monotonic() - asked_at >= @timing.timeout { return @give_up_on(entry) }
-      if @timing.settle == 0s {
-        pause(@timing)
-      } else {
-        // `send` takes no reading until the floor has settled, and it would be too late for its
-        // reading to show an earlier change's return.
-        @poll()
-        @await_turn(entry.radio)
-        @let_settle(next)
-      }
-
+      if Clock.monotonic() - asked_at >= @timing.timeout { return @give_up_on(request.entry) }
+      @pause_while_held_up(request)
       continue
     }
 
-    _ = @postponed.swap_remove(entry.radio)
     asked_at = Clock.monotonic()
-    is_late = asked_at >= deadline
     match answer {
-      :accepted => return none
-      :unknown(reason) => {
-        if not is_in_doubt {
-          Console.print("  no clear answer from the controller: {reason}")
-        }
-
-        is_in_doubt = true
-        if is_late { return none }
-      }
-      :busy(_) if not is_late => {}
+      :busy(_) | :unknown(_) if asked_at < deadline => pause(@timing)
+      :accepted | :unknown(_) => break
       :busy(reason) | :refused(reason) => {
-        if not is_in_doubt { return :not_taken(reason) }
         Console.print("  the controller didn't take it again: {reason}")
-        return none
+        break
       }
     }
-
-    pause(@timing)
   }
+
+  @await_return(request.entry)
+}
+
+// The next `send` reads the radios, which is enough if nothing has to settle. Otherwise they're
+// read here too: `send` reads nothing while the floor settles, and if its own reading were the
+// first to show an earlier change's return, the request would follow that at once.
+fn Rollout.pause_while_held_up(edit self, request: Request) {
+  if @timing.settle == 0s { return pause(@timing) }
+  @poll()
+  @await_turn(request)
 }
 
 // Returns none if the change wasn't sent.
@@ -306,6 +327,7 @@ fn Rollout.send(edit self, request: Request) -> Answer? {
   awaited = @awaited()
   answer = patiently(@timing, () => @session.request(request, @timing.timeout, @timing.window))
   @note_returns(awaited)
+  if answer is not none { _ = @postponed.swap_remove(request.entry.radio) }
   answer
 }
 
@@ -354,11 +376,15 @@ fn Rollout.note_returns(edit self, awaited: [Entry]) {
   }
 }
 
-fn Rollout.await_turn(edit self, radio: Text) {
-  while @session.change_ahead_of(radio, @timing.timeout) is some(earlier) {
+// Waits for the other radios' changes that are ahead of this one, and then for any of those radios
+// that came back to settle.
+fn Rollout.await_turn(edit self, request: Request) {
+  while @session.change_ahead_of(request.entry.radio, @timing.timeout) is some(earlier) {
     Console.print("  waiting for an earlier change to {earlier.radio}")
     _ = @await_return(earlier)
   }
+
+  @let_settle(request)
 }
 
 // The time starts again when the restart is first seen to have begun.
