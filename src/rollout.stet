@@ -5,7 +5,7 @@ import ./journal { Entry }
 import ./losses { Losses }
 import ./planner { Findings, Schedule }
 import ./report
-import ./safety { Change, Radio }
+import ./safety { Change, Radio, Radios }
 import ./session { Request, Session }
 import ./site { Number }
 import ./window { Count, Window }
@@ -178,38 +178,51 @@ spec fn records_outcomes(losses: Losses) -> Bool {
   }
 }
 
-// Returns false if a change doesn't fit the window, any radio isn't as expected, or the run has
-// lost its limit. In a window the changes are one batch, which is first seen through if it can be,
-// so that nothing comes between.
+// Records what a planned change's outcome means for the rest of the run.
+fn Rollout.record(edit self, change: Change, outcome: Outcome) {
+  if outcome is not :overtaken | :too_late { @attempts[change.radio] = change.to }
+  if outcome is :unconfirmed | :astray(_, _) { @session.count_as_lost(change.radio) }
+  if outcome is :confirmed { @session.watch(change.radio) }
+}
+
+// Makes these changes in order. Returns false if it's time to plan again.
 fn Rollout.follow(edit self, changes: [Change]) -> Bool {
   claim before Rollout.carry_out(rollout, _) { records_outcomes(rollout.session.losses) }
   claim records_outcomes(@session.losses)
 
-  var expected = @session.radios(), is_as_expected = true
+  var expected = @session.radios(), went_as_planned = true
   for at, change in changes {
     request = @request_for_first(changes[at..])
     if not @has_room(request.room_needed) { return false }
 
     outcome = @carry_out(request)
-    if outcome is not :overtaken | :too_late { @attempts[change.radio] = change.to }
-    if outcome is :unconfirmed | :astray(_, _) {
-      @session.count_as_lost(change.radio)
-      return false
-    }
-
-    if outcome is :confirmed { @session.watch(change.radio) }
-    if @session.losses.is_at_limit() { return false }
-
+    @record(change, outcome)
     expected[change.radio] = Radio { number: change.to }
-    radios = @session.radios()
-    if radios != expected {
-      if @timing.window is none or outcome is not :confirmed { return false }
-      if not planner.can_make(@session.site, radios, changes[at + 1..]) { return false }
-      (expected, is_as_expected) = (radios, false)
+    match @course_after(outcome, expected, changes[at + 1..]) {
+      :as_planned => {}
+      :finish_batch(actual) => (expected, went_as_planned) = (actual, false)
+      :leave_plan => return false
     }
   }
 
-  is_as_expected
+  went_as_planned
+}
+
+// What to do after a planned change.
+type Course =
+  | as_planned
+  | finish_batch(actual: Radios)  // The radios aren't as expected, but the batch can still be made.
+  | leave_plan
+
+// In a window, the `rest` of the changes are one batch. That's seen through before the run plans
+// again, if it can be, so that nothing comes between a circle's changes.
+fn Rollout.course_after(self, outcome: Outcome, expected: Radios, rest: [Change]) -> Course {
+  if outcome is :unconfirmed | :astray(_, _) or @session.losses.is_at_limit() { return :leave_plan }
+
+  actual = @session.radios()
+  if actual == expected { return :as_planned }
+  if @timing.window is none or outcome is not :confirmed { return :leave_plan }
+  if planner.can_make(@session.site, actual, rest) { :finish_batch(actual) } else { :leave_plan }
 }
 
 // Returns the request for the first of these changes. A loan needs room for the rest of them too.
