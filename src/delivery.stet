@@ -37,18 +37,18 @@ fn Rollout.deliver(edit self, request: Request) -> Outcome {
 fn Rollout.ask(edit self, request: Request, deadline: MonotonicTime) -> Outcome {
   loop {
     answer = @send(request) else {
-      return if @has_room(request.room_needed) { :overtaken } else { :too_late }
+      return if @fits_once_settled(request.room_needed) { :overtaken } else { :too_late }
     }
 
     now = Clock.monotonic()
     match answer {
       :accepted => break
-      :busy(_) if now < deadline => pause(@timing)
+      :busy(_) if now < deadline => @pause()
       :busy(reason) | :refused(reason) => return :not_taken(reason)
       :unknown(reason) => {
         Console.print("  no clear answer from the controller: {reason}")
         if now >= deadline { break }
-        pause(@timing)
+        @pause()
         return @repeat(request, now, deadline)
       }
     }
@@ -70,7 +70,7 @@ fn Rollout.repeat(
   var asked_at = in_doubt_since
   loop {
     answer = @send(request) else {
-      if not @has_room(1) { @postpone(request.entry) }
+      if not @fits_once_settled(1) { @postpone(request.entry) }
       if not @postpone_if_held_up(request.entry) { break }
 
       // No other radio may restart until the last request has had its time, so keep trying.
@@ -81,7 +81,7 @@ fn Rollout.repeat(
 
     asked_at = Clock.monotonic()
     match answer {
-      :busy(_) | :unknown(_) if asked_at < deadline => pause(@timing)
+      :busy(_) | :unknown(_) if asked_at < deadline => @pause()
       :accepted | :unknown(_) => break
       :busy(reason) | :refused(reason) => {
         Console.print("  the controller didn't take it again: {reason}")
@@ -97,7 +97,7 @@ fn Rollout.repeat(
 // read here too: `send` reads nothing while the floor settles, and if its own reading were the
 // first to show an earlier change's return, the request would follow that at once.
 fn Rollout.pause_while_held_up(edit self, request: Request) {
-  if @timing.settle == 0s { return pause(@timing) }
+  if @timing.settle == 0s { return @pause() }
   @poll()
   @await_turn(request)
 }
@@ -105,15 +105,13 @@ fn Rollout.pause_while_held_up(edit self, request: Request) {
 // Makes one request, if the floor has settled and the session allows it. Returns none if it wasn't
 // sent.
 fn Rollout.send(edit self, request: Request) -> Answer? {
-  claim before Session.request(_, _, _, _) {
-    last Rollout.time_to_settle returned left and left == 0s
-  }
+  claim before Session.request(_, _, _) { last Rollout.time_to_settle returned left and left == 0s }
 
-  claim after Session.request(_, _, _, _) returned _ { notes_returns_since(old self) }
+  claim after Session.request(_, _, _) returned _ { notes_returns_since(old self) }
 
   if @time_to_settle() > 0s { return none }
   awaited = @awaited()
-  answer = patiently(@timing, () => @session.request(request, @timing.timeout, @timing.window))
+  answer = patiently(@timing.timeout, @poll_interval, () => @session.request(request, @timing))
   @note_returns(awaited)
   if answer is not none { _ = @postponed.swap_remove(request.entry.radio) }
   answer

@@ -18,10 +18,10 @@ import ./losses { LossLimit }
 import ./planner { Plan, Schedule }
 import ./report
 import ./reservations
-import ./rollout { Interrupted, Rollout, Timing }
+import ./rollout { Interrupted, Rollout }
 import ./session { Session }
 import ./site { Site }
-import ./window { Delay, Interval, Window }
+import ./timing { Delay, Interval, Timing, endless }
 
 // Every change and every save goes through the functions whose claims cover it.
 claim never uses Controller.request_change except [Session.request]
@@ -106,20 +106,18 @@ fn load_site(path: Path, idle: [Text]) -> Site {
   loaded
 }
 
-// Returns the window that a command line asks for, if it does.
-fn window_from(
+fn timing_from(
   start: Moment,
   until: Moment?,
   timeout: Interval,
   restart_time: Interval?,
   settle: Delay,
-) -> Window? {
-  end = try until
-  if end <= start {
+) -> Timing {
+  if until is some(end) and end <= start {
     fail BadInput { message: "--until has to be after the window's start" }
   }
 
-  Window { until: end, timeout, restart_time: restart_time else timeout, settle }
+  Timing { timeout, restart_time: restart_time else timeout, settle, until }
 }
 
 fn connect() -> Controller {
@@ -135,7 +133,7 @@ fn check(site: Site) -> Exit {
 fn preview(
   site: Site,
   start: Moment,
-  window: Window?,
+  timing: Timing,
   controller: Controller,
   folder: Path,
 ) -> Exit {
@@ -153,17 +151,17 @@ fn preview(
   }
 
   radios = reservations.radios_from(readings, open)
-  limit = window else return print_plan(site, planner.plan(site, radios, Set()))
+  if not timing.has_window() { return print_plan(site, planner.plan(site, radios, Set())) }
 
-  var schedule = Schedule(site, radios, Set()), endless = copy schedule
-  var plan = schedule.fill(site, limit.room_at(start))
-  if not schedule.is_cut_short { return print_plan(site, plan) }
+  var schedule = Schedule(site, radios, Set()), unlimited = copy schedule
+  var plan = schedule.fill(site, timing.room_at(start))
+  if not schedule.has_left_out_batch { return print_plan(site, plan) }
 
   // The whole plan also knows about the circles that a skipped one left in doubt.
-  whole = endless.fill(site, Int.max_value())
+  whole = unlimited.fill(site, endless)
   for name, finding in whole.findings { _ = plan.findings.get_or_insert(name, finding) }
   exit = print_plan(site, plan)
-  Console.print(report.time_needed(limit, whole.changes))
+  Console.print(report.time_needed(timing, whole.changes))
   exit
 }
 
@@ -179,7 +177,7 @@ fn print_plan(site: Site, plan: Plan) -> Exit {
 
 fn renumber(
   take site: Site,
-  window: Window?,
+  timing: Timing,
   take controller: Controller,
   options: ApplyOptions,
 ) -> Exit {
@@ -188,8 +186,7 @@ fn renumber(
 
   folder = options.state.path()
   _lock = journal.lock(folder)
-  timing = Timing { timeout: options.timeout, poll: options.poll, settle: options.settle, window }
-  var rollout = Rollout(Session(site, controller, folder, options.max_lost), timing)
+  var rollout = Rollout(Session(site, controller, folder, options.max_lost), timing, options.poll)
   rollout.run() catch e {
     _ = print_remaining(rollout, "Stopped early. Remaining, as last seen:")
     fail e
@@ -216,19 +213,19 @@ fn run(command: Command) -> Exit {
     :check(file) => check(load_site(file.path(), []))
     :plan(file, options) => {
       start = options.from else Clock.now()
-      window =
-        window_from(start, options.until, options.timeout, options.restart_time, options.settle)
-      preview(load_site(file.path(), options.idle), start, window, connect(), options.state.path())
+      timing =
+        timing_from(start, options.until, options.timeout, options.restart_time, options.settle)
+      preview(load_site(file.path(), options.idle), start, timing, connect(), options.state.path())
     }
     :apply(file, options) => {
-      window = window_from(
+      timing = timing_from(
         Clock.now(),
         options.until,
         options.timeout,
         options.restart_time,
         options.settle,
       )
-      renumber(load_site(file.path(), options.idle), window, connect(), options)
+      renumber(load_site(file.path(), options.idle), timing, connect(), options)
     }
   }
 }

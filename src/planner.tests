@@ -1,4 +1,5 @@
 import ./site
+import ./timing { endless }
 import ./worlds { Area, World, row }
 
 fn radios_of(world: World, down: [Int] = []) -> Radios {
@@ -222,8 +223,6 @@ test "each planned loan has a way on that can be followed, without the plan's ot
 }
 
 // ## Within a window
-
-const endless = Int.max_value()
 
 fn plan_within(world: World, room: Int, down: [Int] = []) -> Plan {
   site = site.parse(world.site_file())

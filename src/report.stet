@@ -2,7 +2,7 @@
 import ./planner { Finding, Findings, radio_named }
 import ./safety { Change, Radios }
 import ./site { Number, Site }
-import ./window { Window }
+import ./timing { Timing }
 
 pub fn describe(site: Site, change: Change) -> Text {
   is_borrowed = site.spares.has(change.to) and site.numbering.get(change.radio) != change.to
@@ -12,9 +12,9 @@ pub fn describe(site: Site, change: Change) -> Text {
 
 pub fn count_changes(changes: [Change]) -> Text { changes.size.with_noun("change", "changes") }
 
-pub fn time_needed(window: Window, changes: [Change]) -> Text {
+pub fn time_needed(timing: Timing, changes: [Change]) -> Text {
   subject = if changes.size == 1 { "The" } else { "All" }
-  minutes = window.minutes_for(changes.size).with_noun("minute", "minutes")
+  minutes = timing.minutes_for(changes.size).with_noun("minute", "minutes")
   "{subject} {count_changes(changes)} would need {minutes}."
 }
 

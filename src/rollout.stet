@@ -10,9 +10,7 @@ import ./report
 import ./safety { Change, Radio, Radios }
 import ./session { Request, Session }
 import ./site { Number }
-import ./window { Count, Window }
-
-pub data Timing { timeout: Duration, poll: Duration, settle: Duration, window: Window? }
+import ./timing { Count, Timing }
 
 pub data Interrupted {}
 
@@ -22,19 +20,20 @@ pub data Interrupted {}
 pub type Rollout {
   pub readonly session: Session,
   timing: Timing,
+  poll_interval: Duration,
   attempts: Map<Text, Number> = Map(),
   postponed: Map<Text, Entry> = Map(),
   time_held_up: Duration = 0s,  // How long this run has waited for restarts onto unknown numbers.
-  is_cut_short: Bool = false,  // The window's end kept it from a planned change, or from that wait.
+  was_stopped_by_window: Bool = false,  // Its end kept the run from a planned change, or that wait.
   findings: Findings = Map(),  // From the latest plan, so that the report needs no search.
   in_hand: Text? = none,  // The radio whose change is being carried out.
   last_return: Return? = none,
 }
   claim every method { @session.losses.keeps((old @session).losses) }
 
-pub fn Rollout.new(take session: Session, timing: Timing) -> Rollout {
+pub fn Rollout.new(take session: Session, timing: Timing, poll_interval: Duration) -> Rollout {
   attempts = Map.of(session.to_resume(), entry => (entry.radio, entry.to))
-  Rollout { session, timing, attempts }
+  Rollout { session, timing, poll_interval, attempts }
 }
 
 pub fn Rollout.run(edit self) {
@@ -52,8 +51,8 @@ pub fn Rollout.run(edit self) {
   if @session.losses.is_at_limit() {
     lost = @session.losses.lost.size.with_noun("radio was", "radios were")
     Console.print("Stopped, because {lost} lost.")
-    if @timing.window is some(window) { _ = @estimate(@room_in(window)) }
-  } else if @is_cut_short or @postponed.any((_, entry) => @session.may_send(entry)) {
+    if @timing.has_window() { _ = @estimate(@room_once_settled()) }
+  } else if @was_stopped_by_window or @postponed.any((_, entry) => @session.may_send(entry)) {
     Console.print("Stopped, because the window is closing.")
   }
 }
@@ -105,7 +104,7 @@ fn Rollout.postpone_if_held_up(edit self, entry: Entry) -> Bool {
 }
 
 fn Rollout.next_to_resend(self) -> Entry? {
-  if not @has_room(1) { return none }
+  if not @fits_once_settled(1) { return none }
   @postponed.values().first_where(entry => @session.may_send(entry))
 }
 
@@ -119,7 +118,7 @@ fn Rollout.resume_postponed(edit self) {
 
 // Returns false if it's time to plan again.
 fn Rollout.plan_and_follow(edit self, title: Str) -> Bool {
-  window = @timing.window else {
+  if not @timing.has_window() {
     plan = planner.plan(@session.site, @session.radios(), @failed())
     @findings = plan.findings
     Console.print("{title}: {report.count_changes(plan.changes)}")
@@ -127,28 +126,24 @@ fn Rollout.plan_and_follow(edit self, title: Str) -> Bool {
   }
 
   // The count is what plan would list, so it allows no time for readings.
-  Console.print("{title}: {report.count_changes(@estimate(window.room_at(@settled_at())))}")
+  Console.print("{title}: {report.count_changes(@estimate(@timing.room_at(@settled_at())))}")
   var schedule = @schedule()
-  while schedule.next(@session.site, @room_in(window)) is some(batch) {
+  while schedule.next(@session.site, @room_once_settled()) is some(batch) {
     for name, finding in schedule.findings { @findings[name] = finding }
     if not @follow(batch) { return false }
   }
 
-  (@findings, @is_cut_short) = (schedule.findings, schedule.is_cut_short)
+  (@findings, @was_stopped_by_window) = (schedule.findings, schedule.has_left_out_batch)
   true
 }
 
-// Returns how many changes fit, if the first is requested as soon as the floor has settled. Each
-// later request also has to wait for a reading of the radios.
-fn Rollout.room_in(self, window: Window) -> Int {
-  window.slowed_by(@session.slowest_reading).room_at(@settled_at())
+// Returns how many changes fit the window, if the first is requested as soon as the floor has
+// settled.
+fn Rollout.room_once_settled(self) -> Int {
+  @session.allow_for_readings(@timing).room_at(@settled_at())
 }
 
-fn Rollout.settled_at(self) -> Moment { Clock.now() + @time_to_settle() }
-
-fn Rollout.has_room(self, changes: Count) -> Bool {
-  if @timing.window is some(window) { changes <= @room_in(window) } else { true }
-}
+fn Rollout.fits_once_settled(self, changes: Count) -> Bool { changes <= @room_once_settled() }
 
 fn Rollout.schedule(self) -> Schedule { Schedule(@session.site, @session.radios(), @failed()) }
 
@@ -183,7 +178,7 @@ fn Rollout.follow(edit self, changes: [Change]) -> Bool {
   var expected = @session.radios(), went_as_planned = true
   for at, change in changes {
     request = @request_for_first(changes[at..])
-    if not @has_room(request.room_needed) { return false }
+    if not @fits_once_settled(request.room_needed) { return false }
 
     outcome = @carry_out(request)
     @record(change, outcome)
@@ -211,7 +206,7 @@ fn Rollout.course_after(self, outcome: Outcome, expected: Radios, rest: [Change]
 
   actual = @session.radios()
   if actual == expected { return :as_planned }
-  if @timing.window is none or outcome is not :confirmed { return :leave_plan }
+  if not @timing.has_window() or outcome is not :confirmed { return :leave_plan }
   if planner.can_make(@session.site, actual, rest) { :finish_batch(actual) } else { :leave_plan }
 }
 
@@ -235,11 +230,11 @@ fn Rollout.await_unknown_restarts(edit self) -> Bool {
   for _, entry in @postponed { restarting.extend(@session.restarts_holding_up(entry)) }
   if restarting.is_empty() or @time_held_up >= @timing.timeout { return false }
 
-  if @has_room(1) {
+  if @fits_once_settled(1) {
     Console.print("Waiting for {restarting.keys().sorted().join(" and ")} to return")
   }
 
-  while @has_room(1) {
+  while @fits_once_settled(1) {
     since = Clock.monotonic()
     @poll()
     @time_held_up += Clock.monotonic() - since
@@ -247,32 +242,36 @@ fn Rollout.await_unknown_restarts(edit self) -> Bool {
     if @time_held_up >= @timing.timeout { return false }
   }
 
-  @is_cut_short = true
+  @was_stopped_by_window = true
   false
 }
 
 fn Rollout.poll(edit self) {
   claim after Session.refresh(_) returned _ { notes_returns_since(old self) }
 
-  pause(@timing)
+  @pause()
   awaited = @awaited()
-  patiently(@timing, () => @session.refresh())
+  patiently(@timing.timeout, @poll_interval, () => @session.refresh())
   @note_returns(awaited)
 }
 
 // Rides out a controller that can't be read for a while.
-fn patiently<T: Owned, E>(timing: Timing, action: fn() -> T fails Unreadable | E) -> T {
-  deadline = Clock.monotonic() + timing.timeout
+fn patiently<T: Owned, E>(
+  timeout: Duration,
+  poll_interval: Duration,
+  action: fn() -> T fails Unreadable | E,
+) -> T {
+  deadline = Clock.monotonic() + timeout
   loop {
     return action() catch Unreadable(e) {
       if Clock.monotonic() >= deadline { fail e }
-      pause(timing)
+      sleep(poll_interval)
       continue
     }
   }
 }
 
-fn pause(timing: Timing) { sleep(timing.poll) }
+fn Rollout.pause(self) { sleep(@poll_interval) }
 
 fn sleep(time: Duration) {
   if tasks.sleep(time) is not :woke { fail Interrupted {} }

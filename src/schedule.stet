@@ -9,7 +9,7 @@ pub type Schedule {
   groups: List<List<Text>>,
   ruled_out: Map<Preference, Set<Text>> = Map(),
   pub readonly findings: Findings = Map(),
-  pub readonly is_cut_short: Bool = false,  // A batch was left out for lack of room.
+  pub readonly has_left_out_batch: Bool = false,  // There was no room for it.
 }
 
 pub fn Schedule.new(site: Site, radios: Radios, failed: Set<Text>) -> Schedule {
@@ -51,7 +51,7 @@ pub fn Schedule.next(edit self, site: Site, room: Int) -> List<Change>? {
       return batch
     }
 
-    @is_cut_short = true
+    @has_left_out_batch = true
     if batch.size == 1 {
       // Nothing more will fit, so this only serves to measure the circles that come after it.
       @make(site, batch)

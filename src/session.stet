@@ -7,7 +7,7 @@ import ./planner
 import ./reservations { is_back }
 import ./safety { Change, Radios }
 import ./site { Number, Site }
-import ./window { Count, Delay, Window, has_room }
+import ./timing { Count, Delay, Timing }
 
 // A change to ask for. It's only sent if `room_needed` changes fit the window, counting itself. A
 // new loan also needs its `way_on`: the planned changes, from the loan on, that take its radio to
@@ -19,7 +19,7 @@ pub type Session {
   pub readonly site: Site,
   pub readonly open: List<Entry>,
   pub readonly losses: Losses,
-  pub readonly slowest_reading: Delay = 0s,
+  slowest_reading: Delay = 0s,
   readings: Readings,
   controller: Controller,
   folder: Path,
@@ -79,6 +79,11 @@ pub fn Session.clashes_with(self, radio: Text) -> List<Text> {
   @readings.keys()
     .filter(other => @reading(other).number == number and @site.neighbors.is_near(radio, other))
     .sorted()
+}
+
+// The radios are read before each request, so each change but the last needs time for that too.
+pub fn Session.allow_for_readings(self, timing: Timing) -> Timing {
+  timing.slowed_by(@slowest_reading)
 }
 
 pub fn Session.is_open(self, entry: Entry) -> Bool {
@@ -239,15 +244,13 @@ proof fn steady_is_dependable(radios: Radios, readings: Readings, open: [Entry])
 // Sends a change once, if a fresh reading shows it to be safe and useful, the run hasn't lost its
 // limit, and the window has room. Otherwise returns none. Nothing may print between that reading
 // and the request, since a print can block for any time.
-pub fn Session.request(edit self, request: Request, timeout: Duration, window: Window?) -> Answer? {
+pub fn Session.request(edit self, request: Request, timing: Timing) -> Answer? {
   // The window had room at the latest look at the clock, even with time for the slowest reading.
   claim before Controller.request_change(_, _, _, _) {
-    last has_room(asked, changes) returned true
+    last Timing.fits_now(asked, changes) returned true
       and changes == request.room_needed
-      and if window is some(limit) {
-        last Window.slowed_by(given, extra) returned slowed
-          and (asked == slowed and given == limit and extra >= old @slowest_reading)
-      }
+      and last Timing.slowed_by(given, extra) returned slowed
+      and (asked == slowed and given == timing and extra >= old @slowest_reading)
   }
 
   // The run has lost fewer radios than its limit, counting any that the latest reading shows down.
@@ -311,7 +314,7 @@ pub fn Session.request(edit self, request: Request, timeout: Duration, window: W
     last Controller.read returned readings
       and last journal.save(_, _, saved) returned _
       and every other in saved {
-        other.radio == radio or is_out_of_time(other, readings, timeout)
+        other.radio == radio or is_out_of_time(other, readings, timing.timeout)
       }
   }
 
@@ -338,7 +341,7 @@ pub fn Session.request(edit self, request: Request, timeout: Duration, window: W
   entry = request.entry
   @refresh()
   if @losses.is_at_limit() or not @is_untouched(entry) { return none }
-  if @change_ahead_of(entry.radio, timeout) is not none { return none }
+  if @change_ahead_of(entry.radio, timing.timeout) is not none { return none }
 
   // A request that's in doubt is seen through whether it's still useful or not, since it may
   // arrive.
@@ -351,8 +354,8 @@ pub fn Session.request(edit self, request: Request, timeout: Duration, window: W
   sent = Entry { ..entry, waited: none }
   open = earlier.filter(other => not other.is_same_change(entry)) + [sent]
   radios = reservations.radios_from(@readings, open)
-  slowed = window.map(limit => limit.slowed_by(@slowest_reading))
-  if not safety.allows(@site, radios, change) or not has_room(slowed, request.room_needed) {
+  slowed = @allow_for_readings(timing)
+  if not safety.allows(@site, radios, change) or not slowed.fits_now(request.room_needed) {
     return none
   }
 
@@ -361,7 +364,7 @@ pub fn Session.request(edit self, request: Request, timeout: Duration, window: W
   @store(open)
 
   // A slow disk may have used up the time.
-  if not has_room(slowed, request.room_needed) {
+  if not slowed.fits_now(request.room_needed) {
     @store(earlier)
     return none
   }

@@ -15,10 +15,12 @@ fn Rollout.time_to_settle(self) -> Duration {
   max(@timing.settle - (Clock.monotonic() - back.seen_at), 0s)
 }
 
+fn Rollout.settled_at(self) -> Moment { Clock.now() + @time_to_settle() }
+
 // Waits for the floor to settle, but only if this change could be sent next.
 fn Rollout.let_settle(self, request: Request) {
   back = @last_return else return
-  if @time_to_settle() == 0s or not @has_room(request.room_needed) { return }
+  if @time_to_settle() == 0s or not @fits_once_settled(request.room_needed) { return }
   if @session.change_ahead_of(request.entry.radio, @timing.timeout) is not none { return }
   if not @session.may_send(request.entry) { return }
 
