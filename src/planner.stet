@@ -1,5 +1,5 @@
 // Orders the changes that take the radios from where they are to the new numbering.
-part schedule
+part loans, schedule
 
 import graph
 import ./safety { Change, Radio, Radios }
@@ -30,13 +30,6 @@ type Draft { radios: Radios, waits: Waits, changes: List<Change> = [] }
   claim every at, change in @changes {
     @radios.get(change.radio) is some(radio) and is_taken_to(@changes, at, radio.number)
   }
-
-// The change at this position, or a later one to the same radio, gives it the number.
-spec fn is_taken_to(changes: [Change], at: Int, number: Number) -> Bool {
-  any later in at..changes.size {
-    0 <= at and changes[later].radio == changes[at].radio and changes[later].to == number
-  }
-}
 
 // Every radio that the draft changes ends on its new number.
 spec fn Draft.is_settled(self, site: Site) -> Bool {
@@ -138,16 +131,6 @@ pub fn deadlocked(waits: Waits) -> List<Text> {
 
   names.sort()
   names.sorted_by(name => -(degree.get(name) else panic("a radio in a circle has a wait")))
-}
-
-// Whether the change takes its radio to its new number, or else out of a circular wait, as the
-// first step of a `way` to that number that can still be followed.
-pub fn is_useful(site: Site, radios: Radios, change: Change, way: [Change]) -> Bool {
-  if not is_loan(site, change) { return true }
-  deadlocked(find_waits(site, radios, Set())).has(change.radio)
-    and way.first() == change
-    and way.any(later => later.radio == change.radio and not is_loan(site, later))
-    and can_make(site, radios, way)
 }
 
 // Which deadlocked radio is offered a spare first. The most entangled usually costs the fewest
@@ -255,9 +238,7 @@ fn Draft.break_circle(edit self, site: Site, edit ruled_out: Map<Preference, Set
 // Plans as much of the renumbering as it can, without restarting any radio that's in `failed`.
 pub fn plan(site: Site, radios: Radios, failed: Set<Text>) -> Plan {
   // A radio that's given a spare is given its new number later in the same plan.
-  claim every at, change in result.changes {
-    site.numbering.get(change.radio) is some(number) and is_taken_to(result.changes, at, number)
-  }
+  claim repays_every_loan(site, result.changes)
 
   var draft = Draft { radios, waits: find_waits(site, radios, failed) }
   draft.finish_ready(site)

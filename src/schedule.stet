@@ -28,13 +28,6 @@ fn with_awaited(waits: Waits, names: [Text]) -> List<Text> {
   Set.of(names + waits.keys().filter(name => behind.has(name))).keys()
 }
 
-// Each radio that these changes move ends on its new number.
-pub spec fn repays_every_loan(site: Site, changes: [Change]) -> Bool {
-  every at, change in changes {
-    site.numbering.get(change.radio) is some(number) and is_taken_to(changes, at, number)
-  }
-}
-
 // Returns the next batch of at most `room` changes, and takes it as made. Once there's none, the
 // schedule is used up.
 pub fn Schedule.next(edit self, site: Site, room: Int) -> List<Change>? {
@@ -130,48 +123,6 @@ fn Draft.rest_of_circles(self, site: Site) -> List<Change>? {
   }
 
   none
-}
-
-pub fn is_loan(site: Site, change: Change) -> Bool { change.to != new_number(site, change.radio) }
-
-// Whether these changes could still be made, in this order.
-pub fn can_make(site: Site, radios: Radios, changes: [Change]) -> Bool {
-  var after = copy radios
-  for change in changes {
-    if radio_named(after, change.radio) != Radio { number: change.from } { return false }
-    if not safety.allows(site, after, change) { return false }
-    after[change.radio] = Radio { number: change.to }
-  }
-
-  true
-}
-
-// If the first of these changes is a loan, returns it with the later ones that take its radio on to
-// its new number. Any radio that borrows a spare meanwhile has to be taken on too.
-pub fn way_on(site: Site, changes: [Change]) -> List<Change> {
-  var borrowers = List<Text>()
-  for at, change in changes {
-    borrowers.retain(radio => radio != change.radio)
-    if is_loan(site, change) { borrowers.push(change.radio) }
-    if borrowers.is_empty() { return needed_for_loans(site, changes[..at + 1]) }
-  }
-
-  panic("a plan takes each of its borrowers on to its new number")
-}
-
-// Keeps the borrowers' changes, and each change that frees the number of a later one that's kept.
-fn needed_for_loans(site: Site, changes: [Change]) -> List<Change> {
-  borrowers = Set.of(changes.filter(change => is_loan(site, change)).map(change => change.radio))
-  var kept = List<Change>()
-  for change in reverse changes {
-    is_needed = borrowers.has(change.radio)
-      or kept.any(
-        later => later.to == change.from and site.neighbors.is_near(later.radio, change.radio)
-      )
-    if is_needed { kept.push(change) }
-  }
-
-  kept.reversed()
 }
 
 fn Schedule.make(edit self, site: Site, batch: [Change]) {
