@@ -159,7 +159,7 @@ fn preview(
 
   // The whole plan also knows about the circles that a skipped one left in doubt.
   whole = unlimited.fill(site, endless)
-  for name, finding in whole.findings { _ = plan.findings.get_or_insert(name, finding) }
+  plan.findings = planner.filled_in(plan.findings, whole.findings)
   exit = print_plan(site, plan)
   Console.print(report.time_needed(timing, whole.changes))
   exit

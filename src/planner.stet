@@ -1,5 +1,5 @@
 // Orders the changes that take the radios from where they are to the new numbering.
-part loans, schedule
+part findings, loans, schedule
 
 import graph
 import ./safety { Change, Radio, Radios }
@@ -8,12 +8,6 @@ import ./site { Number, Site }
 // A tangle of n radios in overlapping circles has up to `trial_budget / n` of them tried as its
 // first borrower. One can span a factory, and then each trial costs about as much as a whole plan.
 const trial_budget = 20_000
-
-// Why a search left a circle: no spare breaks it, or its changes don't fit the window.
-pub type Finding = needs_spare | too_long(changes: Int)
-
-// The finding for each radio of those circles. Nothing is known against any other circle.
-pub type Findings = Map<Text, Finding>
 
 // `after` is how the radios would stand if every change worked.
 pub data Plan { changes: List<Change>, after: Radios, findings: Findings = Map() }
@@ -254,6 +248,6 @@ pub fn plan(site: Site, radios: Radios, failed: Set<Text>) -> Plan {
     invariant draft.is_settled(site)
   }
 
-  findings = Map.of(deadlocked(draft.waits), name => (name, Finding.needs_spare))
+  findings = draft.final_findings(site)
   Plan { changes: draft.changes, after: draft.radios, findings }
 }

@@ -5,7 +5,7 @@ import tasks
 import ./controller { Answer, Unreadable }
 import ./journal { Entry }
 import ./losses { Losses }
-import ./planner { Findings, Schedule }
+import ./planner { Findings, Plan, Schedule }
 import ./report
 import ./safety { Change, Radio, Radios }
 import ./session { Request, Session }
@@ -51,7 +51,9 @@ pub fn Rollout.run(edit self) {
   if @session.losses.is_at_limit() {
     lost = @session.losses.lost.size.with_noun("radio was", "radios were")
     Console.print("Stopped, because {lost} lost.")
-    if @timing.has_window() { _ = @estimate(@room_once_settled()) }
+
+    // The report measures the circles against what's left of the window now.
+    if @timing.has_window() { @findings = @plan_within(@room_once_settled()).findings }
   } else if @was_stopped_by_window or @postponed.any((_, entry) => @session.may_send(entry)) {
     Console.print("Stopped, because the window is closing.")
   }
@@ -118,22 +120,35 @@ fn Rollout.resume_postponed(edit self) {
 
 // Returns false if it's time to plan again.
 fn Rollout.plan_and_follow(edit self, title: Str) -> Bool {
-  if not @timing.has_window() {
-    plan = planner.plan(@session.site, @session.radios(), @failed())
-    @findings = plan.findings
-    Console.print("{title}: {report.count_changes(plan.changes)}")
-    return @follow(plan.changes)
-  }
+  plan = @plan()
+  @findings = plan.findings
+  Console.print("{title}: {report.count_changes(plan.changes)}")
+  if @timing.has_window() { @follow_schedule(plan.findings) } else { @follow(plan.changes) }
+}
 
-  // The count is what plan would list, so it allows no time for readings.
-  Console.print("{title}: {report.count_changes(@estimate(@timing.room_at(@settled_at())))}")
-  var schedule = @schedule()
-  while schedule.next(@session.site, @room_once_settled()) is some(batch) {
-    for name, finding in schedule.findings { @findings[name] = finding }
+// Returns what the `plan` command would list now, so it allows no time for readings.
+fn Rollout.plan(self) -> Plan {
+  if @timing.has_window() { return @plan_within(@timing.room_at(@settled_at())) }
+  planner.plan(@session.site, @session.radios(), @failed())
+}
+
+fn Rollout.plan_within(self, room: Int) -> Plan {
+  var schedule = Schedule(@session.site, @session.radios(), @failed())
+  schedule.fill(@session.site, room)
+}
+
+// In a window the plan is only a forecast, and each batch is chosen by the time that's really left.
+// Returns false if it's time to plan again.
+fn Rollout.follow_schedule(edit self, forecast: Findings) -> Bool {
+  var schedule = Schedule(@session.site, @session.radios(), @failed(), forecast)
+  loop {
+    next = schedule.next(@session.site, @room_once_settled())
+    @findings = schedule.findings()
+    batch = next else break
     if not @follow(batch) { return false }
   }
 
-  (@findings, @was_stopped_by_window) = (schedule.findings, schedule.has_left_out_batch)
+  @was_stopped_by_window = schedule.has_left_out_batch
   true
 }
 
@@ -144,16 +159,6 @@ fn Rollout.room_once_settled(self) -> Int {
 }
 
 fn Rollout.fits_once_settled(self, changes: Count) -> Bool { changes <= @room_once_settled() }
-
-fn Rollout.schedule(self) -> Schedule { Schedule(@session.site, @session.radios(), @failed()) }
-
-// Returns the changes that would fit this room, and keeps the findings in case the run stops early.
-fn Rollout.estimate(edit self, room: Int) -> List<Change> {
-  var schedule = @schedule()
-  plan = schedule.fill(@session.site, room)
-  @findings = plan.findings
-  plan.changes
-}
 
 // Each change that ran out of time or went astray is counted, and each that's confirmed is watched.
 spec fn records_outcomes(losses: Losses) -> Bool {

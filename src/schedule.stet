@@ -8,19 +8,30 @@ pub type Schedule {
   draft: Draft,
   groups: List<List<Text>>,
   ruled_out: Map<Preference, Set<Text>> = Map(),
-  pub readonly findings: Findings = Map(),
+  found: Findings = Map(),
+  forecast: Findings,
   pub readonly has_left_out_batch: Bool = false,  // There was no room for it.
 }
 
-pub fn Schedule.new(site: Site, radios: Radios, failed: Set<Text>) -> Schedule {
+// `forecast` has what an earlier search found for the same radios.
+pub fn Schedule.new(
+  site: Site,
+  radios: Radios,
+  failed: Set<Text>,
+  take forecast: Findings = Map(),
+) -> Schedule {
   waits = find_waits(site, radios, failed)
   on_spares = waits.keys().filter(name => site.spares.has(radio_named(radios, name).number))
   only_now = waits.keys().filter(name => safety.needs_idle(site, radios, name))
   Schedule {
     groups: [with_awaited(waits, on_spares), with_awaited(waits, only_now), waits.keys()],
     draft: Draft { radios, waits },
+    forecast,
   }
 }
+
+// Until the schedule is used up, its forecast stands in for the circles that it hasn't come to.
+pub fn Schedule.findings(self) -> Findings { filled_in(@found, @forecast) }
 
 // Returns these radios, followed by all those that they wait for.
 fn with_awaited(waits: Waits, names: [Text]) -> List<Text> {
@@ -35,7 +46,7 @@ pub fn Schedule.next(edit self, site: Site, room: Int) -> List<Change>? {
 
   loop {
     batch = @propose(site) else {
-      @note_unbreakable(site)
+      (@found, @forecast) = (@draft.final_findings(site, @found), Map())
       return none
     }
 
@@ -65,7 +76,7 @@ pub fn Schedule.fill(edit self, site: Site, room: Int) -> Plan {
     for change in batch { plan.after[change.radio] = Radio { number: change.to } }
   }
 
-  plan.findings = @findings
+  plan.findings = @findings()
   plan
 }
 
@@ -148,28 +159,6 @@ fn Schedule.make(edit self, site: Site, batch: [Change]) {
 fn Schedule.skip(edit self, site: Site, batch: [Change]) {
   borrowers = batch.filter(change => is_loan(site, change)).map(change => change.radio)
   circle = waits_behind(@draft.waits, borrowers)
-  for name, _ in circle { @findings[name] = :too_long(batch.size) }
+  for name, _ in circle { @found[name] = :too_long(batch.size) }
   @draft.waits.retain((name, _) => not circle.has(name))
-}
-
-// The circles that are left at the end need a spare, unless a skipped one may be what's keeping a
-// nearby radio on a spare. To tell for sure would take another search, which Ctrl-C has to wait
-// for.
-fn Schedule.note_unbreakable(edit self, site: Site) {
-  var held_up_by = Waits()
-  for name, holders in @draft.waits {
-    for holder in holders { held_up_by.get_or_insert(holder, []).push(name) }
-  }
-
-  left = deadlocked(@draft.waits)
-  for holder, radio in @draft.radios {
-    if not site.spares.has(radio.number) { continue }
-    held_up_by.get_or_insert(holder, [])
-      .extend(left.filter(name => site.neighbors.is_near(name, holder)))
-  }
-
-  behind_skipped = waits_behind(held_up_by, @findings.keys())
-  for name in left {
-    if not behind_skipped.has(name) { @findings[name] = :needs_spare }
-  }
 }
