@@ -29,7 +29,7 @@ pub type Rollout {
   in_hand: Text? = none,  // The radio whose change is being carried out.
   last_return: Return? = none,
 }
-  claim every method { @session.losses.keeps((old @session).losses) }
+  claim every method { @session.losses.remembers_all_of((old @session).losses) }
 
 pub fn Rollout.new(take session: Session, timing: Timing, poll_interval: Duration) -> Rollout {
   attempts = Map.of(session.to_resume(), entry => (entry.radio, entry.to))
@@ -171,8 +171,8 @@ spec fn records_outcomes(losses: Losses) -> Bool {
 // Records what a planned change's outcome means for the rest of the run.
 fn Rollout.record(edit self, change: Change, outcome: Outcome) {
   if outcome is not :overtaken | :too_late { @attempts[change.radio] = change.to }
-  if outcome is :unconfirmed | :astray(_, _) { @session.count_as_lost(change.radio) }
-  if outcome is :confirmed { @session.watch(change.radio) }
+  if outcome is :unconfirmed | :astray(_, _) { @session.record_lost(change.radio) }
+  if outcome is :confirmed { @session.record_confirmed(change.radio) }
 }
 
 // Makes these changes in order. Returns false if it's time to plan again.

@@ -24,7 +24,7 @@ pub type Session {
   controller: Controller,
   folder: Path,
 }
-  claim every method { @losses.keeps(old @losses) }
+  claim every method { @losses.remembers_all_of(old @losses) }
 
 // The caller holds the folder's lock for as long as it uses the session.
 pub fn Session.new(
@@ -122,9 +122,9 @@ pub fn Session.may_send(self, entry: Entry) -> Bool {
     and safety.allows(@site, @radios(), entry.change())
 }
 
-pub fn Session.count_as_lost(edit self, radio: Text) { @losses.count(radio) }
+pub fn Session.record_lost(edit self, radio: Text) { @losses.record_lost(radio) }
 
-pub fn Session.watch(edit self, radio: Text) { @losses.watch(radio) }
+pub fn Session.record_confirmed(edit self, radio: Text) { @losses.record_confirmed(radio) }
 
 // The journal still has the entry. Only for the radio at hand may it say something else of waiting.
 spec fn keeps(saved: [Entry], entry: Entry, radio: Text) -> Bool {
@@ -177,14 +177,14 @@ pub fn Session.refresh(edit self) {
   }
 
   claim if succeeds {
-    last Controller.read returned readings and @losses.accounts_for(readings, @open)
+    last Controller.read returned readings and @losses.has_every_outage(readings, @open)
   }
 
   asked_at = Clock.monotonic()
   @readings = @controller.read(@site)
   @slowest_reading = max(@slowest_reading, Clock.monotonic() - asked_at)
   open = reservations.reconcile(@open, @readings)
-  @losses.note(@readings, open)
+  @losses.record_outages(@readings, open)
   if open != @open { @store(open) }
 }
 
@@ -258,8 +258,8 @@ pub fn Session.request(edit self, request: Request, timing: Timing) -> Answer? {
     last Controller.read returned readings
       and last journal.save(_, _, saved) returned _
       and last Losses.is_at_limit(counted) returned _
-      and counted.keeps(old @losses)
-      and counted.accounts_for(readings, saved)
+      and counted.remembers_all_of(old @losses)
+      and counted.has_every_outage(readings, saved)
       and counted.lost.size < counted.limit
   }
 
