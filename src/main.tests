@@ -145,6 +145,12 @@ fn entry(radio: Str, from: Int, to: Int) -> Text {
   "\{\"radio\": \"{radio}\", \"from\": {from}, \"to\": {to}, \"revision\": 0\}"
 }
 
+// The entry of a change that a run has waited the default timeout for.
+fn given_up_entry(radio: Str, from: Int, to: Int, had_begun: Bool) -> Text {
+  waited = "\"waited\": \{\"ms\": 600000, \"had_begun\": {had_begun}\}"
+  "{entry(radio, from, to).trim_suffix("\}")}, {waited}\}"
+}
+
 fn write_journal(entries: [Text]) {
   write_file("state/journal.json", "\{\"unconfirmed\": [{entries.join(", ")}]\}")
 }
@@ -563,12 +569,16 @@ test "Ctrl-C reports what remains, and the next run carries on" {
   })
 }
 
+fn run_and_kill(command: Str, after: Duration) {
+  process = start_command(command)
+  wait(after)
+  process.signal(:kill)
+  _ = process.wait_for_exit(1m)
+}
+
 // Starts a run, and kills it just after its first request.
 fn kill_during_first_restart() {
-  process = start_command(apply)
-  wait(1s)
-  process.signal(:kill)
-  _ = process.wait_for_exit(1s)
+  run_and_kill(apply, after: 1s)
   expect Peers.changes.size == 1
 }
 
@@ -842,6 +852,27 @@ test "two runs that start together make each change once" {
 
 type Position = Int where 0 <= it < 10
 
+// No radio is made to forget its number, since that can clash whatever the program does.
+fn give_fates(fates: [(Position, Fate)]) {
+  for (radio, fate) in fates {
+    if radio < Peers.radios.size and fate is not :forgets { Peers.radios[radio].fate = fate }
+  }
+}
+
+// Gives up to three radios their fates, and makes the controller flaky.
+fn make_unreliable(fates: [(Position, Fate)], display: Display) {
+  give_fates(fates.first_items(3))
+  Peers.display = display
+  set_peer("controller", :flaky(20))
+}
+
+// Unless the controller stopped it, the run's exit code says whether the job is done.
+fn expect_honest_exit(run: CommandResult) {
+  expect run.exit_code is 0 | 1 | 3
+  if run.exit_code == 0 { expect Peers.is_renumbered() }
+  if run.exit_code == 1 { expect not Peers.is_renumbered() }
+}
+
 test "any factory stays safe with bad radios, a flaky controller and a kill" (
   seed: u64,
   fates: List<(Position, Fate)>,
@@ -850,22 +881,9 @@ test "any factory stays safe with bad radios, a flaky controller and a kill" (
 ) {
   world = worlds.generated(seed)
   in_factory(world, () => {
-    for (radio, fate) in fates.first_items(3) {
-      // A radio that changes its number by itself can clash whatever the program does.
-      if radio < Peers.radios.size and fate is not :forgets { Peers.radios[radio].fate = fate }
-    }
-
-    Peers.display = display
-    set_peer("controller", :flaky(20))
-    process = start_command(apply)
-    wait(5s * Int(kill_after))
-    process.signal(:kill)
-    _ = process.wait_for_exit(1m)
-
-    run = run_command(apply)
-    expect run.exit_code is 0 | 1 | 3
-    if run.exit_code == 0 { expect Peers.is_renumbered() }
-    if run.exit_code == 1 { expect not Peers.is_renumbered() }
+    make_unreliable(fates, display)
+    run_and_kill(apply, after: 5s * Int(kill_after))
+    expect_honest_exit(run_command(apply))
   })
 }
 
@@ -1337,11 +1355,7 @@ test "in any factory, a run stops just when it has lost its limit, and asks for 
   max_lost: SmallLimit?,
 ) {
   in_factory(worlds.generated(seed), () => {
-    for radio in 0..Peers.radios.size {
-      // A radio that changes its number by itself can clash whatever the program does.
-      if fates[radio] is not :forgets { Peers.radios[radio].fate = fates[radio] }
-    }
-
+    give_fates(List.filled_by(10, radio => (Position(radio), fates[radio])))
     Peers.display = display
     run = run_command(apply + (max_lost.map(limit => " --max-lost {limit}") else ""))
     limit = max_lost else 3
@@ -1413,10 +1427,7 @@ test "however and whenever radios are lost, no request follows the limit, and no
         outages[at].map(((after, lasts)) => Outage { after: 1s * after, lasts: 1s * lasts })
     }
 
-    for (radio, fate) in fates.first_items(2) {
-      if radio < Peers.radios.size and fate is not :forgets { Peers.radios[radio].fate = fate }
-    }
-
+    give_fates(fates.first_items(2))
     Peers.display = display
     command = if has_window { apply_within(24h) } else { apply }
     run = run_command("{command} --max-lost {limit} --settle {settle else 0}s")
@@ -1482,10 +1493,7 @@ test "however a change was left, no other address is called, and the journal is 
     // The journal was last saved for a request, a wait that ran out, a confirmation or a refusal.
     Peers.radios[0].fate = each(Fate.is_held_up, :never_returns)
     Peers.radios[1].fate = each(Fate.returns, :never_returns, :is_refused)
-    process = start_command("CONTROLLER_URL={lab} {apply}")
-    wait(each(1s, 1h))
-    process.signal(:kill)
-    _ = process.wait_for_exit(1s)
+    run_and_kill("CONTROLLER_URL={lab} {apply}", after: each(1s, 1h))
 
     (saved, calls) = (read_file("state/journal.json"), Peers.calls)
     others: List<Text> = [
@@ -1897,11 +1905,7 @@ test "work that becomes possible during a circle waits until the circle is finis
   world = World { ..swap_and_two_more(), numbering: [2, 1, 7, 4], pairs: [(0, 1), (2, 3)] }
   in_factory(world, () => {
     // c is held up by d's restart, either as a new change or as a request that has had its time.
-    if each(false, true) {
-      waited = `, "waited": {"ms": 600000, "had_begun": false}}`
-      write_journal([entry("c", 3, 7).replace("\}", waited)])
-    }
-
+    if each(false, true) { write_journal([given_up_entry("c", 3, 7, had_begun: false)]) }
     Peers.outside_restart(3, 4, Clock.now(), 1m)
     expect run_command(apply_within(1h)).exit_code == 0 and changes_made() == "a900 b1 a2 c7"
   })
@@ -2051,35 +2055,42 @@ fn with_idle_areas(seed: u64, is_idle: (Bool, Bool)) -> (World, List<Text>) {
   (world, idle)
 }
 
+// Each radio is on the number that it began on or on its new one, with no change pending.
+fn expect_no_spare_on_loan(world: World) {
+  for at, radio in Peers.radios {
+    expect radio.pending is none
+    expect radio.number == world.numbers[at] or radio.number == world.numbering[at]
+  }
+}
+
 test "if every change takes its usual time, no window ends with a spare on loan" (
   seed: u64,
   is_crowded: Bool,
   left: Minutes,
   is_quick: Bool,
 ) {
-  world = if is_crowded { worlds.crowded(seed) } else { worlds.generated(seed) }
+  world = worlds.either_kind(seed, is_crowded)
   in_factory(world, () => {
     // The slower restarts are confirmed at the last poll within the restart time.
     Peers.restarts_take = if is_quick { 1m } else { 2m + 29s }
     run = run_command(apply_within(1m * left))
     expect run.exit_code == if Peers.is_renumbered() { 0 } else { 1 }
-    for at, radio in Peers.radios {
-      expect radio.pending is none
-      expect radio.number == world.numbers[at] or radio.number == world.numbering[at]
-    }
+    expect_no_spare_on_loan(world)
   })
 }
 
 type ReadingSeconds = Int where 0 <= it <= 9
+
+type SettleSeconds = Int where 1 <= it <= 4
 
 test "however slow its readings are, a controller that keeps its pace leaves no spare on loan" (
   seed: u64,
   is_crowded: Bool,
   reading: ReadingSeconds,
   left: Minutes,
-  settle: SmallLimit?,
+  settle: SettleSeconds?,
 ) {
-  world = if is_crowded { worlds.crowded(seed) } else { worlds.generated(seed) }
+  world = worlds.either_kind(seed, is_crowded)
   in_factory(world, () => {
     // Each change is confirmed by the first poll, just within the restart time.
     (takes, until) = (1s * reading, Clock.now() + 20s + 5s * left)
@@ -2130,25 +2141,14 @@ test "any window stays safe with bad radios, a flaky controller and a kill" (
 ) {
   (world, idle) = with_idle_areas(seed, is_idle)
   in_factory(world, () => {
-    for (radio, fate) in fates.first_items(3) {
-      if radio < Peers.radios.size and fate is not :forgets { Peers.radios[radio].fate = fate }
-    }
-
-    Peers.display = display
-    set_peer("controller", :flaky(20))
+    make_unreliable(fates, display)
     in_faulty_window(1m * left, window => {
-      process = start_command("{apply} {window} {idling(world, idle)}")
-      wait(5s * Int(kill_after))
-      process.signal(:kill)
-      _ = process.wait_for_exit(1m)
+      run_and_kill("{apply} {window} {idling(world, idle)}", after: 5s * Int(kill_after))
     })
 
     // Production has begun again, so the next run may not rely on the idle areas.
     in_faulty_window(1m * left, window => {
-      run = run_command("{apply} {window} {idling(world, [])}")
-      expect run.exit_code is 0 | 1 | 3
-      if run.exit_code == 0 { expect Peers.is_renumbered() }
-      if run.exit_code == 1 { expect not Peers.is_renumbered() }
+      expect_honest_exit(run_command("{apply} {window} {idling(world, [])}"))
     })
   })
 }
@@ -2396,9 +2396,7 @@ test "a radio that an earlier run gave up on settles, if this run waits for it a
   in_factory(row([1, 2], [7, 8]), () => {
     Peers.restarts_take = 59s
     Peers.restart(0, 7, Clock.now())
-    write_journal([
-      entry("a", 1, 7).replace("\}", `, "waited": {"ms": 600000, "had_begun": true}}`),
-    ])
+    write_journal([given_up_entry("a", 1, 7, had_begun: true)])
     expect timed_apply("--settle 30s").1 == [90, 210]
   })
 }
@@ -2453,8 +2451,7 @@ test "a request that's held up is sent again when both the restart and the settl
 
 test "a request that's held up lets a late restart settle, even if both end together" {
   in_factory(four_in_a_row(), () => {
-    waited = `, "waited": {"ms": 600000, "had_begun": false}}`
-    write_journal([entry("d", 4, 8).replace("\}", waited), entry("c", 3, 7)])
+    write_journal([given_up_entry("d", 4, 8, had_begun: false), entry("c", 3, 7)])
     began = Clock.now()
     Peers.outside_restart(0, 1, began, 4m + 45s)
     process = start_command("{apply} --settle 2m")
@@ -2493,13 +2490,9 @@ test "in any factory, settling changes nothing but the waits, and each leads to 
     for time in [0s, 1s * settle] {
       Peers.install(world)
       write_journal([])
-      for (radio, fate) in fates.first_items(3) {
-        // What these two lead to depends on how much time goes by.
-        if radio < Peers.radios.size and fate is not :forgets | :returns_late {
-          Peers.radios[radio].fate = fate
-        }
-      }
 
+      // What a late return leads to depends on how much time goes by.
+      give_fates(fates.first_items(3).filter(((_, fate)) => fate is not :returns_late))
       runs.push(run_command("{apply} {settling(time)}"))
     }
 
@@ -2518,23 +2511,22 @@ test "if every change is confirmed in its usual time, no settling leaves a spare
   left: Minutes,
   settle: Seconds,
 ) {
-  world = if is_crowded { worlds.crowded(seed) } else { worlds.generated(seed) }
+  world = worlds.either_kind(seed, is_crowded)
   in_factory(world, () => {
     Peers.restarts_take = 2m + 29s
     run = run_command("{apply_within(3m * left)} {settling(1s * settle)}")
     expect run.exit_code == if Peers.is_renumbered() { 0 } else { 1 }
     expect lines_on_settling(run).size == max(Peers.changes.size - 1, 0)
-    for at, radio in Peers.radios {
-      expect radio.pending is none
-      expect radio.number == world.numbers[at] or radio.number == world.numbering[at]
-    }
+    expect_no_spare_on_loan(world)
   })
 }
+
+type SettleMinutes = Int where 1 <= it <= 4
 
 test "if every change takes just its usual time and settles, apply makes what plan lists" (
   seed: u64,
   left: Minutes,
-  settle: SmallLimit,
+  settle: SettleMinutes,
 ) {
   in_factory(worlds.generated(seed), () => {
     Peers.restarts_take = 3m - 1s
@@ -2552,21 +2544,9 @@ test "any factory settles, and stays safe, with bad radios, a flaky controller a
   settle: Seconds,
 ) {
   in_factory(worlds.generated(seed), () => {
-    for (radio, fate) in fates.first_items(3) {
-      if radio < Peers.radios.size and fate is not :forgets { Peers.radios[radio].fate = fate }
-    }
-
-    Peers.display = display
-    set_peer("controller", :flaky(20))
-    process = start_command("{apply} {settling(1s * settle)}")
-    wait(10s * Int(kill_after))
-    process.signal(:kill)
-    _ = process.wait_for_exit(1m)
-
-    run = run_command("{apply} {settling(1s * settle)}")
-    expect run.exit_code is 0 | 1 | 3
-    if run.exit_code == 0 { expect Peers.is_renumbered() }
-    if run.exit_code == 1 { expect not Peers.is_renumbered() }
+    make_unreliable(fates, display)
+    run_and_kill("{apply} {settling(1s * settle)}", after: 10s * Int(kill_after))
+    expect_honest_exit(run_command("{apply} {settling(1s * settle)}"))
   })
 }
 
@@ -2692,7 +2672,7 @@ test "however a run ends early, a spare is only asked for where a whole plan lea
   minutes: Minutes,
   dies: Position,
 ) {
-  in_factory(if is_crowded { worlds.crowded(seed) } else { worlds.generated(seed) }, () => {
+  in_factory(worlds.either_kind(seed, is_crowded), () => {
     if end is :at_the_limit { Peers.radios[dies % Peers.radios.size].fate = :never_returns }
     command = match end {
       :in_a_short_window => apply_within(1m * minutes)

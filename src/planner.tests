@@ -212,7 +212,7 @@ test "each planned loan has a way on that can be followed, without the plan's ot
   is_crowded: Bool,
   has_window: Bool,
 ) {
-  world = if is_crowded { worlds.crowded(seed) } else { worlds.generated(seed) }
+  world = worlds.either_kind(seed, is_crowded)
   site = site.parse(world.site_file())
   changes = if has_window { plan_within(world, endless).changes } else { plan_for(world).changes }
   var radios = radios_of(world)
@@ -299,7 +299,7 @@ test "any window's plan keeps the rules, repays its loans and leaves nothing tha
   is_crowded: Bool,
   room: Room,
 ) {
-  world = if is_crowded { worlds.crowded(seed) } else { worlds.generated(seed) }
+  world = worlds.either_kind(seed, is_crowded)
   plan = plan_within(world, room)
   numbers = check_within(world, plan)
   expect plan.changes.size <= room and plan.after.values().map(radio => radio.number) == numbers

@@ -68,6 +68,10 @@ pub fn crowded(seed: u64) -> World {
   world
 }
 
+pub fn either_kind(seed: u64, is_crowded: Bool) -> World {
+  if is_crowded { crowded(seed) } else { generated(seed) }
+}
+
 // Each radio takes the lowest free number, in a random order.
 fn World.packed_numbers(self, size: Size, edit rng: random.Rng) -> List<Number> {
   var numbers = List.filled(size, Number(1007)), order = List.filled_by(size, radio => Int(radio))
