@@ -1,16 +1,26 @@
 // These tests run the real main on a simulated machine, against a fake controller.
 import tasks
 import server/scenarios {
-  Behavior, CommandResult, FakeResponse, Peers, peer_address, run_command, set_peer,
-  set_peer_behavior, start_command, read_file, wait, write_file,
+  Behavior, CommandResult, FakeResponse, Peers, peer_address, read_file, run_command, set_peer,
+  set_peer_behavior, start_command, wait, write_file,
 }
 import ./factory { Display, Drift, Factory, FakeRadio, Fate, Outage, each_display }
 import ./worlds { Area, World, row }
+import ./runs/helpers {
+  Minutes, Position, Seconds, apply, apply_within, changes_made, closing, empty_journal, entry,
+  give_fates, given_up_entry, idling, kill_during_first_restart, leave_unconfirmed,
+  let_readings_take, lines, lines_on_settling, plan, plan_within, printed_changes, run_and_kill,
+  set_changes_response, settling, skipped_swap, timed_apply, with_idle_areas, write_journal,
+}
+import ./runs/sites {
+  five_apart, four_in_a_row, only_the_swap, store_world, swap_and_two_more, swap_world, three_apart,
+  two_circles,
+}
 
 with scenarios
 with Peers = Factory {}
 
-fn in_factory(world: World, story: fn()) {
+pub fn in_factory(world: World, story: fn()) {
   Peers.install(world)
   settings: [Str] = ["CONTROLLER_URL={peer_address("controller")}"]
   scenarios.run(main, autostart: false, settings: settings, files: [("state/keep", "")], () => {
@@ -18,16 +28,6 @@ fn in_factory(world: World, story: fn()) {
     story()
   })
 }
-
-fn lines(texts: [Str]) -> Text { texts.map(text => "{text}\n").join("") }
-
-// a and b swap numbers, and c stays as it is.
-fn swap_world() -> World { row([1, 2, 3], [2, 1, 3], [9]) }
-
-const plan = "plan site.json --state state"
-const apply = "apply site.json --state state --poll 30s"
-
-fn changes_made() -> Text { Peers.changes.join(" ") }
 
 // ## Checking and planning
 
@@ -141,25 +141,6 @@ test "the controller's address is required, and its token is sent if there is on
 
 // ## The journal
 
-fn entry(radio: Str, from: Int, to: Int) -> Text {
-  "\{\"radio\": \"{radio}\", \"from\": {from}, \"to\": {to}, \"revision\": 0\}"
-}
-
-// The entry of a change that a run has waited the default timeout for.
-fn given_up_entry(radio: Str, from: Int, to: Int, had_begun: Bool) -> Text {
-  waited = "\"waited\": \{\"ms\": 600000, \"had_begun\": {had_begun}\}"
-  "{entry(radio, from, to).trim_suffix("\}")}, {waited}\}"
-}
-
-fn write_journal(entries: [Text]) {
-  write_file("state/journal.json", "\{\"unconfirmed\": [{entries.join(", ")}]\}")
-}
-
-fn empty_journal(address: Str) -> Text { "\{\"controller\":\"{address}\",\"unconfirmed\":[]\}\n" }
-
-// Writes the journal of a run that asked for one change and then ended.
-fn leave_unconfirmed(radio: Str, from: Int, to: Int) { write_journal([entry(radio, from, to)]) }
-
 test "plan keeps clear of both numbers of a change that the controller hasn't heard of" {
   in_factory(row([1, 2, 3], [2, 5, 9]), () => {
     leave_unconfirmed("b", 2, 9)
@@ -197,10 +178,6 @@ test "apply begins with the change that plan prints first, and with no journal m
     expect made.first_items(1) == planned.first_items(1)
     if radios.is_empty() { expect made == planned }
   })
-}
-
-fn printed_changes(run: CommandResult) -> List<Text> {
-  run.stdout.lines().filter(line => line.contains(" -> ")).map(line => "{line.trim()}")
 }
 
 test "a missing state folder or a damaged journal isn't taken for an empty one" {
@@ -396,10 +373,6 @@ test "a second run is refused while the first is at work" {
 
 // ## A controller that fails, and a run that's cut short
 
-fn set_changes_response(response: scenarios.PeerResponse) {
-  set_peer_behavior("controller", Behavior { path: "/changes", response })
-}
-
 test "a controller that's away or busy for a few minutes only delays the run" {
   in_factory(swap_world(), () => {
     process = start_command(apply)
@@ -567,19 +540,6 @@ test "Ctrl-C reports what remains, and the next run carries on" {
     expect process.stdout().contains("has an unconfirmed change, which reserves 1 and 9")
     expect run_command(apply).exit_code == 0 and changes_made() == "a9 b1 a2"
   })
-}
-
-fn run_and_kill(command: Str, after: Duration) {
-  process = start_command(command)
-  wait(after)
-  process.signal(:kill)
-  _ = process.wait_for_exit(1m)
-}
-
-// Starts a run, and kills it just after its first request.
-fn kill_during_first_restart() {
-  run_and_kill(apply, after: 1s)
-  expect Peers.changes.size == 1
 }
 
 test "a run that follows a kill waits for the restart that's under way, however it's shown" {
@@ -850,15 +810,6 @@ test "two runs that start together make each change once" {
   })
 }
 
-type Position = Int where 0 <= it < 10
-
-// No radio is made to forget its number, since that can clash whatever the program does.
-fn give_fates(fates: [(Position, Fate)]) {
-  for (radio, fate) in fates {
-    if radio < Peers.radios.size and fate is not :forgets { Peers.radios[radio].fate = fate }
-  }
-}
-
 // Gives up to three radios their fates, and makes the controller flaky.
 fn make_unreliable(fates: [(Position, Fate)], display: Display) {
   give_fates(fates.first_items(3))
@@ -888,9 +839,6 @@ test "any factory stays safe with bad radios, a flaky controller and a kill" (
 }
 
 // ## A restart onto an unknown number
-
-// c is two hops from a, and d is three.
-fn four_in_a_row() -> World { row([1, 2, 3, 4], [1, 2, 7, 8]) }
 
 test "a radio isn't given the number that someone else is moving a nearby one to" {
   in_factory(four_in_a_row(), () => {
@@ -1073,10 +1021,6 @@ test "any factory stays safe during other people's restarts, and the other radio
 }
 
 // ## Lost radios
-
-fn five_apart() -> World {
-  World { numbers: [1, 1, 1, 1, 1], numbering: [9, 9, 9, 9, 9], pairs: [] }
-}
 
 test "a run stops once it has lost three radios, and the next run counts afresh" {
   in_factory(five_apart(), () => {
@@ -1410,8 +1354,6 @@ test "whatever numbers radios come back on, a wrong one is counted and its clash
   })
 }
 
-type Seconds = Int where 1 <= it <= 900
-
 test "however and whenever radios are lost, no request follows the limit, and none is hidden" (
   seed: u64,
   fates: List<(Position, Fate)>,
@@ -1557,21 +1499,6 @@ test "a controller that has moved carries on once the journal's address is edite
 
 // ## A maintenance window
 
-const closing = "Stopped, because the window is closing.\n"
-
-// Returns an apply whose window has this much time left. The fake controller fails the test at any
-// request that comes with less than the timeout left.
-fn apply_within(left: Duration) -> Text {
-  until = Clock.now() + left
-  Peers.until = until
-  "{apply} --restart-time 3m --until {until}"
-}
-
-fn plan_within(length: Duration) -> Text {
-  start = Moment.epoch() + 24h
-  "{plan} --restart-time 3m --from {start} --until {start + length}"
-}
-
 test "apply goes by the time that's really left" {
   in_factory(five_apart(), () => {
     Peers.restarts_take = 4m
@@ -1678,18 +1605,6 @@ test "a request that was held up is only sent again if the timeout is still left
   })
 }
 
-// a and b swap numbers, and c and d are free to move.
-fn swap_and_two_more() -> World {
-  World { numbers: [1, 2, 3, 4], numbering: [2, 1, 7, 8], pairs: [(0, 1)], spares: [900] }
-}
-
-fn skipped_swap() -> Text {
-  lines([
-    "  a: is on 1 and needs 2, but waits for b, in a circle whose 3 changes don't fit the window",
-    "  b: is on 2 and needs 1, but waits for a, in a circle whose 3 changes don't fit the window",
-  ])
-}
-
 test "plan lists only what fits, and says how long everything would need" {
   in_factory(swap_and_two_more(), () => {
     command = "{plan} --timeout 10m --restart-time 3m --from 2099-01-01T02:00:00Z --until"
@@ -1721,16 +1636,6 @@ test "one change fits in exactly the timeout, and none in less" {
       stdout: "Plan: 0 changes\nWould remain:\n{skipped_swap()}{c}{ending}",
     }
   })
-}
-
-// a, b and c take each other's numbers, and d and e swap theirs.
-fn two_circles() -> World {
-  World {
-    numbers: [1, 2, 3, 4, 5],
-    numbering: [2, 3, 1, 5, 4],
-    pairs: [(0, 1), (1, 2), (0, 2), (3, 4)],
-    spares: [900],
-  }
 }
 
 test "plan skips a circle that doesn't fit, and goes on to one that does" {
@@ -1803,8 +1708,6 @@ test "a mistake in the window is named before the controller's settings are look
   })
 }
 
-fn only_the_swap() -> World { row([1, 2], [2, 1], [900]) }
-
 test "a circle is finished if its restarts are quick enough, and else leaves its borrower" {
   in_factory(only_the_swap(), () => {
     Peers.restarts_take = each(2m, 4m)
@@ -1850,11 +1753,6 @@ test "a delayed loan is called off once its circle no longer fits, unless it's i
     expect changes_made() == changes
     expect process.stdout().ends_with("{closing}Remaining:\n{skipped_swap()}") == (status == 429)
   })
-}
-
-// The controller answers with the state at the end of this time.
-fn let_readings_take(time: Duration) {
-  set_peer_behavior("controller", Behavior { path: "/radios", response: :slow(time) })
 }
 
 test "a circle is only begun if it has time for a slow controller's readings too" {
@@ -1938,28 +1836,6 @@ test "a later run takes a borrower off its spare before any other work" {
 
 // ## Idle areas
 
-// a is free to move. b is the only radio of Store, and waits for its neighbor c.
-fn store_world() -> World {
-  World {
-    numbers: [3, 5, 6],
-    numbering: [7, 6, 9],
-    pairs: [(1, 2)],
-    areas: [Area { radios: [1], name: "Store" }],
-    spares: [900],
-  }
-}
-
-// Returns options that name these areas as idle. The fake controller fails the test at any restart
-// that takes away another working area's coverage.
-fn idling(world: World, names: [Text]) -> Text {
-  Peers.world = world
-  for edit area in Peers.world.areas {
-    if area.name is some(name) and names.has(name) { area.working = false }
-  }
-
-  names.map(name => "--idle {name}").join(" ")
-}
-
 const last_in_store =
   "  b: is on 5 and needs 6, but is the last live radio in the working area Store\n"
 
@@ -2041,19 +1917,6 @@ test "a circle that only --idle lets finish goes first, and is skipped if it doe
 }
 
 // ## Any window
-
-type Minutes = Int where 1 <= it <= 60
-
-// Returns a generated factory, and the names of the areas to count as idle.
-fn with_idle_areas(seed: u64, is_idle: (Bool, Bool)) -> (World, List<Text>) {
-  var world = worlds.generated(seed), idle = List<Text>()
-  for at, edit area in world.areas {
-    area.name = "Area{at}"
-    if (if at == 0 { is_idle.0 } else { is_idle.1 }) { idle.push("Area{at}") }
-  }
-
-  (world, idle)
-}
 
 // Each radio is on the number that it began on or on its new one, with no change pending.
 fn expect_no_spare_on_loan(world: World) {
@@ -2164,24 +2027,6 @@ test "whatever fails in a window, no rule is broken, and a later window finishes
 }
 
 // ## Settling
-
-fn three_apart() -> World {
-  World { numbers: [1, 2, 3], numbering: [7, 8, 9], pairs: [] }
-}
-
-// Runs apply with restarts of two minutes. Returns its result, and the seconds into the run at
-// which each request came and at which it ended.
-fn timed_apply(options: Str) -> (CommandResult, List<Int>) {
-  Peers.restarts_take = 2m
-  Peers.asked_at.clear()
-  began = Clock.now()
-  run = run_command("apply site.json --state state --timeout 10m {options}")
-  (run, (Peers.asked_at + [Clock.now()]).map(time => (time - began).seconds()))
-}
-
-fn lines_on_settling(run: CommandResult) -> List<Text> {
-  run.stdout.lines().filter(line => line.contains("settle")).map(line => "{line}")
-}
 
 test "--settle is a length of time from 0s up, and is checked before the controller's settings" {
   (value, named) = each(
@@ -2470,13 +2315,6 @@ test "a radio that returns after it was given up on starts no wait to settle" {
     (run, times) = timed_apply("--settle 20m")
     expect times == [0, 602, 1204, 1324] and lines_on_settling(run) == []
   })
-}
-
-// Returns the option for the next run. The fake controller fails the test at any request that comes
-// sooner than this after it has listed one of that run's radios as back.
-fn settling(time: Duration) -> Text {
-  Peers.begin_run(time)
-  "--settle {time}"
 }
 
 test "in any factory, settling changes nothing but the waits, and each leads to a request" (
