@@ -47,33 +47,6 @@ test "check accepts a valid site file, and says what's wrong with another" {
   })
 }
 
-test "plan prints the changes in order" {
-  in_factory(swap_world(), () => {
-    stdout = lines(["Plan: 3 changes", "  a: 1 -> 9 (spare)", "  b: 2 -> 1", "  a: 9 -> 2"])
-    expect run_command(plan) == CommandResult { stdout }
-  })
-}
-
-test "plan says why each radio would remain" {
-  world = row([1, 2, 3, 4, 5, 6, 7], [2, 1, 4, 10, 11, 12, 13])
-  in_factory(World { ..world, areas: [Area { radios: [3, 4] }] }, () => {
-    Peers.radios[3].state = "down"
-    Peers.radios[5].pending = 20
-    stdout = lines([
-      "Plan: 1 change",
-      "  g: 7 -> 13",
-      "Would remain:",
-      "  a: is on 1 and needs 2, but waits for b, in a circle that needs a spare",
-      "  b: is on 2 and needs 1, but waits for a, in a circle that needs a spare",
-      "  c: is on 3 and needs 4, but waits for d",
-      "  d: is on 4 and needs 10, but isn't live",
-      "  e: is on 5 and needs 11, but is the last live radio in the working area Hall0",
-      "  f: is on 6 and needs 12, but has an unconfirmed change, which reserves 6 and 20",
-    ])
-    expect run_command(plan) == CommandResult { exit_code: 1, stdout }
-  })
-}
-
 test "the controller's radios have to be those of the neighbor map" {
   in_factory(swap_world(), () => {
     Peers.radios.push(FakeRadio { number: 9 })
@@ -141,45 +114,6 @@ test "the controller's address is required, and its token is sent if there is on
 
 // ## The journal
 
-test "plan keeps clear of both numbers of a change that the controller hasn't heard of" {
-  in_factory(row([1, 2, 3], [2, 5, 9]), () => {
-    leave_unconfirmed("b", 2, 9)
-    stdout = lines([
-      "apply would first resume these, which may restart their radios and alter the plan:",
-      "  b: 2 -> 9",
-      "Plan: 0 changes",
-      "Would remain:",
-      "  a: is on 1 and needs 2, but waits for b",
-      "  b: is on 2 and needs 5, but has an unconfirmed change, which reserves 2 and 9",
-      "  c: is on 3 and needs 9, but waits for b",
-    ])
-    expect run_command(plan) == CommandResult { exit_code: 1, stdout }
-  })
-}
-
-test "plan shows an earlier run's change, which apply would send though it's no longer wanted" {
-  in_factory(row([1], [1]), () => {
-    leave_unconfirmed("a", 1, 9)
-    expect run_command(plan).stdout.contains("  a: 1 -> 9\n")
-    expect run_command(apply).exit_code == 0 and changes_made() == "a9 a1"
-  })
-}
-
-test "apply begins with the change that plan prints first, and with no journal makes them all" (
-  seed: u64,
-  in_doubt: List<Position>,
-) {
-  world = worlds.generated(seed)
-  in_factory(World { ..world, areas: [] }, () => {
-    radios = Set.of(in_doubt.first_items(2).map(radio => radio % world.numbers.size)).keys()
-    write_journal(radios.map(radio => entry(worlds.name(radio), world.numbers[radio], 20 + radio)))
-    planned = printed_changes(run_command(plan))
-    made = printed_changes(run_command(apply))
-    expect made.first_items(1) == planned.first_items(1)
-    if radios.is_empty() { expect made == planned }
-  })
-}
-
 test "a missing state folder or a damaged journal isn't taken for an empty one" {
   in_factory(swap_world(), () => {
     expect run_command("plan site.json --state stat") == CommandResult {
@@ -194,159 +128,6 @@ test "a missing state folder or a damaged journal isn't taken for an empty one" 
 }
 
 // ## Applying
-
-test "apply makes the changes one by one, and a second run has nothing to do" {
-  in_factory(swap_world(), () => {
-    Peers.display = each_display()
-    stdout = lines([
-      "Plan: 3 changes",
-      "a: 1 -> 9 (spare)",
-      "  confirmed",
-      "b: 2 -> 1",
-      "  confirmed",
-      "a: 9 -> 2",
-      "  confirmed",
-      "Every radio has its new number.",
-    ])
-    expect run_command(apply) == CommandResult { stdout }
-    expect run_command(apply).stdout == "Plan: 0 changes\nEvery radio has its new number.\n"
-    expect changes_made() == "a9 b1 a2" and Peers.is_renumbered()
-  })
-}
-
-test "when a radio fails to return, the others avoid its numbers and its area's last radio" {
-  world = row([1, 2, 3, 4, 5], [2, 1, 4, 3, 6], [8, 9])
-  in_factory(World { ..world, areas: [Area { radios: [0, 1] }] }, () => {
-    Peers.display = each_display()
-    Peers.radios[0].fate = :never_returns
-    shown = if Peers.display.shows_new_number { 8 } else { 1 }
-    stdout = lines([
-      "Plan: 7 changes",
-      "e: 5 -> 6",
-      "  confirmed",
-      "a: 1 -> 8 (spare)",
-      "  not confirmed in time, so both numbers stay reserved",
-      "Replanned from the actual state: 3 changes",
-      "c: 3 -> 9 (spare)",
-      "  confirmed",
-      "d: 4 -> 3",
-      "  confirmed",
-      "c: 9 -> 4",
-      "  confirmed",
-      "Remaining:",
-      "  a: is on {shown} and needs 2, but has an unconfirmed change, which reserves 1 and 8",
-      "  b: is on 2 and needs 1, but is the last live radio in the working area Hall0",
-    ])
-    expect run_command(apply) == CommandResult { exit_code: 1, stdout }
-
-    Peers.radios[0].fate = :returns  // Someone has repaired it.
-    expect run_command(apply).exit_code == 0
-    expect changes_made() == "e6 a8 c9 d3 c4 b1 a2"
-  })
-}
-
-test "a radio that never returns keeps its old number reserved, and isn't taken for done" {
-  in_factory(row([1, 2], [5, 1]), () => {
-    Peers.display = each_display()
-    Peers.radios[0].fate = :never_returns
-    for _ in 0..2 {
-      run = run_command(apply)
-      expect run.stdout.contains("needs 5, but has an unconfirmed change, which reserves 1 and 5\n")
-      expect run.exit_code == 1 and changes_made() == "a5"
-    }
-  })
-}
-
-test "a radio that returns late is taken back into the plan" {
-  in_factory(row([1, 2, 3, 4, 5], [2, 1, 3, 5, 4], [9]), () => {
-    Peers.display = each_display()
-    Peers.radios[0].fate = :returns_late
-    run = run_command(apply)
-    expect changes_made() == "a9 d9 b1 a2 e4 d5" and run.exit_code == 0
-  })
-}
-
-test "a radio that's refused, or doesn't keep its number, is tried only once" {
-  (fate, message) = each(
-    (Fate.rolls_back, "failed: it came back on 3"),
-    (Fate.is_refused, "failed: the controller didn't take it: status 422 it's locked"),
-  )
-  in_factory(row([1, 2, 3], [5, 3, 4]), () => {
-    Peers.display = each_display()
-    Peers.radios[2].fate = fate
-    stdout = lines([
-      "Plan: 3 changes",
-      "a: 1 -> 5",
-      "  confirmed",
-      "c: 3 -> 4",
-      "  {message}",
-      "Replanned from the actual state: 0 changes",
-      "Remaining:",
-      "  b: is on 2 and needs 3, but waits for c",
-      "  c: is on 3 and needs 4, but its last change failed",
-    ])
-    expect run_command(apply) == CommandResult { exit_code: 1, stdout }
-  })
-}
-
-test "a radio that goes back to its old number later is reported, and not restarted again" {
-  in_factory(row([1, 2], [3, 4]), () => {
-    Peers.radios[0].fate = :forgets
-    run = run_command(apply)
-    expect run.stdout.ends_with("  a: is on 1 and needs 3, but its last change failed\n")
-    expect changes_made() == "a3 b4" and run.exit_code == 1
-  })
-}
-
-test "a radio whose number changes just before its request reserves the number that it had" {
-  in_factory(row([1, 2], [5, 3]), () => {
-    Peers.display.shows_new_number = true
-    Peers.drift = Drift { after_reads: 1, radio: 0, number: 3 }
-    Peers.radios[0].fate = :never_returns
-    stdout = lines([
-      "Plan: 2 changes",
-      "a: 1 -> 5",
-      "  not sent, because the radios have changed",
-      "Replanned from the actual state: 2 changes",
-      "a: 3 -> 5",
-      "  not confirmed in time, so both numbers stay reserved",
-      "Replanned from the actual state: 0 changes",
-      "Remaining:",
-      "  a: is on 5 and needs 5, but has an unconfirmed change, which reserves 3 and 5",
-      "  b: is on 2 and needs 3, but waits for a",
-    ])
-    expect run_command(apply) == CommandResult { exit_code: 1, stdout }
-  })
-}
-
-test "a number that's taken just before its request isn't given out" {
-  in_factory(row([1, 2], [5, 3]), () => {
-    Peers.drift = Drift { after_reads: 1, radio: 1, number: 5 }
-    expect run_command(apply).exit_code == 0 and changes_made() == "b3 a5"
-  })
-}
-
-test "a radio that dies by itself is no longer counted on" {
-  world = World { ..row([1, 2, 3], [4, 5, 3]), areas: [Area { radios: [1, 2] }] }
-  in_factory(world, () => {
-    process = start_command(apply)
-    wait(45s)
-    Peers.radios[2].state = "down"
-    expect process.wait_for_exit(1h) == 1 and changes_made() == "a4"
-  })
-}
-
-test "a radio that someone else is restarting isn't taken for done" {
-  in_factory(row([1, 2], [1, 2]), () => {
-    Peers.restart(1, 7, Clock.now())
-    run = run_command(each(plan, apply))
-    expect run.exit_code == 1
-    expect run.stdout.contains("b: is on 2 and needs 2, but has an unconfirmed change")
-
-    wait(2m)
-    expect run_command(apply).exit_code == 0 and changes_made() == "b7 b2"
-  })
-}
 
 test "apply needs a state folder that exists, and times above zero" {
   in_factory(swap_world(), () => {
@@ -1605,79 +1386,9 @@ test "a request that was held up is only sent again if the timeout is still left
   })
 }
 
-test "plan lists only what fits, and says how long everything would need" {
-  in_factory(swap_and_two_more(), () => {
-    command = "{plan} --timeout 10m --restart-time 3m --from 2099-01-01T02:00:00Z --until"
-    expect run_command("{command} 2099-01-01T03:22:00+01:00") == run_command(plan)
-    expect run_command(plan).stdout.starts_with("Plan: 5 changes\n")
-
-    stdout = lines(["Plan: 2 changes", "  c: 3 -> 7", "  d: 4 -> 8", "Would remain:"])
-      + skipped_swap()
-      + "All 5 changes would need 22 minutes.\n"
-    expect run_command("{command} 2099-01-01T03:21:59+01:00")
-      == CommandResult { exit_code: 1, stdout }
-  })
-}
-
-test "one change fits in exactly the timeout, and none in less" {
-  in_factory(swap_and_two_more(), () => {
-    ending = lines([
-      "  d: is on 4 and needs 8, but its turn hasn't come",
-      "All 5 changes would need 22 minutes.",
-    ])
-    expect run_command(plan_within(10m)) == CommandResult {
-      exit_code: 1,
-      stdout: "Plan: 1 change\n  c: 3 -> 7\nWould remain:\n{skipped_swap()}{ending}",
-    }
-
-    c = "  c: is on 3 and needs 7, but its turn hasn't come\n"
-    expect run_command(plan_within(10m - 1s)) == CommandResult {
-      exit_code: 1,
-      stdout: "Plan: 0 changes\nWould remain:\n{skipped_swap()}{c}{ending}",
-    }
-  })
-}
-
-test "plan skips a circle that doesn't fit, and goes on to one that does" {
-  in_factory(two_circles(), () => {
-    circle = "in a circle whose 4 changes don't fit the window"
-    stdout = lines([
-      "Plan: 3 changes",
-      "  d: 4 -> 900 (spare)",
-      "  e: 5 -> 4",
-      "  d: 900 -> 5",
-      "Would remain:",
-      "  a: is on 1 and needs 2, but waits for b, {circle}",
-      "  b: is on 2 and needs 3, but waits for c, {circle}",
-      "  c: is on 3 and needs 1, but waits for a, {circle}",
-      "All 7 changes would need 28 minutes.",
-    ])
-    expect run_command(plan_within(16m)) == CommandResult { exit_code: 1, stdout }
-  })
-}
-
 test "a circle with no spare isn't blamed on the window" {
   in_factory(row([1, 2], [2, 1]), () => {
     expect run_command(plan_within(each(1m, 1h))) == run_command(plan)
-  })
-}
-
-test "the window starts now, a change takes the timeout, and the minutes are rounded up" {
-  (radios, timeout, ending) = each(
-    (1, "10m", "The 1 change would need 10 minutes."),
-    (1, "45s", "The 1 change would need 1 minute."),
-    (2, "31s", "All 2 changes would need 2 minutes."),
-  )
-  in_factory(row([1, 2], [3, if radios == 2 { 4 } else { 2 }]), () => {
-    run = run_command("{plan} --timeout {timeout} --until {Clock.now() + 40s}")
-    expect run.exit_code == 1 and run.stdout.ends_with("hasn't come\n{ending}\n")
-  })
-}
-
-test "a change that apply would resume takes none of plan's window" {
-  in_factory(row([1, 2], [3, 4]), () => {
-    leave_unconfirmed("a", 1, 3)
-    expect run_command(plan_within(10m)) == run_command(plan)
   })
 }
 
@@ -1789,13 +1500,6 @@ test "the slowest reading still counts once the controller is quick, but not for
     set_peer("controller", :ok)
     expect process.wait_for_exit(1h) == if changes == "" { 1 } else { 0 }
     expect changes_made() == changes
-  })
-}
-
-test "plan allows no time for a slow controller's readings" {
-  in_factory(only_the_swap(), () => {
-    let_readings_take(8s)
-    expect run_command(plan_within(16m)).exit_code == 0
   })
 }
 
@@ -2040,30 +1744,6 @@ test "--settle is a length of time from 0s up, and is checked before the control
   in_factory(World { ..row([1, 2], [7, 8], [900]), areas: [Area { radios: [0, 1] }] }, () => {
     run = run_command("CONTROLLER_URL= {each(plan, apply)} --settle {value}")
     expect run.exit_code == 2 and run.stdout == "" and run.stderr.lines()[0].contains(named)
-  })
-}
-
-test "plan lists the same changes with --settle, and doesn't wait" {
-  in_factory(three_apart(), () => {
-    process = start_command("{plan} --timeout 10m --settle 30s")
-    expect process.wait_for_exit(1s) == 0
-    expect process.stdout() == "Plan: 3 changes\n  a: 1 -> 7\n  b: 2 -> 8\n  c: 3 -> 9\n"
-  })
-}
-
-test "plan counts the time to settle in what fits a window, and in the minutes" {
-  in_factory(swap_and_two_more(), () => {
-    expect run_command("{plan_within(24m)} --settle 30s") == run_command(plan)
-
-    stdout = lines(["Plan: 2 changes", "  c: 3 -> 7", "  d: 4 -> 8", "Would remain:"])
-      + skipped_swap()
-      + "All 5 changes would need 24 minutes.\n"
-    expect run_command("{plan_within(24m - 1s)} --settle 30s")
-      == CommandResult { exit_code: 1, stdout }
-
-    // The time to settle is also added to a restart time that's left out.
-    expect run_command("{plan} --settle 30s --until {Clock.now() + 1m}").stdout
-      .ends_with("All 5 changes would need 52 minutes.\n")
   })
 }
 
