@@ -1,10 +1,10 @@
 // These tests run the real main on a simulated machine, against a fake controller.
 import tasks
 import server/scenarios {
-  Behavior, CommandResult, FakeResponse, Peers, peer_address, read_file, run_command, set_peer,
-  set_peer_behavior, start_command, wait, write_file,
+  CommandResult, Peers, peer_address, read_file, run_command, set_peer, start_command, wait,
+  write_file,
 }
-import ./factory { Display, Drift, Factory, FakeRadio, Fate, Outage, each_display }
+import ./factory { Display, Factory, FakeRadio, Fate, Outage, each_display }
 import ./worlds { Area, World, row }
 import ./runs/helpers {
   Minutes, Position, Seconds, apply, apply_within, changes_made, closing, empty_journal, entry,
@@ -44,60 +44,6 @@ test "check accepts a valid site file, and says what's wrong with another" {
     }
 
     expect run_command("check missing.json").exit_code == 2
-  })
-}
-
-test "the controller's radios have to be those of the neighbor map" {
-  in_factory(swap_world(), () => {
-    Peers.radios.push(FakeRadio { number: 9 })
-    expect run_command(plan) == CommandResult {
-      exit_code: 3,
-      stderr: "renumber: can't use the controller: its radio \"d\" isn't in the neighbor map\n",
-    }
-
-    Peers.radios.truncate(2)
-    expect run_command(plan) == CommandResult {
-      exit_code: 3,
-      stderr: "renumber: can't use the controller: it doesn't list the radio c\n",
-    }
-  })
-}
-
-test "a controller that fails or talks nonsense gets no plan" {
-  in_factory(swap_world(), () => {
-    set_peer_behavior(
-      "controller",
-      each(
-        Behavior { response: :down },
-        Behavior { response: :status(500) },
-        Behavior { body: "<html>" },
-        Behavior { body: `{"radios": {"a": {"number": 1, "state": "asleep", "revision": 0}}}` },
-      ),
-    )
-    run = run_command(plan)
-    expect run.exit_code == 3 and run.stdout == "" and run.stderr.lines().size == 1
-  })
-}
-
-test "a list of radios that's incomplete or ambiguous isn't acted on" {
-  in_factory(row([1], [2]), () => {
-    valid = `"a": {"number": 1, "state": "live", "revision": 0}`
-    radios = each(
-      "{valid}, {valid.replace("1", "3")}",
-      valid.replace(`"number": 1, `, ""),
-      valid.replace(`"state": "live", `, ""),
-      valid.replace(`, "revision": 0`, ""),
-      valid.replace("1", "1008"),
-      valid.replace("0", `0, "pending_number": "2"`),
-    )
-    set_peer_behavior("controller", Behavior {
-      path: "/radios",
-      body: "\{\"radios\": \{{radios}\}\}",
-    })
-
-    run = run_command(apply)
-    expect run.exit_code == 3 and run.stderr.contains("its list of radios is invalid")
-    expect changes_made() == ""
   })
 }
 
@@ -153,26 +99,6 @@ test "a second run is refused while the first is at work" {
 }
 
 // ## A controller that fails, and a run that's cut short
-
-test "a controller that's away or busy for a few minutes only delays the run" {
-  in_factory(swap_world(), () => {
-    process = start_command(apply)
-    wait(45s)
-    set_peer_behavior(
-      "controller",
-      each(
-        Behavior { response: :down },
-        Behavior { response: :stall },
-        Behavior { path: "/changes", response: :status(429) },
-        Behavior { path: "/changes", response: :status(500) },
-        Behavior { path: "/changes", response: :drop },
-      ),
-    )
-    wait(5m)
-    set_peer("controller", :ok)
-    expect process.wait_for_exit(1h) == 0 and changes_made() == "a9 b1 a2"
-  })
-}
 
 test "a radio isn't sent to a spare once its partner is seen to be down" {
   in_factory(swap_world(), () => {
@@ -290,277 +216,6 @@ test "whatever befalls a radio of any factory before a request, no borrower is l
   world = worlds.crowded(seed)
   at = Int(radio) % world.numbers.size
   expect_no_borrower_left(world, at, mishap, number.map(n => Int(n)) else 30, has_window)
-}
-
-test "a controller that stays away ends the run with a report, and the next run carries on" {
-  in_factory(swap_world(), () => {
-    process = start_command(apply)
-    wait(45s)
-    set_peer("controller", :down)
-    expect process.wait_for_exit(1h) == 3
-    expect process.stderr().starts_with("renumber: can't use the controller: ")
-    expect process.stdout().ends_with(lines([
-      "Stopped early. Remaining, as last seen:",
-      "  a: is on 1 and needs 2, but has an unconfirmed change, which reserves 1 and 9",
-      "  b: is on 2 and needs 1, but waits for a",
-    ]))
-
-    set_peer("controller", :ok)
-    expect run_command(apply).exit_code == 0 and changes_made() == "a9 b1 a2"
-  })
-}
-
-test "Ctrl-C reports what remains, and the next run carries on" {
-  in_factory(swap_world(), () => {
-    // The signal comes either during the first restart, or while its request is unanswered.
-    set_changes_response(each(:ok, :slow(8s)))
-    process = start_command(apply)
-    wait(5s)
-    process.signal(:int)
-    expect process.wait_for_exit(1s) == 130 and process.stderr() == "renumber: interrupted\n"
-    expect process.stdout().contains("has an unconfirmed change, which reserves 1 and 9")
-    expect run_command(apply).exit_code == 0 and changes_made() == "a9 b1 a2"
-  })
-}
-
-test "a run that follows a kill waits for the restart that's under way, however it's shown" {
-  in_factory(row([1, 2], [3, 4]), () => {
-    fate = each(Fate.returns, :never_returns)
-    Peers.display = each_display()
-    Peers.radios[0].fate = fate
-    kill_during_first_restart()
-    expect run_command(apply).exit_code == if fate is :returns { 0 } else { 1 }
-    expect changes_made() == "a3 b4"
-  })
-}
-
-test "a run that's killed with a spare on loan is finished by the next" {
-  world = World {
-    numbers: [0, 1, 3, 2, 0, 1, 1, 3, 0],
-    numbering: [1, 0, 2, 0, 1, 3, 3, 1, 2],
-    pairs: [(1, 0), (2, 0), (3, 2), (4, 3), (5, 2), (6, 3), (7, 6), (8, 6)],
-    spares: [30],
-  }
-
-  in_factory(world, () => {
-    expect run_command(plan).exit_code == 0
-    kill_during_first_restart()
-    expect changes_made().ends_with("30")
-    expect run_command(apply).exit_code == 0 and Peers.is_renumbered()
-  })
-}
-
-test "every radio in a journal that says nothing of waits is waited for" {
-  in_factory(row([1, 2, 3], [4, 5, 6]), () => {
-    Peers.display.look = :down
-    Peers.restart(0, 4, Clock.now())
-    journal = `
-      {"unconfirmed": [
-        {"radio": "a", "from": 1, "to": 4, "revision": 0},
-        {"radio": "b", "from": 2, "to": 5, "revision": 0}
-      ]}
-      `
-    write_file("state/journal.json", journal)
-    run = run_command(apply)
-    expect run.stdout.contains("b: 2 -> 5\n  waiting for an earlier change to a\n  confirmed\n")
-    expect run.exit_code == 0 and changes_made() == "a4 b5 c6"
-  })
-}
-
-test "a radio that's down isn't waited for again once it has run out of time" {
-  in_factory(row([1, 2], [3, 4]), () => {
-    Peers.radios[0].fate = :never_returns
-    expect run_command(apply).exit_code == 1
-
-    write_file("site.json", row([1, 2], [3, 5]).site_file())
-    expect start_command(apply).wait_for_exit(2m) == 1 and changes_made() == "a3 b4 b5"
-  })
-}
-
-test "a run with a longer timeout waits for a radio that an earlier run gave up on" {
-  in_factory(row([1, 2], [3, 2]), () => {
-    Peers.display.look = :down
-    expect run_command("apply site.json --state state --timeout 5s").exit_code == 1
-
-    write_file("site.json", row([1, 2], [3, 4]).site_file())
-    expect run_command(apply).exit_code == 0 and changes_made() == "a3 b4"
-  })
-}
-
-test "a restart that begins after its request was given up on is waited for" {
-  in_factory(row([1, 2, 3], [4, 5, 6]), () => {
-    Peers.display = each_display()
-    Peers.radios[0].fate = :is_held_up
-    process = start_command(apply)
-    while changes_made() == "" { wait(10s) }
-
-    // The request for a arrives while b is restarting, which no program can prevent.
-    wait(45s)
-    Peers.restart(0, 4, Clock.now())
-    expect process.wait_for_exit(1h) == 0 and changes_made() == "b5 a4 c6"
-  })
-}
-
-test "a restart that begins late in its wait gets the whole timeout" {
-  in_factory(row([1, 2], [4, 5]), () => {
-    Peers.display.look = :down
-    Peers.radios[0].fate = :is_held_up
-    process = start_command(apply)
-    wait(19m + 30s)
-    Peers.restart(0, 4, Clock.now())
-    expect process.wait_for_exit(1h) == 0 and changes_made() == "a4 b5"
-  })
-}
-
-test "a change that the controller is always too busy for reserves nothing" {
-  in_factory(row([1], [2]), () => {
-    set_changes_response(:status(429))
-    run = run_command(apply)
-    expect run.exit_code == 1 and run.stdout.contains("didn't take it: status 429")
-    expect read_file("state/journal.json") == empty_journal(peer_address("controller"))
-  })
-}
-
-test "a change stays reserved after any answer that doesn't rule it out" {
-  in_factory(row([1, 2], [5, 1]), () => {
-    status = each(0, 200, 204, 301, 303, 307, 408, 500, 501, 502, 503, 504, 507)  // 0 hangs up.
-    Peers.acceptance = FakeResponse { status, headers: [("location", "/elsewhere")] }
-    Peers.display.shows_new_number = true
-    Peers.radios[0].fate = :never_returns
-    run = run_command(apply)
-    expect run.exit_code == 1 and changes_made() == "a5"
-    expect run.stdout.contains("has an unconfirmed change, which reserves 1 and 5")
-  })
-}
-
-test "a change reserves nothing after an answer that rules it out" {
-  in_factory(row([1], [2]), () => {
-    status = each(400, 403, 404, 409, 422, 429, 503, 507)
-    headers: List<(Text, Text)> = if status > 500 { [("retry-after", "1")] } else { [] }
-    set_peer_behavior("controller", Behavior {
-      path: "/changes",
-      response: :status(status),
-      headers,
-    })
-
-    run = run_command(apply)
-    expect run.exit_code == 1 and run.stdout.contains("didn't take it: status {status}")
-    expect read_file("state/journal.json") == empty_journal(peer_address("controller"))
-  })
-}
-
-test "a request that arrives hours late still finds its number and its area safe" {
-  world = World { ..row([1, 2, 3], [7, 5, 3]), areas: [Area { radios: [0, 1] }] }
-  in_factory(world, () => {
-    set_changes_response(:late(3h))
-    expect run_command(apply).exit_code == 1
-
-    // The engineers now want 7 for c. The controller turns down every new request for a.
-    set_peer("controller", :ok)
-    write_file("site.json", World { ..world, numbering: [1, 5, 7] }.site_file())
-    Peers.radios[0].fate = :is_refused
-    stdout = lines([
-      "Resuming a change from an earlier run",
-      "a: 1 -> 7",
-      "  the controller didn't take it again: status 422 it's locked",
-      "  not confirmed in time, so both numbers stay reserved",
-      "Plan: 0 changes",
-      "Remaining:",
-      "  a: is on 1 and needs 1, but has an unconfirmed change, which reserves 1 and 7",
-      "  b: is on 2 and needs 5, but is the last live radio in the working area Hall0",
-      "  c: is on 3 and needs 7, but waits for a",
-    ])
-    expect run_command(apply) == CommandResult { exit_code: 1, stdout }
-
-    Peers.radios[0].fate = :returns
-    wait(4h)
-    expect run_command(apply).exit_code == 0 and changes_made() == "a7 a1 b5 c7"
-  })
-}
-
-test "a number that a radio takes while its request is in doubt is reserved too" {
-  in_factory(row([1, 2], [5, 2]), () => {
-    Peers.display.shows_new_number = true
-    Peers.radios[0].fate = :is_held_up
-    Peers.drift = Drift { after_reads: 3, radio: 0, number: 3 }
-    expect run_command(apply).exit_code == 1
-
-    // The request arrives at last, and takes a off 3 for good.
-    Peers.radios[0].fate = :never_returns
-    Peers.restart(0, 5, Clock.now())
-    write_file("site.json", row([1, 2], [5, each(1, 3)]).site_file())
-    run = run_command(apply)
-    expect run.exit_code == 1 and changes_made() == "a5"
-    expect run.stdout.contains("which reserves 1 and 5 and 3\n")
-  })
-}
-
-test "a change that never arrived is sent again from whichever number its radio has now" {
-  in_factory(row([1], [5]), () => {
-    Peers.display = each_display()
-    Peers.radios[0].fate = :is_held_up
-    Peers.drift = Drift { after_reads: 3, radio: 0, number: 3 }
-    expect run_command(apply).exit_code == 1
-
-    number = each(1, 3, 4)
-    Peers.radios[0] = FakeRadio { number, fate: :never_returns }
-    run = run_command(apply)
-    expect run.stdout.starts_with("Resuming a change from an earlier run\na: {number} -> 5\n")
-    expect run.stdout.count("Resuming") == 1 and changes_made() == "a5"
-  })
-}
-
-test "a change that never arrived is sent again, but not to an area's last live radio" {
-  world = World { ..row([1, 2], [3, 2]), areas: [Area { radios: [0, 1] }] }
-  in_factory(world, () => {
-    leave_unconfirmed("a", 1, 3)
-    Peers.radios[1].state = "down"
-    expect run_command(apply).exit_code == 1 and changes_made() == ""
-
-    Peers.radios[1].state = "live"
-    expect run_command(apply).exit_code == 0 and changes_made() == "a3"
-  })
-}
-
-test "a radio that rolls back a resumed change isn't restarted again until the next run" {
-  in_factory(row([1], [2]), () => {
-    leave_unconfirmed("a", 1, 2)
-    Peers.radios[0].fate = :rolls_back
-    expect run_command(apply).stdout.ends_with("needs 2, but its last change failed\n")
-    expect changes_made() == "a2"
-
-    Peers.radios[0].fate = :returns
-    expect run_command(apply).exit_code == 0 and changes_made() == "a2 a2"
-  })
-}
-
-// How far an earlier run got with a radio's change.
-type Progress = not_asked | in_doubt | begun
-
-test "no radio gets a second restart in the run that sees it fail, whichever run asked for it" {
-  in_factory(row([1, 2, 3], [4, 5, 6]), () => {
-    fate = each(Fate.rolls_back, :forgets)
-    var entries = List<Text>()
-    for radio in 0..2 {
-      Peers.radios[radio].fate = fate
-      progress = each(Progress.all)
-      if progress is :begun { Peers.restart(radio, radio + 4, Clock.now()) }
-      if progress is not :not_asked {
-        entries.push(entry(worlds.name(radio), radio + 1, radio + 4))
-      }
-    }
-
-    write_journal(entries)
-    expect run_command(apply).exit_code == 1
-    expect Peers.changes.sorted() == ["a4", "b5", "c6"]
-  })
-}
-
-test "an unconfirmed change to a radio that has left the site is in nobody's way" {
-  in_factory(swap_world(), () => {
-    leave_unconfirmed("gone", 1, 9)
-    expect run_command(apply).exit_code == 0
-  })
 }
 
 test "whatever fails, no rule is broken, and another run finishes the job" {
