@@ -9,6 +9,8 @@ import ./runs/sites { four_in_a_row, store_world, swap_world }
 with scenarios
 with Peers = Factory {}
 
+// Tells the story on a machine that has this world's site.json, an empty state folder and the fake
+// controller's address.
 pub fn in_factory(world: World, story: fn()) {
   Peers.install(world)
   settings: [Str] = ["CONTROLLER_URL={peer_address("controller")}"]
@@ -32,6 +34,65 @@ test "check accepts a valid site file, and says what's wrong with another" {
 
     expect run_command("check missing.json").exit_code == 2
   })
+}
+
+// Runs a command on this site file, on a machine with no controller.
+fn run_on_site(command: Str, site_file: Str) -> CommandResult {
+  var result = CommandResult {}
+  scenarios.run(main, autostart: false, () => {
+    write_file("site.json", site_file)
+    result = run_command(command)
+  })
+
+  result
+}
+
+const one_radio = `{"neighbors": {"a": []}, "areas": {}, "numbering": {"a": 1007}}`
+
+test "check accepts the highest number, and spares that are repeated or due to a radio" {
+  four_radios = `
+    {
+      "neighbors": {"a": ["b"], "b": ["a", "c"], "c": ["d"], "d": []},
+      "areas": {"Press": {"radios": ["a", "b"], "working": false}},
+      "numbering": {"a": 0, "b": 1, "c": 2, "d": 0},
+      "spares": [0, 900, 900]
+    }
+    `
+  (site_file, radios) = each((one_radio, "1 radio"), (four_radios, "4 radios"))
+  expect run_on_site("check site.json", site_file)
+    == CommandResult { stdout: "The site file is valid, and has {radios}.\n" }
+}
+
+test "a mistake in the site file is named before the controller's settings are looked at" {
+  (command, site_file, named) = each(
+    ("check site.json", `{"neighbors": {"a": []}, "areas": {}, "numbering": {"a": 1008}}`, "1007"),
+    (
+      "check site.json",
+      `{"neighbors": {"a": []}, "areas": {"Press": {"radios": []}}, "numbering": {"a": 1}}`,
+      "Press",
+    ),
+    (
+      "check site.json",
+      `{"neighbors": {"a": []}, "areas": {}, "numbering": {"a": 1}, "spare": [900]}`,
+      "spares",
+    ),
+    (
+      "plan site.json --state .",
+      `{"neighbors": {"a": [], "dock": []}, "areas": {}, "numbering": {"a": 1}}`,
+      "dock",
+    ),
+  )
+  run = run_on_site(command, site_file)
+  expect run.exit_code == 2 and run.stdout == "" and run.stderr.contains(named)
+}
+
+test "--restart-time needs a window, but may be longer than the timeout" {
+  (command, options, named) = each(
+    ("plan", "", "--until"),
+    ("apply", "--timeout 2m --until 2099-01-01T05:30:00Z", "CONTROLLER_URL"),
+  )
+  run = run_on_site("{command} site.json --state . --restart-time 3m {options}", one_radio)
+  expect run.exit_code == 2 and run.stdout == "" and run.stderr.lines()[0].contains(named)
 }
 
 test "the controller's address is required, and its token is sent if there is one" {
