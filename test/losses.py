@@ -5,7 +5,8 @@ import sys
 import time
 
 sys.dont_write_bytecode = True
-from run import Controller, Grid, apply_arguments, plan, run, start
+from grids import Grid, plan
+from program import Controller, apply_arguments, radios_reported, run, start
 
 
 class ResettingController(Controller):
@@ -45,10 +46,6 @@ def stops_when_radios_die_after_their_changes():
     output = run(controller, 1, *apply_arguments(grid.file, "1ms"))
     assert len(controller.changes) == 3 and "Stopped, because 3 radios were lost." in output
     assert output.count("but went down after its change") == 3
-
-
-def radios_reported(output, reason):
-    return {line.split(":")[0].strip() for line in output.splitlines() if reason in line}
 
 
 def asks_at_ctrl_c_only_for_the_spares_that_plan_does():

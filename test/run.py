@@ -1,35 +1,12 @@
 #!/usr/bin/env python3
 # Runs the built program, $PROGRAM, over real sockets against the demo's controller.
-import json
-import os
-import pathlib
 import random
-import subprocess
 import sys
-import tempfile
 import time
 
-DEMO = pathlib.Path(__file__).resolve().parent.parent / "demo"
 sys.dont_write_bytecode = True
-sys.path.insert(0, str(DEMO))
-from controller import DEMO_NUMBERS, Controller
-
-
-def start(controller, *arguments):
-    settings = {"CONTROLLER_URL": f"http://127.0.0.1:{controller.server_port}"}
-    command = [os.environ["PROGRAM"], *arguments]
-    return subprocess.Popen(command, env={**os.environ, **settings}, stdout=subprocess.PIPE, text=True)
-
-
-def run(controller, exit_code, *arguments):
-    process = start(controller, *arguments)
-    output, _ = process.communicate()
-    assert process.returncode == exit_code, (process.returncode, output[-2000:])
-    return output
-
-
-def apply_arguments(site, poll):
-    return ["apply", site, "--state", tempfile.mkdtemp(dir="."), "--poll", poll]
+from grids import Grid, gives_up_soon_with_too_few_spares, whole_plan
+from program import DEMO, DEMO_NUMBERS, Controller, apply_arguments, radios_reported, run, start
 
 
 def kill_after_first_request(controller, arguments):
@@ -63,61 +40,6 @@ def survives_a_kill_and_a_dead_radio():
     assert controller.changes[4:] == [("paint-2", 5), ("paint-1", 4)], controller.changes
 
 
-class Grid:
-    """A square hall, in which each radio has up to eight neighbors."""
-
-    def __init__(self, side, spares=8, trade=None):
-        cells = {(x, y): f"r{x}-{y}" for x in range(side) for y in range(side)}
-
-        def within(x, y, hops):
-            steps = range(-hops, hops + 1)
-            around = [(x + dx, y + dy) for dx in steps for dy in steps if dx or dy]
-            return [cells[cell] for cell in around if cell in cells]
-
-        self.near = {name: within(x, y, 2) for (x, y), name in cells.items()}
-        self.random = random.Random(side)
-        self.before, self.after = self.numbering(), self.numbering()
-        if trade:  # Nine numbers repeat across the hall, and each is traded for another.
-            self.before = {name: x % 3 * 3 + y % 3 for (x, y), name in cells.items()}
-            self.after = {name: trade(number) for name, number in self.before.items()}
-        self.file = f"grid-{side}.json"
-        site = {
-            "neighbors": {name: within(x, y, 1) for (x, y), name in cells.items()},
-            "areas": {name: {"radios": within(x, y, 1)} for (x, y), name in cells.items()},
-            "numbering": self.after,
-            "spares": list(range(900, 900 + spares)),
-        }
-        pathlib.Path(self.file).write_text(json.dumps(site))
-
-    # Each radio takes the lowest free number, in a random order. Two numberings that are packed so
-    # tightly have many circular waits.
-    def numbering(self):
-        numbers = {}
-        for name in self.random.sample(list(self.near), len(self.near)):
-            taken = {numbers.get(other) for other in self.near[name]}
-            numbers[name] = next(number for number in range(25) if number not in taken)
-        return numbers
-
-    def check(self, changes):
-        numbers = dict(self.before)
-        for name, number in changes:
-            assert all(numbers[other] != number for other in self.near[name]), (name, number)
-            numbers[name] = number
-        assert numbers == self.after
-
-
-def plan(grid, exit_code, *options):
-    output = run(Controller(0, grid.before, 0), exit_code, "plan", grid.file, "--state", ".", *options)
-    steps = [line.split() for line in output.splitlines() if " -> " in line]
-    return [(words[0].rstrip(":"), int(words[3])) for words in steps], output
-
-
-def whole_plan(grid, *options):
-    changes, _ = plan(grid, 0, *options)
-    grid.check(changes)
-    return changes
-
-
 def plans_a_very_large_factory(grid):
     began = time.monotonic()
     steps = whole_plan(grid)
@@ -133,14 +55,6 @@ def whole_numbers_trade_places_with_any_spares(seed):
     # The same goes for a run that follows one that was stopped.
     grid.before.update(changes[:draw.randint(0, len(changes))])
     whole_plan(grid)
-
-
-def gives_up_soon_with_too_few_spares(*options):
-    grid = Grid(45, spares=2)
-    cpu_before = os.times().children_user
-    _, output = plan(grid, 1, *options)
-    assert "in a circle that needs a spare" in output
-    assert os.times().children_user - cpu_before < 60
 
 
 def renumbers_a_large_factory():
@@ -162,7 +76,7 @@ def stops_before_it_takes_out_a_very_large_factory():
     assert "Stopped, because 3 radios were lost." in output and len(controller.changes) == 3
     held_up = {other for name in restarting for other in grid.near[name]} - set(restarting)
     assert not held_up & dict(controller.changes).keys(), controller.changes
-    reported = {line.split(":")[0].strip() for line in output.splitlines() if "unknown number" in line}
+    reported = radios_reported(output, "unknown number")
     assert reported == {name for name in held_up if grid.before[name] != grid.after[name]}
 
     another = Controller(0, grid.before, restart_seconds=0)

@@ -5,8 +5,8 @@ import sys
 import time
 
 sys.dont_write_bytecode = True
-from run import DEMO, DEMO_NUMBERS, Controller, Grid, apply_arguments, run, start
-from window import seconds_from_now
+from grids import Grid
+from program import DEMO, DEMO_NUMBERS, Controller, apply_arguments, run, seconds_from_now, start
 
 
 class TimedController(Controller):

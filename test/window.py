@@ -1,40 +1,12 @@
 #!/usr/bin/env python3
 # Runs the built program, $PROGRAM, in maintenance windows on 2,025 radios.
-import datetime
 import json
 import pathlib
 import sys
-import time
 
 sys.dont_write_bytecode = True
-from run import Controller, Grid, apply_arguments, gives_up_soon_with_too_few_spares, plan, run, whole_plan
-
-
-def room_for(changes):
-    """The options of a plan whose window has a minute for each of so many changes."""
-    start = datetime.datetime(2099, 1, 1, tzinfo=datetime.timezone.utc)
-    until = start + datetime.timedelta(minutes=changes)
-    return ["--timeout", "1m", "--from", start.isoformat(), "--until", until.isoformat()]
-
-
-def seconds_from_now(seconds):
-    return (datetime.datetime.now().astimezone() + datetime.timedelta(seconds=seconds)).isoformat()
-
-
-def books_a_window_for_a_very_large_factory(grid):
-    began = time.monotonic()
-    changes, output = plan(grid, 1, *room_for(500))
-    print(f"fitted {len(changes)} changes to 2,025 radios in {time.monotonic() - began:.1f} s")
-    assert len(changes) <= 500 and all(grid.after[name] == number for name, number in dict(changes).items())
-
-    minutes = int(output.split()[-2].replace(",", ""))
-    changes = whole_plan(grid, *room_for(minutes))
-    assert len(changes) == minutes
-
-    # A later window can finish what a run left when it stopped with spares on loan.
-    loans = [at for at, (_, number) in enumerate(changes) if number >= 900]
-    grid.before.update(changes[:loans[len(loans) // 2] + 1])
-    whole_plan(grid, *room_for(10_000))
+from grids import Grid, books_a_window_for_a_very_large_factory, gives_up_soon_with_too_few_spares, plan
+from program import Controller, apply_arguments, room_for, run, seconds_from_now
 
 
 def puts_a_thousand_idle_areas_first():
