@@ -32,14 +32,13 @@ None.
 ## Other rules
 - A run stops if the controller's radios aren't exactly those of the neighbor map. A clash that's
   already there doesn't stop it, since the new numbering may be its cure.
-- The site file is read once, so a run can't tell that production has started in an idle area.
 - A radio that isn't live is never restarted, but keeps its number and still links its neighbors. One
   that's `restarting` counts as having an unconfirmed change, whoever began it.
 - A radio that's refused a number, comes back on another or loses it later isn't restarted again until
   the next run. That includes a resumed change, unless its radio was back before the run began.
 - A run begins by seeing earlier unconfirmed changes through, even one that the site file no longer
   asks for, since its request might still arrive. It skips a radio that's `down` only if the journal
-  says that a run has already waited at least this run's timeout for it. A reservation never expires.
+  says that a run has already waited at least this run's timeout for it.
 - A restart's time counts from the first reading that shows it has begun. If that's after its request
   was given up on, it's waited for again before the next request.
 - A request that's in doubt, or that the controller is too busy for, is repeated at each poll until the
@@ -50,10 +49,11 @@ None.
 - Rule 4 is only about this program's restarts. Someone else's is only waited for if its return could
   let a nearby radio change, even one that it leaves as an area's last. Of several near a radio, the
   report names the first by name.
-- A new loan is called off, and the run replans, if its circle has gone, can't be broken as planned or
-  no longer fits the window by the time that it would be sent. A loan in doubt is repeated so long as
-  the timeout is left, since the earlier request may arrive anyway. For rule 11, it's the earlier
-  request that lent the spare. Rule 5 holds even where lending more freely would finish the job.
+- A spare isn't lent to a radio if a nearby one is due to get that number. That and rule 5 hold even
+  where lending more freely would finish the job. A new loan is called off, and the run replans, if its
+  circle has gone, can't be broken as planned or no longer fits the window by the time that it would be
+  sent. A loan in doubt is repeated so long as the timeout is left, since the earlier request may arrive
+  anyway. For rule 11, it's that earlier request that lent the spare.
 - A circle is measured by the first way that's found to break it, which includes taking another radio
   off a spare that it can't be broken without. The slowest reading may be the one just before the loan.
   A reading's time includes any quick retries within it, and one that fails doesn't count.
