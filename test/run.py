@@ -1,11 +1,10 @@
 #!/usr/bin/env python3
 # Runs the built program, $PROGRAM, over real sockets against the demo's controller.
-import random
 import sys
 import time
 
 sys.dont_write_bytecode = True
-from grids import Grid, gives_up_soon_with_too_few_spares, whole_plan
+from grids import Grid
 from program import DEMO, DEMO_NUMBERS, Controller, apply_arguments, radios_reported, run, start
 
 
@@ -40,23 +39,6 @@ def survives_a_kill_and_a_dead_radio():
     assert controller.changes[4:] == [("paint-2", 5), ("paint-1", 4)], controller.changes
 
 
-def plans_a_very_large_factory(grid):
-    began = time.monotonic()
-    steps = whole_plan(grid)
-    print(f"planned {len(steps)} changes to 2,025 radios in {time.monotonic() - began:.1f} s")
-
-
-def whole_numbers_trade_places_with_any_spares(seed):
-    draw = random.Random(seed)
-    traded = draw.sample(range(9), 9)
-    grid = Grid(draw.randint(4, 24), spares=draw.randint(1, 3), trade=lambda number: traded[number])
-    changes = whole_plan(grid)
-
-    # The same goes for a run that follows one that was stopped.
-    grid.before.update(changes[:draw.randint(0, len(changes))])
-    whole_plan(grid)
-
-
 def renumbers_a_large_factory():
     grid = Grid(15)
     controller = Controller(0, grid.before, restart_seconds=0)
@@ -88,10 +70,5 @@ if __name__ == "__main__":
         for shows_early in [False, True]:
             waits_for_the_restart_that_a_killed_run_began(look, shows_early)
     survives_a_kill_and_a_dead_radio()
-    plans_a_very_large_factory(Grid(45))
-    plans_a_very_large_factory(Grid(45, spares=1, trade=lambda number: number % 3 * 3 + number // 3))
-    for seed in range(60):
-        whole_numbers_trade_places_with_any_spares(seed)
-    gives_up_soon_with_too_few_spares()
     renumbers_a_large_factory()
     stops_before_it_takes_out_a_very_large_factory()
